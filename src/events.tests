@@ -1,0 +1,42 @@
+fn complaint(line: Str) -> Text {
+  _ = parse(line) catch e { return "{e}" }
+  "accepted"
+}
+
+fn queued_with(players: Str) -> Text {
+  `{"at":"1970-01-01T00:00:05Z","event":"queued","ticket":"t","region":"eu","players":`
+    + players
+    + "}"
+}
+
+test "each kind of event is read" {
+  at = Moment.from_seconds(5)
+  start = `{"at":"1970-01-01T00:00:05Z",`
+  expect parse(queued_with(`["ann","bob"]`))
+    == :queued(Queued { at, ticket: "t", region: "eu", players: ["ann", "bob"] })
+  expect parse(start + `"event":"matched","ticket":"t"}`) == :matched(Progress { at, ticket: "t" })
+  expect parse(start + `"event":"confirmed","ticket":"t"}`)
+    == :confirmed(Progress { at, ticket: "t" })
+  expect parse(start + `"event":"canceled","ticket":"t","reason":"server_failed"}`)
+    == :canceled(Canceled { at, ticket: "t", reason: "server_failed" })
+  expect parse(start + `"event":"entered","player":"ann"}`)
+    == :entered(Entered { at, player: "ann" })
+}
+
+test "a time may have an offset, and other fields are skipped" {
+  expect parse(`{"event":"entered","map":"dunes","player":"ann","at":"1970-01-01T01:00:05+01:00"}`)
+    == :entered(Entered { at: Moment.from_seconds(5), player: "ann" })
+}
+
+test "a party has at least one player, and nobody twice" {
+  expect complaint(queued_with(`[]`)) == `"players": can't be empty`
+  expect complaint(queued_with(`["ann","ann"]`)) == `"players": can't name a player twice`
+  expect complaint(queued_with(`[" "]`)) == `"players[0]": can't be blank`
+}
+
+test "a line that isn't an event says what's wrong with it" {
+  expect complaint(`{"event":"entered","player":"ann"}`) == `"at": is needed`
+  expect parse(`{"event":"entered","player":"ann","at":"noon"}`) fails json.Error { path: "at", .. }
+  expect parse(`{"event":"won"}`) fails json.Error { path: "event", .. }
+  expect parse(`{"event":"ent`) fails json.Error { .. }
+}
