@@ -20,5 +20,14 @@ pub type Event =
 
 pub Event is Json { tag = :member("event") }
 
+pub fn Event.at(self) -> Moment {
+  match self {
+    :queued(queued) => queued.at
+    :matched(progress) | :confirmed(progress) => progress.at
+    :canceled(canceled) => canceled.at
+    :entered(entered) => entered.at
+  }
+}
+
 // Fields that aren't listed above are skipped, since a game's log holds much else.
 pub fn parse(line: [u8]) -> Event { json.decode<Event>(line) }

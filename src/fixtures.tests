@@ -1,0 +1,28 @@
+// Short ways to write events in tests. Times are in seconds.
+import ./events { Canceled, Entered, Event, Progress, Queued }
+import ./history { History }
+
+pub fn at(second: Int) -> Moment { Moment.from_seconds(second) }
+
+// `players` is separated by spaces.
+pub fn queued(second: Int, ticket: Str, players: Str, region: Str = "eu") -> Event {
+  :queued(Queued { at: at(second), ticket, region, players: players.words().map(name => "{name}") })
+}
+
+pub fn matched(second: Int, ticket: Str) -> Event { :matched(Progress { at: at(second), ticket }) }
+
+pub fn confirmed(second: Int, ticket: Str) -> Event {
+  :confirmed(Progress { at: at(second), ticket })
+}
+
+pub fn canceled(second: Int, ticket: Str, reason: Str) -> Event {
+  :canceled(Canceled { at: at(second), ticket, reason })
+}
+
+pub fn entered(second: Int, player: Str) -> Event { :entered(Entered { at: at(second), player }) }
+
+pub fn history_of(log: [Event]) -> History {
+  var builder = history.Builder()
+  for event in log { builder.add(event) }
+  builder.finish()
+}

@@ -1,0 +1,91 @@
+// Gathers a log's events into tickets and entries. The events may come in any order, so the logs of
+// several services need no merging.
+import ./events { Event, Queued }
+import ./tickets { Cancel, Ticket }
+
+pub data History {
+  tickets: List<Ticket>,
+  entries: Map<Text, List<Moment>>,  // when each player entered a match
+  end: Moment,                       // the time of the latest event
+  tickets_never_queued: Int,
+}
+
+pub table Conflict | message: Str {
+  repeated         | "another line gives this ticket the same event, with different details"
+  out_of_order     | "a ticket must be queued before anything else, and matched before it's confirmed"
+}
+
+// A ticket whose events are still arriving.
+type Draft {
+  queued: Queued? = none,
+  matched_at: Moment? = none,
+  confirmed_at: Moment? = none,
+  cancel: Cancel? = none,
+}
+
+fn Draft.is_in_order(self) -> Bool {
+  tickets.is_in_order(@queued?.at, @matched_at, @confirmed_at, @cancel?.at)
+}
+
+// Logs are often delivered more than once, so an exact repeat is no conflict.
+fn set_once<T: Equal>(edit slot: T?, take value: T) {
+  if slot is some(known) and known != value { fail Conflict.repeated }
+  slot = value
+}
+
+pub type Builder {
+  drafts: Map<Text, Draft> = Map(),
+  entries: Map<Text, List<Moment>> = Map(),
+  end: Moment? = none,
+}
+
+pub fn Builder.new() -> Builder { Builder {} }
+
+pub fn Builder.add(edit self, event: Event) {
+  // A line that's refused leaves no trace, so it's safe to skip.
+  claim if fails { identical(self, old self) }
+
+  // The output is in whole milliseconds. Rounding here keeps its sums exact.
+  at = event.at().round_down(1ms)
+  match event {
+    :queued(queued) =>
+      @update(queued.ticket, draft => set_once(edit draft.queued, Queued { ..queued, at }))
+    :matched(matched) => @update(matched.ticket, draft => set_once(edit draft.matched_at, at))
+    :confirmed(confirmed) =>
+      @update(confirmed.ticket, draft => set_once(edit draft.confirmed_at, at))
+    :canceled(canceled) => @update(canceled.ticket, draft => {
+      set_once(edit draft.cancel, Cancel { at, reason: canceled.reason })
+    })
+    :entered(entered) => @entries.get_or_insert(entered.player, []).push(at)
+  }
+
+  @end = max(@end else at, at)
+}
+
+// Changes a copy, and keeps it only if it makes sense.
+fn Builder.update(edit self, id: Str, change: fn(edit Draft) fails Conflict) {
+  var draft = if @drafts.get(id) is some(known) { copy known } else { Draft {} }
+  change(edit draft)
+  if not draft.is_in_order() { fail Conflict.out_of_order }
+  @drafts[id] = draft
+}
+
+pub fn Builder.finish(take self) -> History {
+  var complete = List<Ticket>()
+  for id, draft in @drafts {
+    queued = draft.queued else continue
+    complete.push(Ticket {
+      id,
+      region: queued.region,
+      players: queued.players,
+      queued_at: queued.at,
+      matched_at: draft.matched_at,
+      confirmed_at: draft.confirmed_at,
+      cancel: draft.cancel,
+    })
+  }
+
+  tickets_never_queued = @drafts.size - complete.size
+  end = @end else Moment.epoch()  // An empty log has no waits, so its end is never used.
+  History { tickets: complete, entries: @entries, end, tickets_never_queued }
+}

@@ -1,0 +1,58 @@
+import ./fixtures { at, canceled, confirmed, entered, history_of, matched, queued }
+
+test "a ticket is put together from events in any order, even if they're repeated" {
+  log: List<Event> = [
+    queued(1, "t", "ann bob"),
+    matched(2, "t"),
+    confirmed(3, "t"),
+    canceled(4, "t", "server_failed"),
+  ]
+  history = history_of(each(log, log.reversed(), log + log))
+  expect history.end == at(4)
+  expect history.tickets == [
+    Ticket {
+      id: "t",
+      region: "eu",
+      players: ["ann", "bob"],
+      queued_at: at(1),
+      matched_at: at(2),
+      confirmed_at: at(3),
+      cancel: Cancel { at: at(4), reason: "server_failed" },
+    },
+  ]
+}
+
+test "an entry belongs to its player, and can be the end of the log" {
+  history = history_of([entered(9, "ann"), queued(1, "t", "ann bob")])
+  expect history.entries.keys() == ["ann"] and history.entries["ann"] == [at(9)]
+  expect history.end == at(9)
+}
+
+test "a ticket that was queued before the log began is only counted" {
+  history = history_of([matched(2, "old"), confirmed(3, "old")])
+  expect history.tickets.is_empty() and history.tickets_never_queued == 1
+}
+
+test "two versions of one event conflict" {
+  expect history_of([queued(1, "t", "ann"), queued(1, "t", "ann bob")]) fails :repeated
+  expect history_of([matched(1, "t"), matched(2, "t")]) fails :repeated
+  expect history_of([confirmed(1, "t"), confirmed(2, "t")]) fails :repeated
+  expect history_of([canceled(1, "t", "a"), canceled(1, "t", "b")]) fails :repeated
+}
+
+test "times that can't be true conflict, whichever line comes first" {
+  early = each(matched(4, "t"), confirmed(4, "t"), canceled(4, "t", "left"))
+  expect history_of([queued(5, "t", "ann"), early]) fails :out_of_order
+  expect history_of([early, queued(5, "t", "ann")]) fails :out_of_order
+  expect history_of([confirmed(4, "t"), matched(5, "t")]) fails :out_of_order
+}
+
+test "a match may race with a cancel" {
+  expect history_of([queued(1, "t", "ann"), canceled(2, "t", "left"), matched(3, "t")]).tickets.size
+    == 1
+}
+
+test "times are cut to the millisecond" {
+  event = events.parse(`{"at":"1970-01-01T00:00:01.002999Z","event":"entered","player":"ann"}`)
+  expect history_of([event]).entries["ann"] == [Moment.from_ms(1002)]
+}

@@ -1,0 +1,32 @@
+// One queue ticket, with everything that the log says happened to it.
+import ./events { Party }
+
+pub data Cancel { at: Moment, reason: Text }
+
+// A match may be found or confirmed after the cancel, since real services race with each other.
+pub data Ticket {
+  id: Text,
+  region: Text,
+  players: Party,
+  queued_at: Moment,
+  matched_at: Moment? = none,
+  confirmed_at: Moment? = none,
+  cancel: Cancel? = none,
+} where is_in_order(queued_at, matched_at, confirmed_at, cancel?.at)
+
+fn is_no_later(first: Moment?, second: Moment?) -> Bool {
+  if first is some(earlier) and second is some(later) { earlier <= later } else { true }
+}
+
+// Whether the times that are known could all belong to one ticket.
+pub fn is_in_order(
+  queued: Moment?,
+  matched: Moment?,
+  confirmed: Moment?,
+  canceled: Moment?,
+) -> Bool {
+  is_no_later(queued, matched)
+    and is_no_later(queued, confirmed)
+    and is_no_later(queued, canceled)
+    and is_no_later(matched, confirmed)
+}
