@@ -1,6 +1,7 @@
 // Short ways to write events in tests. Times are in seconds.
 import ./events { Canceled, Entered, Event, Progress, Queued }
 import ./history { History }
+import ./tickets { Cancel, Ticket }
 
 pub fn at(second: Int) -> Moment { Moment.from_seconds(second) }
 
@@ -25,4 +26,17 @@ pub fn history_of(log: [Event]) -> History {
   var builder = history.Builder()
   for event in log { builder.add(event) }
   builder.finish()
+}
+
+// A ticket that was queued at time 0.
+pub fn ticket(matched: Int? = none, confirmed: Int? = none, canceled: Int? = none) -> Ticket {
+  Ticket {
+    id: "t",
+    region: "eu",
+    players: ["ann"],
+    queued_at: at(0),
+    matched_at: matched.map(second => at(second)),
+    confirmed_at: confirmed.map(second => at(second)),
+    cancel: canceled.map(second => Cancel { at: at(second), reason: "server_failed" }),
+  }
 }

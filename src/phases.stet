@@ -1,0 +1,41 @@
+// How a stretch of waiting divides into searching, confirming and server startup.
+import ./tickets { Ticket }
+
+pub data Phases { searching: Duration = 0s, confirming: Duration = 0s, startup: Duration = 0s }
+
+// Whether the phases cover the time from `start` to `end` exactly, with none of them negative.
+pub spec fn Phases.cover(self, start: Moment, end: Moment) -> Bool {
+  @searching >= 0s
+    and @confirming >= 0s
+    and @startup >= 0s
+    and @searching.micros() + @confirming.micros() + @startup.micros()
+      == end.micros() - start.micros()
+}
+
+pub fn Phases.plus(self, other: Phases) -> Phases {
+  Phases {
+    searching: @searching + other.searching,
+    confirming: @confirming + other.confirming,
+    startup: @startup + other.startup,
+  }
+}
+
+// Divides the time from when a ticket was queued until `end`. Any time after its cancel is
+// searching, since the player has no match then.
+pub fn divide(ticket: Ticket, end: Moment) -> Phases {
+  require ticket.queued_at <= end
+  claim result.cover(ticket.queued_at, end)
+  claim if ticket.matched_at is none { result.confirming == 0s }
+  claim if ticket.confirmed_at is none { result.startup == 0s }
+
+  closed = earlier(ticket.cancel?.at, end)
+  confirmed = earlier(ticket.confirmed_at, closed)
+  matched = earlier(ticket.matched_at, confirmed)
+  Phases {
+    searching: (matched - ticket.queued_at) + (end - closed),
+    confirming: confirmed - matched,
+    startup: closed - confirmed,
+  }
+}
+
+fn earlier(event: Moment?, limit: Moment) -> Moment { min(event else limit, limit) }
