@@ -1,7 +1,10 @@
 // Short ways to write events in tests. Times are in seconds.
+import ./attempts { Limits }
 import ./events { Canceled, Entered, Event, Progress, Queued }
 import ./history { History }
 import ./tickets { Cancel, Ticket }
+
+pub const limits = Limits { give_up_after: 2m, lost_after: 30m }
 
 pub fn at(second: Int) -> Moment { Moment.from_seconds(second) }
 

@@ -28,7 +28,7 @@ pub fn divide(ticket: Ticket, end: Moment) -> Phases {
   claim if ticket.matched_at is none { result.confirming == 0s }
   claim if ticket.confirmed_at is none { result.startup == 0s }
 
-  closed = earlier(ticket.cancel?.at, end)
+  closed = ticket.open_until(end)
   confirmed = earlier(ticket.confirmed_at, closed)
   matched = earlier(ticket.matched_at, confirmed)
   Phases {

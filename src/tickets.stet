@@ -30,3 +30,6 @@ pub fn is_in_order(
     and is_no_later(queued, canceled)
     and is_no_later(matched, confirmed)
 }
+
+// When the ticket was canceled, or `limit` if it was still open then.
+pub fn Ticket.open_until(self, limit: Moment) -> Moment { min(@cancel?.at else limit, limit) }

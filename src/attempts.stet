@@ -1,0 +1,91 @@
+// One player's time on one ticket, and how it ended.
+import ./phases { Phases }
+import ./tickets { Ticket }
+
+pub type Limit = Duration where it >= 0s, "can't be negative"
+
+// How long the log may say nothing about a player before their wait is over.
+pub data Limits {
+  give_up_after: Limit,  // once their ticket is canceled
+  lost_after: Limit,     // if their ticket is never canceled
+}
+
+pub type Outcome =
+  | played
+  | gave_up
+  | unfinished  // The log ends too soon to tell.
+  | lost        // The log never says what became of the last ticket.
+
+pub type Ending = restarted(cause: Text) | over(Outcome)
+
+// The first thing that the log shows of a player after they join a ticket.
+pub data Next { kind: NextKind, at: Moment }
+pub type NextKind = ticket | entry | end_of_log
+
+// The cause of a restart that no cancel explains.
+const unexplained = "unexplained"
+
+pub type Attempt {
+  pub readonly ticket: Text,
+  pub readonly region: Text,
+  pub readonly party_size: Int,
+  pub readonly start: Moment,
+  pub readonly end: Moment,
+  pub readonly phases: Phases,
+  pub readonly ending: Ending,
+}
+  claim @phases.cover(@start, @end)
+
+pub fn Attempt.new(ticket: Ticket, next: Next, limits: Limits) -> Attempt {
+  require ticket.queued_at <= next.at
+  claim result.ticket == ticket.id and result.start == ticket.queued_at and result.end <= next.at
+  claim if result.ending is :over(:played) { next.kind is :entry and result.end == next.at }
+  claim if result.ending is :restarted(_) { next.kind is :ticket and result.end == next.at }
+
+  // The time after giving up isn't waiting.
+  claim if result.ending is :over(:gave_up) {
+    ticket.cancel?.at == result.end and next.at - result.end > limits.give_up_after
+  }
+
+  // Whatever comes soon enough after a cancel is part of the same wait.
+  claim if ticket.cancel is some(cancel) and next.at - cancel.at <= limits.give_up_after {
+    (next.kind is :ticket) == (result.ending is :restarted(_))
+      and (next.kind is :entry) == (result.ending is :over(:played))
+  }
+
+  (end, ending) = conclude(ticket, next, limits)
+  Attempt {
+    ticket: ticket.id,
+    region: ticket.region,
+    party_size: ticket.players.size,
+    start: ticket.queued_at,
+    end,
+    phases: phases.divide(ticket, end),
+    ending,
+  }
+}
+
+fn conclude(ticket: Ticket, next: Next, limits: Limits) -> (Moment, Ending) {
+  if ticket.cancel is some(cancel) {
+    if next.at - cancel.at > limits.give_up_after { return (cancel.at, :over(:gave_up)) }
+  } else {
+    last_heard = ticket.confirmed_at else ticket.matched_at else ticket.queued_at
+    if next.at - last_heard > limits.lost_after { return (last_heard, :over(:lost)) }
+  }
+
+  match next.kind {
+    :ticket => (next.at, :restarted(restart_cause(ticket, next.at, limits)))
+    :entry => (next.at, :over(:played))
+    :end_of_log => (ticket.open_until(next.at), :over(:unfinished))
+  }
+}
+
+// A cancel may be logged a little after the ticket that replaces it. One that comes much later is
+// about those who stayed on the ticket, and doesn't say why this player left.
+fn restart_cause(ticket: Ticket, restarted_at: Moment, limits: Limits) -> Text {
+  if ticket.cancel is some(cancel) and cancel.at - restarted_at <= limits.give_up_after {
+    cancel.reason
+  } else {
+    unexplained
+  }
+}
