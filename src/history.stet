@@ -5,9 +5,15 @@ import ./tickets { Cancel, Ticket }
 
 pub data History {
   tickets: List<Ticket>,
-  entries: Map<Text, List<Moment>>,  // when each player entered a match
+  entries: Map<Text, List<Moment>>,  // when each player entered a match, earliest first
   end: Moment,                       // the time of the latest event
   tickets_never_queued: Int,
+}
+
+pub fn History.entries_of(self, player: Str) -> [Moment] {
+  from self
+
+  if @entries.get(player) is some(times) { times } else { [] }
 }
 
 pub table Conflict | message: Str {
@@ -83,6 +89,11 @@ pub fn Builder.finish(take self) -> History {
       confirmed_at: draft.confirmed_at,
       cancel: draft.cancel,
     })
+  }
+
+  for _, edit times in @entries {
+    times.sort()
+    times.dedup()
   }
 
   tickets_never_queued = @drafts.size - complete.size

@@ -1,5 +1,4 @@
 // One queue ticket, with everything that the log says happened to it.
-import ./events { Party }
 
 pub data Cancel { at: Moment, reason: Text }
 
@@ -7,7 +6,7 @@ pub data Cancel { at: Moment, reason: Text }
 pub data Ticket {
   id: Text,
   region: Text,
-  players: Party,
+  players: List<Text>,
   queued_at: Moment,
   matched_at: Moment? = none,
   confirmed_at: Moment? = none,

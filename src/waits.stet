@@ -1,0 +1,150 @@
+// Follows each player through their tickets, and joins those into whole waits.
+import ./attempts { Attempt, Limits, Next, Outcome }
+import ./history { History }
+import ./phases { Phases }
+import ./tickets { Ticket }
+
+pub type Wait {
+  pub readonly player: Text,
+  pub readonly start: Moment,
+  pub readonly end: Moment,
+  pub readonly phases: Phases,
+  pub readonly outcome: Outcome,
+  pub readonly attempts: List<Attempt>,
+}
+  // A player's phases add up exactly to their whole wait.
+  claim @phases.cover(@start, @end)
+  claim @attempts.size > 0
+
+pub fn Wait.length(self) -> Duration { @end - @start }
+pub fn Wait.restarts(self) -> Int { @attempts.size - 1 }
+pub fn Wait.last_attempt(self) -> read Attempt { @attempts[@attempts.size - 1] }
+
+spec fn has_no_gaps(chain: [Attempt]) -> Bool {
+  every i in 1..chain.size { chain[i - 1].end == chain[i].start }
+}
+
+fn Wait.new(player: Str, take chain: List<Attempt>, outcome: Outcome) -> Wait {
+  proved require chain.size > 0 and has_no_gaps(chain)
+  claim result.player == player and result.outcome == outcome and result.attempts == old chain
+  claim result.start == (old chain)[0].start and result.end == (old chain)[old chain.size - 1].end
+
+  start = chain[0].start
+  var end = start, total = Phases {}
+  for index, attempt in chain {
+    invariant end == if index == 0 { start } else { chain[index - 1].end }
+    invariant total.cover(start, end)
+
+    total = total.plus(attempt.phases)
+    end = attempt.end
+  }
+
+  Wait { player, start, end, phases: total, outcome, attempts: chain }
+}
+
+// Every player's waits, in the order in which they began.
+pub fn rebuild(log: History, limits: Limits) -> List<Wait> {
+  // A wait is a success only if it ends as that very player enters a match.
+  claim every wait in result {
+    if wait.outcome is :played { log.entries_of(wait.player).has(wait.end) }
+  }
+
+  // A wait begins with a ticket that the player is on, and so never with a party's earlier ticket.
+  claim every wait in result { was_queued(log, wait.player, wait.start) }
+
+  var waits = List<Wait>()
+  for player, positions in tickets_by_player(log.tickets) {
+    var held = positions.map(position => log.tickets[position])
+    held.sort_by(ticket => queue_order(ticket))
+    waits.append(follow(player, held, log.entries_of(player), log.end, limits))
+  }
+
+  waits.sort_by(wait => (wait.start, wait.player[..]))
+  waits
+}
+
+spec fn was_queued(log: History, player: Str, at: Moment) -> Bool {
+  any ticket in log.tickets { ticket.players.has(player) and ticket.queued_at == at }
+}
+
+// The positions of each player's tickets.
+fn tickets_by_player(all: [Ticket]) -> Map<Text, List<Int>> {
+  claim every player, positions in result {
+    every position in positions {
+      0 <= position < all.size and all[position].players.has(player)
+    }
+  }
+
+  var by_player = Map<Text, List<Int>>()
+  for position, ticket in all {
+    for player in ticket.players { by_player.get_or_insert(player, []).push(position) }
+  }
+
+  by_player
+}
+
+// Of tickets that were queued at the same instant, the one that lasted longest is the latest.
+fn queue_order(ticket: Ticket) -> (Moment, Bool, Moment, Str) {
+  (ticket.queued_at, ticket.cancel is none, ticket.cancel?.at else ticket.queued_at, ticket.id)
+}
+
+// One player's waits. `held` and `entries` are that player's own, earliest first.
+fn follow(
+  player: Str,
+  held: [Ticket],
+  entries: [Moment],
+  log_end: Moment,
+  limits: Limits,
+) -> List<Wait> {
+  claim every wait in result { wait.player == player }
+  claim every wait in result {
+    if wait.outcome is :played { entries.has(wait.end) }
+  }
+
+  claim every wait in result {
+    any ticket in held { ticket.queued_at == wait.start }
+  }
+
+  // No ticket is left out, and no time is counted twice.
+  claim result.sum(wait => wait.attempts.size) == held.size
+  claim every i in 1..result.size { result[i - 1].end <= result[i].start }
+
+  var waits = List<Wait>(), chain = List<Attempt>()
+  for index, ticket in held {
+    invariant waits.sum(wait => wait.attempts.size) + chain.size == index
+    invariant chain.size <= index and has_no_gaps(chain)
+    invariant if chain.size > 0 {
+      index < held.size
+        and chain[0].start == held[index - chain.size].queued_at
+        and chain[chain.size - 1].end == held[index].queued_at
+    }
+
+    invariant if waits.size > 0 and index < held.size {
+      waits[waits.size - 1].end <= held[index - chain.size].queued_at
+    }
+
+    next = what_follows(ticket.queued_at, held.get(index + 1)?.queued_at, entries, log_end)
+    attempt = Attempt(ticket, next, limits)
+    ending = attempt.ending
+    chain.push(attempt)
+    if ending is :over(outcome) { waits.push(Wait(player, replace(edit chain, []), outcome)) }
+  }
+
+  waits
+}
+
+// An entry belongs to the player's latest ticket, even one that was queued at the same instant.
+fn what_follows(
+  queued_at: Moment,
+  requeued_at: Moment?,
+  entries: [Moment],
+  log_end: Moment,
+) -> Next {
+  entered_at = entries.get(entries.partition_point(at => at < queued_at))
+  match (entered_at, requeued_at) {
+    (some(at), some(requeued)) if at < requeued => Next { kind: :entry, at }
+    (some(at), none) => Next { kind: :entry, at }
+    (_, some(at)) => Next { kind: :ticket, at }
+    (none, none) => Next { kind: :end_of_log, at: log_end }
+  }
+}

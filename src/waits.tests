@@ -1,0 +1,98 @@
+import ./events { Event }
+import ./fixtures { canceled, confirmed, entered, history_of, limits, matched, queued }
+
+fn outline(log: [Event]) -> List<Text> {
+  rebuild(history_of(log), limits).map(wait => {
+    "{wait.player} {wait.start.seconds()}-{wait.end.seconds()} {wait.outcome.name}"
+  })
+}
+
+test "one wait runs through a declined match, a party change and a failed server" {
+  log = history_of([
+    queued(0, "a", "ann"),
+    matched(30, "a"),
+    canceled(40, "a", "match_declined"),
+    queued(41, "b", "ann"),
+    canceled(60, "b", "party_changed"),
+    queued(62, "c", "ann bob"),
+    matched(90, "c"),
+    confirmed(95, "c"),
+    canceled(155, "c", "server_failed"),
+    queued(155, "d", "ann bob"),
+    matched(185, "d"),
+    confirmed(190, "d"),
+    entered(210, "ann"),
+    entered(215, "bob"),
+  ])
+
+  [ann, bob] = rebuild(log, limits) else panic("each player has one wait")
+  expect ann.outcome == :played and ann.length() == 210s and ann.restarts() == 3
+  expect ann.phases == Phases { searching: 110s, confirming: 20s, startup: 80s }
+  expect ann.attempts.map(attempt => attempt.ending) == [
+    :restarted("match_declined"),
+    :restarted("party_changed"),
+    :restarted("server_failed"),
+    :over(:played),
+  ]
+
+  // Bob has none of the time or the restarts from before he joined.
+  expect bob.outcome == :played and bob.length() == 153s and bob.restarts() == 1
+  expect bob.phases == Phases { searching: 58s, confirming: 10s, startup: 85s }
+}
+
+test "players keep their own clocks as parties merge and split" {
+  expect outline([
+    queued(0, "a", "ann"),
+    queued(50, "b", "bob"),
+    queued(60, "both", "ann bob"),
+    queued(90, "alone", "bob", region: "us"),
+    canceled(90, "both", "party_changed"),
+    entered(300, "bob"),
+  ]) == ["ann 0-90 gave_up", "bob 50-300 played"]
+}
+
+test "a friend's entry isn't mine" {
+  expect outline([
+    queued(0, "a", "ann bob"),
+    confirmed(10, "a"),
+    entered(20, "ann"),
+    canceled(70, "a", "connect_failed"),
+    queued(500, "b", "cy"),
+  ]) == ["ann 0-20 played", "bob 0-70 gave_up", "cy 500-500 unfinished"]
+}
+
+test "playing ends a wait, however soon the next ticket comes" {
+  expect outline([
+    queued(0, "a", "ann"),
+    entered(30, "ann"),
+    queued(21, "b", "ann"),
+    entered(20, "ann"),
+  ]) == ["ann 0-20 played", "ann 21-30 played"]
+}
+
+test "an entry with no wait before it, such as a reconnect, changes nothing" {
+  expect outline([entered(1, "ann"), queued(5, "a", "ann"), entered(20, "ann"), entered(40, "ann")])
+    == ["ann 5-20 played"]
+}
+
+test "things that happen at the same instant" {
+  expect outline([entered(5, "ann"), queued(5, "a", "ann")]) == ["ann 5-5 played"]
+  (brief, lasting) = each(("a", "b"), ("b", "a"))
+  expect outline([
+    queued(0, lasting, "ann"),
+    queued(0, brief, "ann"),
+    canceled(0, brief, "party_changed"),
+    entered(600, "ann"),
+  ]) == ["ann 0-600 played"]
+}
+
+test "an empty log, and one that spans thousands of years" {
+  expect outline([]).is_empty()
+  far = 253_000_000_000
+  expect outline([
+    queued(0, "a", "ann"),
+    matched(far, "a"),
+    entered(far, "ann"),
+    queued(9, "b", "bob"),
+  ]) == ["ann 0-{far} played", "bob 9-9 lost"]
+}
