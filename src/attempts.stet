@@ -65,6 +65,10 @@ pub fn Attempt.new(ticket: Ticket, next: Next, limits: Limits) -> Attempt {
   }
 }
 
+pub fn Attempt.restart_cause(self) -> Str? {
+  if @ending is :restarted(cause) { cause } else { none }
+}
+
 fn conclude(ticket: Ticket, next: Next, limits: Limits) -> (Moment, Ending) {
   if ticket.cancel is some(cancel) {
     if next.at - cancel.at > limits.give_up_after { return (cancel.at, :over(:gave_up)) }
@@ -74,7 +78,7 @@ fn conclude(ticket: Ticket, next: Next, limits: Limits) -> (Moment, Ending) {
   }
 
   match next.kind {
-    :ticket => (next.at, :restarted(restart_cause(ticket, next.at, limits)))
+    :ticket => (next.at, :restarted(explain_restart(ticket, next.at, limits)))
     :entry => (next.at, :over(:played))
     :end_of_log => (ticket.open_until(next.at), :over(:unfinished))
   }
@@ -82,7 +86,7 @@ fn conclude(ticket: Ticket, next: Next, limits: Limits) -> (Moment, Ending) {
 
 // A cancel may be logged a little after the ticket that replaces it. One that comes much later is
 // about those who stayed on the ticket, and doesn't say why this player left.
-fn restart_cause(ticket: Ticket, restarted_at: Moment, limits: Limits) -> Text {
+fn explain_restart(ticket: Ticket, restarted_at: Moment, limits: Limits) -> Text {
   if ticket.cancel is some(cancel) and cancel.at - restarted_at <= limits.give_up_after {
     cancel.reason
   } else {

@@ -1,0 +1,127 @@
+// Compares the rebuilt waits with a stopwatch that follows each player one second at a time.
+import ./attempts { Limits }
+import ./events { Event }
+import ./fixtures { canceled, confirmed, entered, history_of, matched, queued }
+import ./waits { Wait }
+
+// There are few players and few seconds, so that parties overlap and events coincide.
+type Player = ann | bob | cy
+type Reason = party_changed | server_failed
+type Second = Int where 0 <= it <= 15
+type Delay = Int where 0 <= it <= 5
+
+data Plan {
+  leader: Player,
+  friend: Player,
+  queued: Second,
+  to_match: Delay?,
+  to_confirm: Delay?,
+  to_cancel: Second?,
+  reason: Reason,
+}
+
+data World { plans: List<Plan>, entries: List<(Player, Second)>, give_up: Delay, lost: Second }
+
+fn Plan.matched(self) -> Int? { @queued + (try @to_match) }
+fn Plan.confirmed(self) -> Int? { (@matched() else @queued) + (try @to_confirm) }
+fn Plan.canceled(self) -> Int? { @queued + (try @to_cancel) }
+
+fn World.log(self) -> List<Event> {
+  var log = @entries.map(((player, second)) => entered(second, player.name))
+  for index, plan in @plans {
+    id = index.zero_pad(5)
+    party = Set.of([plan.leader, plan.friend]).map(player => player.name).join(" ")
+    log.push(queued(plan.queued, id, party))
+    if plan.matched() is some(second) { log.push(matched(second, id)) }
+    if plan.confirmed() is some(second) { log.push(confirmed(second, id)) }
+    if plan.canceled() is some(second) { log.push(canceled(second, id, plan.reason.name)) }
+  }
+
+  log
+}
+
+// `seconds` has a letter for the phase of each second so far.
+data Stopwatch { start: Int, ticket: Plan, seconds: Text = "", causes: List<Text> = [] }
+
+fn has_come(event: Int?, now: Int) -> Bool { event is some(second) and second <= now }
+
+fn Stopwatch.tick(edit self, now: Int) {
+  @seconds.add(
+    if has_come(@ticket.canceled(), now) {
+      "s"
+    } else if has_come(@ticket.confirmed(), now) {
+      "u"
+    } else if has_come(@ticket.matched(), now) {
+      "c"
+    } else {
+      "s"
+    }
+  )
+}
+
+fn Stopwatch.reading(self, end: Int, outcome: Str) -> Text {
+  counted = @seconds[..end - @start]
+  "{@start}-{end} {outcome} {counted.count("s")}+{counted.count("c")}+{counted.count("u")} {@causes}"
+}
+
+fn World.expected(self, player: Player, log_end: Int) -> List<Text> {
+  var readings = List<Text>(), running: Stopwatch? = none
+  for now in 0..=log_end {
+    if running is some(watch) {
+      heard = watch.ticket.confirmed() else watch.ticket.matched() else watch.ticket.queued
+      if watch.ticket.canceled() is some(second) and now > second + @give_up {
+        readings.push(watch.reading(second, "gave_up"))
+        running = none
+      } else if watch.ticket.canceled() is none and now > heard + @lost {
+        readings.push(watch.reading(heard, "lost"))
+        running = none
+      }
+    }
+
+    joined = @plans.filter(plan => plan.queued == now and [plan.leader, plan.friend].has(player))
+    for plan in joined.sorted_by(each => each.canceled() else 1000) {
+      if edit running is some(watch) {
+        is_explained = has_come(watch.ticket.canceled(), now + @give_up)
+        watch.causes.push(if is_explained { watch.ticket.reason.name } else { "unexplained" })
+        watch.ticket = plan
+      } else {
+        running = Stopwatch { start: now, ticket: plan }
+      }
+    }
+
+    edit watch = running else continue
+    if @entries.any(((who, second)) => who == player and second == now) {
+      readings.push(watch.reading(now, "played"))
+      running = none
+    } else if now == log_end {
+      readings.push(watch.reading(min(watch.ticket.canceled() else now, now), "unfinished"))
+    } else {
+      watch.tick(now)
+    }
+  }
+
+  readings
+}
+
+fn reading_of(wait: Wait) -> Text {
+  phases = wait.phases
+  causes = wait.attempts.filter_map(attempt => attempt.restart_cause())
+  "{wait.start.seconds()}-{wait.end.seconds()} {wait.outcome.name} "
+    + "{phases.searching.seconds()}+{phases.confirming.seconds()}+{phases.startup.seconds()} {causes}"
+}
+
+test "the waits match a stopwatch, whatever the order of the log" (
+  world: World,
+  is_reversed: Bool,
+) {
+  var log = world.log()
+  if is_reversed { log.reverse() }
+  log_end = log.map(event => event.at().seconds()).max() else 0
+  limits = Limits { give_up_after: world.give_up * 1s, lost_after: world.lost * 1s }
+  rebuilt = waits.rebuild(history_of(log), limits)
+  expect rebuilt.map(wait => wait.start).is_sorted()
+  for player in Player.all {
+    expect rebuilt.filter(wait => wait.player == player.name).map(reading_of)
+      == world.expected(player, log_end)
+  }
+}
