@@ -1,4 +1,5 @@
 // How a stretch of waiting divides into searching, confirming and server startup.
+import ./durations
 import ./tickets { Ticket }
 
 pub data Phases { searching: Duration = 0s, confirming: Duration = 0s, startup: Duration = 0s }
@@ -12,12 +13,30 @@ pub spec fn Phases.cover(self, start: Moment, end: Moment) -> Bool {
       == end.micros() - start.micros()
 }
 
+pub fn Phases.total(self) -> Duration { @searching + @confirming + @startup }
+
 pub fn Phases.plus(self, other: Phases) -> Phases {
   Phases {
     searching: @searching + other.searching,
     confirming: @confirming + other.confirming,
     startup: @startup + other.startup,
   }
+}
+
+// Rounding where each phase ends, and not its length, keeps the parts adding up to the whole.
+fn ending_at(searched: Duration, confirmed: Duration, started: Duration) -> Phases {
+  Phases { searching: searched, confirming: confirmed - searched, startup: started - confirmed }
+}
+
+// The phases of the mean wait, which is rounded down to the millisecond.
+pub fn mean(all: [Phases]) -> Phases {
+  require all.size > 0
+
+  ending_at(
+    durations.mean(all.map(each => each.searching)),
+    durations.mean(all.map(each => each.searching + each.confirming)),
+    durations.mean(all.map(each => each.total())),
+  )
 }
 
 // Divides the time from when a ticket was queued until `end`. Any time after its cancel is

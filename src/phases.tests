@@ -20,3 +20,8 @@ test "the time after a cancel is searching" {
 test "a game with no step to accept a match goes from searching to startup" {
   expect divide(ticket(confirmed: 40), at(65)) == Phases { searching: 40s, startup: 25s }
 }
+
+test "mean phases add up to the mean wait, even where each alone would round down" {
+  thirds = [Phases { searching: 1ms }, Phases { confirming: 1ms }, Phases { startup: 1ms }]
+  expect mean(thirds).total() == 1ms
+}

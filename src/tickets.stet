@@ -32,3 +32,6 @@ pub fn is_in_order(
 
 // When the ticket was canceled, or `limit` if it was still open then.
 pub fn Ticket.open_until(self, limit: Moment) -> Moment { min(@cancel?.at else limit, limit) }
+
+// How long the ticket took to find a match, if it found one.
+pub fn Ticket.search_time(self) -> Duration? { (try (@matched_at else @confirmed_at)) - @queued_at }

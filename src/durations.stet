@@ -1,0 +1,25 @@
+// Statistics on lengths of time.
+
+// The mean, rounded down to the millisecond.
+pub fn mean(lengths: [Duration]) -> Duration {
+  require lengths.size > 0
+
+  // A sum of Durations would silently stop at 36,000 years.
+  total_ms = lengths.sum(length => i128(length.ms()))
+  Duration.from_ms(Int(total_ms / lengths.size))
+}
+
+expect mean([1s, 2s, 2s]) == 1666ms
+expect mean(List.filled(10, 80_000_000h)) == 80_000_000h
+
+// The shortest of the lengths that at least `percent` of them don't exceed. It's never an average,
+// so it's always a time that somebody really waited.
+pub fn percentile(sorted: [Duration], percent: Int) -> Duration {
+  require sorted.size > 0 and sorted.is_sorted() and 1 <= percent <= 100
+
+  sorted[(sorted.size * percent).ceil_div(100) - 1]
+}
+
+expect percentile([7s], 50) == 7s and percentile([1s, 9s], 50) == 1s
+expect percentile(List.filled_by(10, index => (index + 1) * 1s), 90) == 9s
+expect percentile(List.filled_by(11, index => (index + 1) * 1s), 90) == 10s

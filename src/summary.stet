@@ -1,0 +1,110 @@
+// Sums up waits by region and party size.
+import ./attempts { Outcome }
+import ./durations
+import ./history { History }
+import ./phases { Phases }
+import ./tickets { Ticket }
+import ./waits { Wait }
+
+// Describes some waits that had the same outcome.
+pub data Figures {
+  waits: Int,
+  restarts: Int,
+  median: Duration,
+  p90: Duration,
+  longest: Duration,
+  mean: Phases,
+}
+
+// `mean_cost` is the time from the ticket that was abandoned to the one that replaced it.
+pub data Cause { name: Text, restarts: Int, mean_cost: Duration }
+
+// Unfinished and lost waits are only counted, since their lengths aren't known.
+pub data Tally {
+  waits: Int,
+  played: Figures?,
+  gave_up: Figures?,
+  unfinished: Int,
+  lost: Int,
+  causes: List<Cause>,
+}
+
+pub data Group { region: Text, party_size: Int, tally: Tally }
+
+pub data Summary {
+  overall: Tally,
+  groups: List<Group>,
+  median_ticket_search: Duration?,  // what a per-ticket dashboard shows
+  tickets_never_queued: Int,
+  entries_without_wait: Int,
+}
+
+pub fn summarize(log: History, all: [Wait]) -> Summary {
+  var everyone = List<read Wait>(), by_group = Map<(Text, Int), List<read Wait>>()
+  for wait in all {
+    last = wait.last_attempt()
+    by_group.get_or_insert((last.region, last.party_size), []).push(wait)
+    everyone.push(wait)
+  }
+
+  var groups = List<Group>()
+  for (region, party_size), members in by_group {
+    groups.push(Group { region, party_size, tally: tally(members) })
+  }
+
+  groups.sort_by(group => (group.region[..], group.party_size))
+  entries = log.entries.map((_, times) => times.size).sum()
+  Summary {
+    overall: tally(everyone),
+    groups,
+    median_ticket_search: median_search(log.tickets),
+    tickets_never_queued: log.tickets_never_queued,
+    entries_without_wait: entries - all.count(wait => wait.outcome is :played),
+  }
+}
+
+fn tally(members: [read Wait]) -> Tally {
+  Tally {
+    waits: members.size,
+    played: figures(members, :played),
+    gave_up: figures(members, :gave_up),
+    unfinished: members.count(wait => wait.outcome is :unfinished),
+    lost: members.count(wait => wait.outcome is :lost),
+    causes: causes(members),
+  }
+}
+
+fn figures(members: [read Wait], outcome: Outcome) -> Figures? {
+  chosen = members.filter(wait => wait.outcome == outcome)
+  if chosen.is_empty() { return none }
+  lengths = chosen.map(wait => wait.length()).sorted()
+  Figures {
+    waits: chosen.size,
+    restarts: chosen.sum(wait => wait.restarts()),
+    median: durations.percentile(lengths, 50),
+    p90: durations.percentile(lengths, 90),
+    longest: durations.percentile(lengths, 100),
+    mean: phases.mean(chosen.map(wait => wait.phases)),
+  }
+}
+
+// The causes of restarts, commonest first.
+fn causes(members: [read Wait]) -> List<Cause> {
+  var costs_by_cause = Map<Text, List<Duration>>()
+  for wait in members {
+    for attempt in wait.attempts {
+      name = attempt.restart_cause() else continue
+      costs_by_cause.get_or_insert(name, []).push(attempt.phases.total())
+    }
+  }
+
+  costs_by_cause
+    .map((name, costs) => Cause { name, restarts: costs.size, mean_cost: durations.mean(costs) })
+    .sorted_by(cause => (-cause.restarts, cause.name[..]))
+}
+
+// Counts each ticket that found a match once, whatever happened next.
+fn median_search(all: [Ticket]) -> Duration? {
+  searches = all.filter_map(ticket => ticket.search_time()).sorted()
+  if searches.is_empty() { none } else { durations.percentile(searches, 50) }
+}
