@@ -1,4 +1,4 @@
-// Statistics on lengths of time.
+// Statistics on lengths of time, and how to show them.
 
 // The mean, rounded down to the millisecond.
 pub fn mean(lengths: [Duration]) -> Duration {
@@ -23,3 +23,21 @@ pub fn percentile(sorted: [Duration], percent: Int) -> Duration {
 expect percentile([7s], 50) == 7s and percentile([1s, 9s], 50) == 1s
 expect percentile(List.filled_by(10, index => (index + 1) * 1s), 90) == 9s
 expect percentile(List.filled_by(11, index => (index + 1) * 1s), 90) == 10s
+
+pub fn to_nearest_second(length: Duration) -> Duration { (length + 500ms).round_down(1s) }
+
+expect to_nearest_second(1499ms) == 1s and to_nearest_second(1500ms) == 2s
+
+// Writes minutes and seconds as a stopwatch does, with hours and milliseconds if there are any.
+pub fn clock(length: Duration) -> Text {
+  require length >= 0s
+
+  seconds = length.seconds()
+  minutes = seconds / 60
+  start = if minutes < 60 { "{minutes}" } else { "{minutes / 60}:{(minutes % 60).zero_pad(2)}" }
+  fraction = if length.ms() % 1000 == 0 { "" } else { ".{(length.ms() % 1000).zero_pad(3)}" }
+  "{start}:{(seconds % 60).zero_pad(2)}{fraction}"
+}
+
+expect clock(0s) == "0:00" and clock(3599s) == "59:59" and clock(1h) == "1:00:00"
+expect clock(61_050ms) == "1:01.050"

@@ -39,6 +39,14 @@ pub fn mean(all: [Phases]) -> Phases {
   )
 }
 
+pub fn Phases.to_nearest_second(self) -> Phases {
+  ending_at(
+    durations.to_nearest_second(@searching),
+    durations.to_nearest_second(@searching + @confirming),
+    durations.to_nearest_second(@total()),
+  )
+}
+
 // Divides the time from when a ticket was queued until `end`. Any time after its cancel is
 // searching, since the player has no match then.
 pub fn divide(ticket: Ticket, end: Moment) -> Phases {

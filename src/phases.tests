@@ -25,3 +25,17 @@ test "mean phases add up to the mean wait, even where each alone would round dow
   thirds = [Phases { searching: 1ms }, Phases { confirming: 1ms }, Phases { startup: 1ms }]
   expect mean(thirds).total() == 1ms
 }
+
+test "rounded phases add up to the rounded whole" (searching: u16, confirming: u16, startup: u16) {
+  exact = Phases {
+    searching: searching * 1ms,
+    confirming: confirming * 1ms,
+    startup: startup * 1ms,
+  }
+
+  rounded = exact.to_nearest_second()
+  expect rounded.total() == (exact.total().ms() + 500) / 1000 * 1s
+  expect (rounded.searching - exact.searching).abs() < 1s
+  expect (rounded.confirming - exact.confirming).abs() < 1s
+  expect (rounded.startup - exact.startup).abs() < 1s
+}

@@ -1,0 +1,102 @@
+// Writes the results for a person to read.
+import unicode { Align }
+import ./durations { clock }
+import ./phases { Phases }
+import ./summary { Figures, Summary, Tally }
+
+const phase_headings: List<Text> = ["Searching", "Confirming", "Startup"]
+
+const figure_headings: List<Text> =
+  ["Waits", "Restarts", "Median", "P90", "Longest", "Mean"] + phase_headings
+
+pub fn of_summary(totals: Summary) -> Text {
+  sections = [
+    headline(totals),
+    by_group(
+      "Waits that ended in a match",
+      totals,
+      [],
+      figure_headings,
+      tally => figure_rows(tally.played),
+    ),
+    by_group(
+      "Waits that ended in giving up",
+      totals,
+      [],
+      figure_headings,
+      tally => figure_rows(tally.gave_up),
+    ),
+    by_group("Causes of restarts", totals, ["Cause"], ["Restarts", "Mean cost"], cause_rows),
+    omissions(totals),
+  ]
+
+  sections.filter(section => not section.is_empty()).join("\n")
+}
+
+fn headline(totals: Summary) -> Text {
+  all = totals.overall
+  var text = "Waits: {all.waits} ({all.played?.waits else 0} played, "
+    + "{all.gave_up?.waits else 0} gave up, {all.unfinished} unfinished, {all.lost} lost)\n"
+  if totals.median_ticket_search is some(search) {
+    text.add("Median search per ticket:  {rounded_clock(search)}\n")
+  }
+
+  if all.played is some(played) {
+    text.add("Median whole wait to play: {rounded_clock(played.median)}\n")
+  }
+
+  text
+}
+
+// A table with each group's rows and then everyone's, or nothing if there are no rows. `labels` and
+// `numbers` are the headings of the columns that `rows_of` fills.
+fn by_group(
+  title: Str,
+  totals: Summary,
+  labels: List<Text>,
+  numbers: List<Text>,
+  rows_of: fn(Tally) -> List<List<Text>>,
+) -> Text {
+  var rows: List<List<Text>> = [["Region", "Party"] + labels + numbers]
+  for group in totals.groups {
+    for cells in rows_of(group.tally) { rows.push([group.region, "{group.party_size}"] + cells) }
+  }
+
+  if rows.size == 1 { return "" }
+  for cells in rows_of(totals.overall) { rows.push(["(all)", ""] + cells) }
+  alignments =
+    [Align.left, Align.right] + labels.map(_ => Align.left) + numbers.map(_ => Align.right)
+  "{title}\n{unicode.format_table(rows, alignments)}"
+}
+
+fn figure_rows(found: Figures?) -> List<List<Text>> {
+  figures = found else return []
+  counts: List<Text> = ["{figures.waits}", "{figures.restarts}"]
+  lengths = [figures.median, figures.p90, figures.longest].map(rounded_clock)
+  [counts + lengths + whole_and_parts(figures.mean.to_nearest_second())]
+}
+
+fn cause_rows(tally: Tally) -> List<List<Text>> {
+  tally.causes.map(cause => [cause.name, "{cause.restarts}", rounded_clock(cause.mean_cost)])
+}
+
+fn omissions(totals: Summary) -> Text {
+  var text = ""
+  if totals.tickets_never_queued > 0 {
+    count = totals.tickets_never_queued.with_noun("ticket", "tickets")
+    text.add("Left out: {count} with no queued event\n")
+  }
+
+  if totals.entries_without_wait > 0 {
+    count = totals.entries_without_wait.with_noun("match entry", "match entries")
+    text.add("Left out: {count} with no wait in progress\n")
+  }
+
+  text
+}
+
+fn whole_and_parts(parts: Phases) -> List<Text> {
+  [parts.total(), parts.searching, parts.confirming, parts.startup].map(length => clock(length))
+}
+
+fn rounded_clock(length: Duration) -> Text { clock(durations.to_nearest_second(length)) }

@@ -1,0 +1,46 @@
+import ./events { Event }
+import ./fixtures { canceled, confirmed, entered, history_of, limits, matched, queued }
+import ./waits
+
+fn report(lines: [Event]) -> Text {
+  log = history_of(lines)
+  of_summary(summary.summarize(log, waits.rebuild(log, limits)))
+}
+
+test "a report has only the sections that have something to say" {
+  expect report([]) == "Waits: 0 (0 played, 0 gave up, 0 unfinished, 0 lost)\n"
+  expect report([
+    matched(0, "old"),
+    entered(1, "bob"),
+    queued(0, "a", "ann"),
+    canceled(100, "a", "party_changed"),
+    queued(110, "b", "ann"),
+    matched(140, "b"),
+    confirmed(145, "b"),
+    entered(160, "ann"),
+    queued(160, "c", "cy dee"),
+  ]) == """
+    Waits: 3 (1 played, 0 gave up, 2 unfinished, 0 lost)
+    Median search per ticket:  0:30
+    Median whole wait to play: 2:40
+
+    Waits that ended in a match
+    Region  Party  Waits  Restarts  Median   P90  Longest  Mean  Searching  Confirming  Startup
+    eu          1      1         1    2:40  2:40     2:40  2:40       2:20        0:05     0:15
+    (all)              1         1    2:40  2:40     2:40  2:40       2:20        0:05     0:15
+
+    Causes of restarts
+    Region  Party  Cause          Restarts  Mean cost
+    eu          1  party_changed         1       1:50
+    (all)          party_changed         1       1:50
+
+    Left out: 1 ticket with no queued event
+    Left out: 1 match entry with no wait in progress
+
+    """
+}
+
+test "a name from the log can't send codes to the terminal" {
+  text = report([queued(0, "a", "ann", region: "\u{1b}[2J"), entered(5, "ann")])
+  expect text.contains("[2J") and not text.contains("\u{1b}")
+}
