@@ -15,12 +15,14 @@ import ./waits
 // Rebuilds players' whole matchmaking waits from logs in JSON Lines, or from standard input.
 data Options {
   files: List<cli.FileOrDash>,
+  list: Bool = false,         // list each wait and its tickets, in place of the summary
+  players: List<Text> = [],   // list only this player's waits
   give_up_after: Limit = 2m,  // a player with no new ticket this long after a cancel gave up
   lost_after: Limit = 30m,    // a ticket that's never canceled is lost after this much silence
   skip_invalid: Bool,         // warn about each invalid line, and carry on without it
 }
 
-Options is cli.Cli { files as "FILE" }
+Options is cli.Cli { files as "FILE", players as "--player NAME" }
 
 type InvalidLine { message: Text }
 
@@ -58,7 +60,13 @@ fn read_history(options: Options) -> History {
 
 fn report(log: History, options: Options) -> Text {
   limits = Limits { give_up_after: options.give_up_after, lost_after: options.lost_after }
-  text_report.of_summary(summary.summarize(log, waits.rebuild(log, limits)))
+  var all = waits.rebuild(log, limits)
+  if not options.players.is_empty() { all.retain(wait => options.players.has(wait.player)) }
+  if options.list or not options.players.is_empty() {
+    text_report.of_waits(all)
+  } else {
+    text_report.of_summary(summary.summarize(log, all))
+  }
 }
 
 fn main() -> u8 {

@@ -25,6 +25,22 @@ test "logs may be split by service, and may overlap" with scenarios {
   })
 }
 
+test "one player's waits are listed ticket by ticket" with scenarios {
+  with_tool(() => {
+    expect run_command("evening --player bob").stdout == """
+      Player / ticket  Began                     Region   Party  Wait  Searching  Confirming  Startup  Ending
+      bob              2027-01-05T20:02:30.000Z                  7:34       1:32        0:28     5:34  played
+        t6             2027-01-05T20:02:30.000Z  eu-west      2  3:41       0:31        0:10     3:00  restart: server_failed
+        t7             2027-01-05T20:06:11.000Z  eu-west      2  2:37       0:29        0:08     2:00  restart: server_failed
+        t8             2027-01-05T20:08:48.000Z  eu-west      2  1:16       0:32        0:10     0:34
+
+      """
+    expect run_command("evening --player nobody").stdout == "No waits\n"
+    expect run_command("evening --list")
+      == run_command("evening --player ann --player bob --player cy --player dee")
+  })
+}
+
 test "the limits decide where waits end" with scenarios {
   with_tool(() => {
     expect run_command("evening --give-up-after 5s").stdout.lines()[0]

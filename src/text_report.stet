@@ -1,8 +1,10 @@
 // Writes the results for a person to read.
 import unicode { Align }
+import ./attempts { Attempt }
 import ./durations { clock }
 import ./phases { Phases }
 import ./summary { Figures, Summary, Tally }
+import ./waits { Wait }
 
 const phase_headings: List<Text> = ["Searching", "Confirming", "Startup"]
 
@@ -93,6 +95,33 @@ fn omissions(totals: Summary) -> Text {
   }
 
   text
+}
+
+// A row for each wait, followed by a row for each of its tickets.
+pub fn of_waits(all: [Wait]) -> Text {
+  if all.is_empty() { return "No waits\n" }
+  labels: List<Text> = ["Player / ticket", "Began", "Region"]
+  numbers: List<Text> = ["Party", "Wait"] + phase_headings
+  var rows: List<List<Text>> = [labels + numbers + ["Ending"]]
+  for wait in all {
+    player: List<Text> = [wait.player, "{wait.start}", "", ""]
+    rows.push(player + whole_and_parts(wait.phases) + [wait.outcome.name])
+    for attempt in wait.attempts {
+      ticket: List<Text> = [
+        "  {attempt.ticket}",
+        "{attempt.start}",
+        attempt.region,
+        "{attempt.party_size}",
+      ]
+      rows.push(ticket + whole_and_parts(attempt.phases) + [restart_note(attempt)])
+    }
+  }
+
+  unicode.format_table(rows, labels.map(_ => Align.left) + numbers.map(_ => Align.right))
+}
+
+fn restart_note(attempt: Attempt) -> Text {
+  if attempt.restart_cause() is some(cause) { "restart: {cause}" } else { "" }
 }
 
 fn whole_and_parts(parts: Phases) -> List<Text> {
