@@ -8,6 +8,7 @@ import system
 import ./attempts { Limit, Limits }
 import ./events
 import ./history { Conflict, History }
+import ./json_report
 import ./summary
 import ./text_report
 import ./waits
@@ -17,12 +18,15 @@ data Options {
   files: List<cli.FileOrDash>,
   list: Bool = false,         // list each wait and its tickets, in place of the summary
   players: List<Text> = [],   // list only this player's waits
+  as_json: Bool = false,      // write JSON, with times in milliseconds
   give_up_after: Limit = 2m,  // a player with no new ticket this long after a cancel gave up
   lost_after: Limit = 30m,    // a ticket that's never canceled is lost after this much silence
   skip_invalid: Bool,         // warn about each invalid line, and carry on without it
 }
 
-Options is cli.Cli { files as "FILE", players as "--player NAME" }
+Options is cli.Cli {
+  files as "FILE", players as "--player NAME", as_json as "--json"
+}
 
 type InvalidLine { message: Text }
 
@@ -63,9 +67,10 @@ fn report(log: History, options: Options) -> Text {
   var all = waits.rebuild(log, limits)
   if not options.players.is_empty() { all.retain(wait => options.players.has(wait.player)) }
   if options.list or not options.players.is_empty() {
-    text_report.of_waits(all)
+    if options.as_json { json_report.of_waits(all) } else { text_report.of_waits(all) }
   } else {
-    text_report.of_summary(summary.summarize(log, all))
+    totals = summary.summarize(log, all)
+    if options.as_json { json_report.of_summary(totals) } else { text_report.of_summary(totals) }
   }
 }
 

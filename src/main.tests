@@ -3,6 +3,7 @@ import server/scenarios { CommandResult, run_command, start_command, write_file 
 
 const evening: Str = embed "../sample/evening.jsonl"
 const evening_report: Str = embed "../test/evening.out"
+const evening_json: Str = embed "../test/evening.json"
 
 fn with_tool(scene: fn()) {
   scenarios.run(main, autostart: false, files: [("evening", evening)], scene)
@@ -38,6 +39,37 @@ test "one player's waits are listed ticket by ticket" with scenarios {
     expect run_command("evening --player nobody").stdout == "No waits\n"
     expect run_command("evening --list")
       == run_command("evening --player ann --player bob --player cy --player dee")
+  })
+}
+
+test "the summary as JSON" with scenarios {
+  with_tool(() => {
+    expect run_command("evening --json") == CommandResult { stdout: evening_json }
+  })
+}
+
+test "a wait as JSON, in milliseconds that add up though the log is finer" with scenarios {
+  input = [
+    `{"at":"2027-01-05T20:00:00.0009Z","event":"queued","ticket":"a","region":"eu","players":["x"]}`,
+    `{"at":"2027-01-05T20:00:00.0015Z","event":"matched","ticket":"a"}`,
+    `{"at":"2027-01-05T20:00:00.0031Z","event":"confirmed","ticket":"a"}`,
+    `{"at":"2027-01-05T20:00:00.0070Z","event":"canceled","ticket":"a","reason":"crash"}`,
+    `{"at":"2027-01-05T20:00:00.0079Z","event":"queued","ticket":"b","region":"us","players":["x"]}`,
+    `{"at":"2027-01-05T20:00:00.0150Z","event":"entered","player":"x"}`,
+  ].join("\n")
+
+  with_tool(() => {
+    expect run_command("--list --json", input: input).stdout
+      == `{"player":"x","outcome":"played",`
+        + `"start":"2027-01-05T20:00:00.000Z","end":"2027-01-05T20:00:00.015Z",`
+        + `"time":{"total_ms":15,"searching_ms":9,"confirming_ms":2,"startup_ms":4},"tickets":[`
+        + `{"ticket":"a","region":"eu","party_size":1,"start":"2027-01-05T20:00:00.000Z",`
+        + `"time":{"total_ms":7,"searching_ms":1,"confirming_ms":2,"startup_ms":4},`
+        + `"restart_cause":"crash"},`
+        + `{"ticket":"b","region":"us","party_size":1,"start":"2027-01-05T20:00:00.007Z",`
+        + `"time":{"total_ms":8,"searching_ms":8,"confirming_ms":0,"startup_ms":0},`
+        + `"restart_cause":null}]}`
+        + "\n"
   })
 }
 
