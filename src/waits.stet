@@ -54,7 +54,9 @@ pub fn rebuild(log: History, limits: Limits) -> List<Wait> {
 
   var waits = List<Wait>()
   for player, positions in tickets_by_player(log.tickets) {
-    var held = positions.map(position => log.tickets[position])
+    // The tickets are borrowed, since a copy for each member would be quadratic in a party's size.
+    var held = List<read Ticket>()
+    for position in positions { held.push(log.tickets[position]) }
     held.sort_by(ticket => queue_order(ticket))
     waits.append(follow(player, held, log.entries_of(player), log.end, limits))
   }
@@ -91,7 +93,7 @@ fn queue_order(ticket: Ticket) -> (Moment, Bool, Moment, Str) {
 // One player's waits. `held` and `entries` are that player's own, earliest first.
 fn follow(
   player: Str,
-  held: [Ticket],
+  held: [read Ticket],
   entries: [Moment],
   log_end: Moment,
   limits: Limits,

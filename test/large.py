@@ -1,0 +1,99 @@
+#!/usr/bin/env python3
+"""Runs the built program on large logs from a simulated game, whose true waits are known."""
+import collections
+import json
+import os
+import random
+import subprocess
+import sys
+import time
+
+PARTIES = int(sys.argv[1]) if len(sys.argv) > 1 else 30_000
+PHASES = ("searching", "confirming", "startup")
+DAY = 86_400
+
+
+def line(second, event, **fields):
+    at = time.strftime("%Y-%m-%dT%H:%M:%SZ", time.gmtime(second))
+    return json.dumps({"at": at, "event": event, **fields}) + "\n"
+
+
+def run(log, *options):
+    with open("log.jsonl", "w") as file:
+        file.writelines(log)
+    return subprocess.check_output([os.environ["PROGRAM"], "log.jsonl", *options], timeout=60)
+
+
+def simulate_party(name, log):
+    """Logs one party's tickets, and returns its outcome, its region and each member's phases."""
+    now, region = random.randrange(DAY), random.choice(["eu", "us", "asia"])
+    members = {f"{name}-0": collections.Counter()}
+
+    def spend(phase, most):
+        nonlocal now
+        seconds = random.randint(1, most)
+        now += seconds
+        for phases in members.values():
+            phases[phase] += seconds * 1000
+
+    while True:
+        ticket = f"t{len(log)}"
+        reason = random.choice(["party_changed", "match_declined", "server_failed", None, None])
+        log.append(line(now, "queued", ticket=ticket, region=region, players=list(members)))
+        spend("searching", 60)
+        if reason != "party_changed":
+            log.append(line(now, "matched", ticket=ticket))
+            spend("confirming", 20)
+        if reason in ("server_failed", None):
+            log.append(line(now, "confirmed", ticket=ticket))
+            spend("startup", 90)
+        if reason is None:
+            log.extend(line(now, "entered", player=player) for player in members)
+            return "played", region, members
+        log.append(line(now, "canceled", ticket=ticket, reason=reason))
+        if random.random() < 0.1:
+            return "gave_up", region, members
+        spend("searching", 10)
+        if reason == "party_changed":
+            members[f"{name}-{len(members)}"] = collections.Counter()
+
+
+def check_a_day():
+    log, truth, groups = [line(2 * DAY, "entered", player="late")], {}, {}
+    for party in range(PARTIES):
+        outcome, region, members = simulate_party(f"p{party}", log)
+        for player, phases in members.items():
+            truth[player] = (outcome, [phases[phase] for phase in PHASES])
+            groups.setdefault((region, len(members), outcome), []).append(sum(phases.values()))
+    random.shuffle(log)
+
+    for wait in map(json.loads, run(log, "--list", "--json").splitlines()):
+        phases = [wait["time"][f"{phase}_ms"] for phase in PHASES]
+        assert (wait["outcome"], phases) == truth.pop(wait["player"]), wait
+    assert not truth, f"{len(truth)} waits are missing"
+
+    for group in json.loads(run(log, "--json"))["groups"]:
+        for outcome in ("played", "gave_up"):
+            if figures := group["tally"][outcome]:
+                lengths = sorted(groups.pop((group["region"], group["party_size"], outcome)))
+                assert figures["waits"] == len(lengths), group
+                assert figures["median_ms"] == lengths[(len(lengths) - 1) // 2], group
+                assert figures["p90_ms"] == lengths[(9 * len(lengths) - 1) // 10], group
+                assert figures["longest_ms"] == lengths[-1], group
+                assert figures["mean"]["total_ms"] == sum(lengths) // len(lengths), group
+    assert not groups, f"{len(groups)} groups are missing"
+
+
+def check_extremes(size):
+    """One very long wait and one very large party would each expose work that's quadratic."""
+    log = [line(n, "queued", ticket=f"t{n}", region="eu", players=["ann"]) for n in range(size)]
+    log.append(line(size, "entered", player="ann"))
+    crowd = [f"p{n}" for n in range(size)]
+    log.append(line(size, "queued", ticket="crowd", region="eu", players=crowd))
+    overall = json.loads(run(log, "--json"))["overall"]
+    assert overall["played"]["restarts"] == size - 1 and overall["unfinished"] == size, overall
+
+
+random.seed(1)
+check_extremes(100_000)
+check_a_day()
