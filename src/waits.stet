@@ -52,12 +52,18 @@ pub fn rebuild(log: History, limits: Limits) -> List<Wait> {
   // A wait begins with a ticket that the player is on, and so never with a party's earlier ticket.
   claim every wait in result { was_queued(log, wait.player, wait.start) }
 
+  // The waits hold as many tickets as the log gave out to players.
+  claim result.sum(wait => wait.attempts.size) == log.tickets.sum(ticket => ticket.players.size)
+
   var waits = List<Wait>()
-  for player, positions in tickets_by_player(log.tickets) {
-    // The tickets are borrowed, since a copy for each member would be quadratic in a party's size.
-    var held = List<read Ticket>()
-    for position in positions { held.push(log.tickets[position]) }
-    held.sort_by(ticket => queue_order(ticket))
+  by_player = tickets_by_player(log.tickets)
+  for player, positions in by_player {
+    invariant waits.sum(wait => wait.attempts.size)
+        + _rest.entry_list().sum(entry => entry.value.size)
+      == by_player.entry_list().sum(entry => entry.value.size)
+
+    held = in_queue_order(log.tickets, positions)
+    prove every ticket in held { was_queued(log, player, ticket.queued_at) }
     waits.append(follow(player, held, log.entries_of(player), log.end, limits))
   }
 
@@ -71,6 +77,7 @@ spec fn was_queued(log: History, player: Str, at: Moment) -> Bool {
 
 // The positions of each player's tickets.
 fn tickets_by_player(all: [Ticket]) -> Map<Text, List<Int>> {
+  claim result.entry_list().sum(entry => entry.value.size) == all.sum(ticket => ticket.players.size)
   claim every player, positions in result {
     every position in positions {
       0 <= position < all.size and all[position].players.has(player)
@@ -79,10 +86,31 @@ fn tickets_by_player(all: [Ticket]) -> Map<Text, List<Int>> {
 
   var by_player = Map<Text, List<Int>>()
   for position, ticket in all {
-    for player in ticket.players { by_player.get_or_insert(player, []).push(position) }
+    invariant by_player.entry_list().sum(entry => entry.value.size)
+      == all[..position].sum(each => each.players.size)
+
+    for done, player in ticket.players {
+      invariant by_player.entry_list().sum(entry => entry.value.size)
+        == all[..position].sum(each => each.players.size) + done
+
+      by_player.get_or_insert(player, []).push(position)
+    }
   }
 
   by_player
+}
+
+// The tickets are borrowed, since a copy for each member would be quadratic in a party's size.
+fn in_queue_order(all: [Ticket], positions: [Int]) -> List<read Ticket> {
+  require every position in positions { 0 <= position < all.size }
+  claim every ticket in result {
+    any position in positions { all[position].queued_at == ticket.queued_at }
+  }
+
+  var held = List<read Ticket>()
+  for position in positions { held.push(all[position]) }
+  held.sort_by(ticket => queue_order(ticket))
+  held
 }
 
 // Of tickets that were queued at the same instant, the one that lasted longest is the latest.
