@@ -33,6 +33,8 @@ fn Wait.new(player: Str, take chain: List<Attempt>, outcome: Outcome) -> Wait {
   var end = start, total = Phases {}
   for index, attempt in chain {
     invariant end == if index == 0 { start } else { chain[index - 1].end }
+
+    // Each attempt begins where the last one ended, which is why the phases add up.
     invariant total.cover(start, end)
 
     total = total.plus(attempt.phases)
@@ -46,7 +48,9 @@ fn Wait.new(player: Str, take chain: List<Attempt>, outcome: Outcome) -> Wait {
 pub fn rebuild(log: History, limits: Limits) -> List<Wait> {
   // A wait is a success only if it ends as that very player enters a match.
   claim every wait in result {
-    if wait.outcome is :played { log.entries_of(wait.player).has(wait.end) }
+    if wait.outcome is :played {
+      log.entries.get(wait.player) is some(times) and times.has(wait.end)
+    }
   }
 
   // A wait begins with a ticket that the player is on, and so never with a party's earlier ticket.
