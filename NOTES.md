@@ -19,3 +19,23 @@ SPEC.md leaves these open. Each has the answer that the program gives today.
 4. A fresh ticket doesn't reset my clock, and each restart has one cause.
 5. None of my tickets is left out, and none of my time is counted twice.
 6. The time after I gave up isn't waiting.
+
+## Other rules
+- Times are cut to the millisecond as they're read. The text summary rounds to the second, in such a
+  way that the phases still add up to the mean. Lists are exact.
+- A median or a 90th percentile is always a time that somebody waited: the median of two is the
+  shorter.
+- A new ticket takes a player off their old one, canceled or not. The restart's cause is `unexplained`
+  if the old one is never canceled, or only more than `--give-up-after` later.
+- A restart counts once for each player who carried on. The table of causes covers waits of every
+  outcome.
+- An entry ends the player's wait in progress, even just after a cancel. One with no wait in progress,
+  such as a reconnect, is left out, and so is a ticket with no `queued` line. The summary counts both.
+- An entry at the same instant as a new ticket belongs to that ticket. Of two tickets queued at the
+  same instant, the one that's canceled first is the earlier.
+- A ticket may skip `matched` or `confirmed`, and then stays in the phase that it was in. Either one
+  after the cancel adds nothing to its phase.
+- A line is invalid if it gives a ticket a second, different version of one event, or puts one before
+  `queued`, or `confirmed` before `matched`. With `--skip-invalid`, the line that was read first wins.
+- The median search per ticket runs from `queued` to `matched`, or else to `confirmed`, and counts each
+  ticket that found a match once.
