@@ -107,6 +107,7 @@ fn tickets_by_player(all: [Ticket]) -> Map<Text, List<Int>> {
 // The tickets are borrowed, since a copy for each member would be quadratic in a party's size.
 fn in_queue_order(all: [Ticket], positions: [Int]) -> List<read Ticket> {
   require every position in positions { 0 <= position < all.size }
+  claim result.size == positions.size
   claim every ticket in result {
     any position in positions { all[position].queued_at == ticket.queued_at }
   }
