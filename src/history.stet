@@ -3,12 +3,19 @@
 import ./events { Event, Queued }
 import ./tickets { Cancel, Ticket }
 
-pub data History {
-  tickets: List<Ticket>,
-  entries: Map<Text, List<Moment>>,  // when each player entered a match, earliest first
-  end: Moment,                       // the time of the latest event
-  tickets_never_queued: Int,
+pub type History {
+  pub readonly tickets: List<Ticket>,
+  pub readonly entries: Map<Text, List<Moment>>,  // when each player entered a match
+  pub readonly end: Moment,                       // the time of the latest event
+  pub readonly tickets_never_queued: Int,
 }
+  claim @tickets.all_distinct(ticket => ticket.id)
+  claim every ticket in @tickets { ticket.players.all_distinct(player => player) }
+  claim every ticket in @tickets { ticket.queued_at <= @end }
+  claim every _, times in @entries { is_rising(times) }
+
+// Whether the times are earliest first, with no repeats.
+pub spec fn is_rising(times: [Moment]) -> Bool { times.strictly_sorted((a, b) => a < b) }
 
 pub fn History.entries_of(self, player: Str) -> [Moment] {
   from self
@@ -44,6 +51,10 @@ pub type Builder {
   entries: Map<Text, List<Moment>> = Map(),
   end: Moment? = none,
 }
+  claim every _, draft in @drafts { draft.is_in_order() }
+  claim every _, draft in @drafts {
+    if draft.queued is some(queued) { @end is some(end) and queued.at <= end }
+  }
 
 pub fn Builder.new() -> Builder { Builder {} }
 
@@ -54,12 +65,16 @@ pub fn Builder.add(edit self, event: Event) {
   // The output is in whole milliseconds. Rounding here keeps its sums exact.
   at = event.at().round_down(1ms)
   match event {
-    :queued(queued) =>
-      @update(queued.ticket, draft => set_once(edit draft.queued, Queued { ..queued, at }))
-    :matched(matched) => @update(matched.ticket, draft => set_once(edit draft.matched_at, at))
+    :queued(queued) => update(
+      edit @drafts,
+      queued.ticket,
+      draft => set_once(edit draft.queued, Queued { ..queued, at }),
+    )
+    :matched(matched) =>
+      update(edit @drafts, matched.ticket, draft => set_once(edit draft.matched_at, at))
     :confirmed(confirmed) =>
-      @update(confirmed.ticket, draft => set_once(edit draft.confirmed_at, at))
-    :canceled(canceled) => @update(canceled.ticket, draft => {
+      update(edit @drafts, confirmed.ticket, draft => set_once(edit draft.confirmed_at, at))
+    :canceled(canceled) => update(edit @drafts, canceled.ticket, draft => {
       set_once(edit draft.cancel, Cancel { at, reason: canceled.reason })
     })
     :entered(entered) => @entries.get_or_insert(entered.player, []).push(at)
@@ -69,11 +84,11 @@ pub fn Builder.add(edit self, event: Event) {
 }
 
 // Changes a copy, and keeps it only if it makes sense.
-fn Builder.update(edit self, id: Str, change: fn(edit Draft) fails Conflict) {
-  var draft = if @drafts.get(id) is some(known) { copy known } else { Draft {} }
+fn update(edit drafts: Map<Text, Draft>, id: Str, change: fn(edit Draft) fails Conflict) {
+  var draft = if drafts.get(id) is some(known) { copy known } else { Draft {} }
   change(edit draft)
   if not draft.is_in_order() { fail Conflict.out_of_order }
-  @drafts[id] = draft
+  drafts[id] = draft
 }
 
 pub fn Builder.finish(take self) -> History {
@@ -92,6 +107,8 @@ pub fn Builder.finish(take self) -> History {
   }
 
   for _, edit times in @entries {
+    invariant every player, done in @entries { _rest.has(player) or is_rising(done) }
+
     times.sort()
     times.dedup()
   }
