@@ -1,6 +1,6 @@
 // Gathers a log's events into tickets and entries. The events may come in any order, so the logs of
 // several services need no merging.
-import ./events { Event, Queued }
+import ./events { Canceled, Entered, Event, Progress, Queued }
 import ./tickets { Cancel, Ticket }
 
 pub type History {
@@ -40,6 +40,16 @@ fn Draft.is_in_order(self) -> Bool {
   tickets.is_in_order(@queued?.at, @matched_at, @confirmed_at, @cancel?.at)
 }
 
+spec fn Draft.describes(self, ticket: Ticket) -> Bool {
+  @queued is some(queued)
+    and queued.at == ticket.queued_at
+    and queued.region == ticket.region
+    and queued.players == ticket.players
+    and @matched_at == ticket.matched_at
+    and @confirmed_at == ticket.confirmed_at
+    and @cancel == ticket.cancel
+}
+
 // Logs are often delivered more than once, so an exact repeat is no conflict.
 fn set_once<T: Equal>(edit slot: T?, take value: T) {
   if slot is some(known) and known != value { fail Conflict.repeated }
@@ -58,7 +68,36 @@ pub type Builder {
 
 pub fn Builder.new() -> Builder { Builder {} }
 
+// Whether the builder has been given this event.
+pub spec fn Builder.holds(self, event: Event) -> Bool {
+  match event {
+    :queued(queued) => @drafts.get(queued.ticket)?.queued == queued
+    :matched(matched) => @drafts.get(matched.ticket)?.matched_at == matched.at
+    :confirmed(confirmed) => @drafts.get(confirmed.ticket)?.confirmed_at == confirmed.at
+    :canceled(canceled) => @drafts.get(canceled.ticket)?.cancel
+      == Cancel { at: canceled.at, reason: canceled.reason }
+    :entered(entered) => @entries.get(entered.player) is some(times) and times.has(entered.at)
+  }
+}
+
+spec fn cut_to_millisecond(event: Event) -> Event {
+  match event {
+    :queued(queued) => :queued(Queued { ..queued, at: queued.at.round_down(1ms) })
+    :matched(matched) => :matched(Progress { ..matched, at: matched.at.round_down(1ms) })
+    :confirmed(confirmed) => :confirmed(Progress { ..confirmed, at: confirmed.at.round_down(1ms) })
+    :canceled(canceled) => :canceled(Canceled { ..canceled, at: canceled.at.round_down(1ms) })
+    :entered(entered) => :entered(Entered { ..entered, at: entered.at.round_down(1ms) })
+  }
+}
+
 pub fn Builder.add(edit self, event: Event) {
+  // The event is kept, no other is lost, and none is made up.
+  claim if succeeds {
+    every other: Event {
+      @holds(other) == ((old self).holds(other) or other == cut_to_millisecond(event))
+    }
+  }
+
   // A line that's refused leaves no trace, so it's safe to skip.
   claim if fails { identical(self, old self) }
 
@@ -92,6 +131,19 @@ fn update(edit drafts: Map<Text, Draft>, id: Str, change: fn(edit Draft) fails C
 }
 
 pub fn Builder.finish(take self) -> History {
+  // The history has just the entries that were given, and the tickets that were queued.
+  claim every entered: Entered {
+    result.entries_of(entered.player).has(entered.at) == (old self).holds(:entered(entered))
+  }
+
+  claim every ticket in result.tickets {
+    (old @drafts).get(ticket.id) is some(draft) and draft.describes(ticket)
+  }
+
+  claim every id, draft in old @drafts {
+    draft.queued is none or any ticket in result.tickets { ticket.id == id }
+  }
+
   var complete = List<Ticket>()
   for id, draft in @drafts {
     queued = draft.queued else continue
@@ -108,6 +160,10 @@ pub fn Builder.finish(take self) -> History {
 
   for _, edit times in @entries {
     invariant every player, done in @entries { _rest.has(player) or is_rising(done) }
+    invariant every entered: Entered {
+      (@entries.get(entered.player) is some(now) and now.has(entered.at))
+        == (old self).holds(:entered(entered))
+    }
 
     times.sort()
     times.dedup()

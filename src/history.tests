@@ -56,3 +56,51 @@ test "times are cut to the millisecond" {
   event = events.parse(`{"at":"1970-01-01T00:00:01.002999Z","event":"entered","player":"ann"}`)
   expect history_of([event]).entries["ann"] == [Moment.from_ms(1002)]
 }
+
+// There are two tickets and three seconds, so that lines often repeat or contradict each other.
+type Kind = queued | matched | confirmed | canceled | entered
+type Second = Int where 0 <= it <= 2
+data Line { kind: Kind, is_second_ticket: Bool, second: Second, is_other_version: Bool }
+
+fn Line.event(self) -> Event {
+  id = if @is_second_ticket { "u" } else { "t" }
+  match @kind {
+    :queued => queued(@second, id, if @is_other_version { "ann bob" } else { "ann" })
+    :matched => matched(@second, id)
+    :confirmed => confirmed(@second, id)
+    :canceled => canceled(@second, id, if @is_other_version { "left" } else { "crash" })
+    :entered => entered(@second, if @is_other_version { "bob" } else { "ann" })
+  }
+}
+
+fn Line.contradicts(self, other: Line) -> Bool {
+  if @kind is :entered or other.kind is :entered { return false }
+  if @is_second_ticket != other.is_second_ticket { return false }
+  if @kind == other.kind { return @event() != other.event() }
+  must_be_first = @kind is :queued or (@kind is :matched and other.kind is :confirmed)
+  must_be_first and @second > other.second
+}
+
+test "just the lines that contradict an earlier one are refused, and leave no trace" (
+  lines: List<Line>,
+) {
+  var builder = Builder(), kept = List<Line>()
+  for line in lines {
+    if kept.any(earlier => earlier.contradicts(line) or line.contradicts(earlier)) {
+      expect builder.add(line.event()) fails Conflict(_)
+    } else {
+      builder.add(line.event())
+      kept.push(line)
+    }
+  }
+
+  history = builder.finish()
+  backward = history_of(kept.reversed().map(line => line.event()))
+  expect history.tickets.sorted_by(ticket => ticket.id[..])
+    == backward.tickets.sorted_by(ticket => ticket.id[..])
+  expect history.entries == backward.entries
+  expect history.end == at(kept.map(line => line.second).max() else 0)
+
+  named = Set.of(kept.filter(line => line.kind is not :entered).map(line => line.is_second_ticket))
+  expect history.tickets.size + history.tickets_never_queued == named.size
+}
