@@ -36,9 +36,46 @@ pub type Attempt {
 }
   claim @phases.cover(@start, @end)
 
+spec fn last_event(ticket: Ticket) -> Moment {
+  max(
+    ticket.queued_at,
+    max(ticket.matched_at else ticket.queued_at, ticket.confirmed_at else ticket.queued_at),
+  )
+}
+
+// Whether a player on this ticket is still waiting at `at`, if nothing has happened to them before.
+pub spec fn is_in_time(ticket: Ticket, at: Moment, limits: Limits) -> Bool {
+  if ticket.cancel is some(cancel) {
+    at - cancel.at <= limits.give_up_after
+  } else {
+    at - last_event(ticket) <= limits.lost_after
+  }
+}
+
+// Whether the attempt tells the truth about this ticket, as far as the ticket alone can show.
+pub spec fn Attempt.is_on(self, ticket: Ticket, limits: Limits) -> Bool {
+  @ticket == ticket.id
+    and @region == ticket.region
+    and @party_size == ticket.players.size
+    and @start == ticket.queued_at
+    and @phases.follow(ticket, @end)
+    and is_in_time(ticket, @end, limits)
+    and match @ending {
+      :restarted(cause) => if ticket.cancel is some(cancel)
+          and cancel.at - @end <= limits.give_up_after {
+        cause == cancel.reason
+      } else {
+        cause == "unexplained"
+      }
+      :over(:played | :unfinished) => true
+      :over(:gave_up) => ticket.cancel?.at == @end
+      :over(:lost) => ticket.cancel is none and @end == last_event(ticket)
+    }
+}
+
 pub fn Attempt.new(ticket: Ticket, next: Next, limits: Limits) -> Attempt {
   require ticket.queued_at <= next.at
-  claim result.ticket == ticket.id and result.start == ticket.queued_at and result.end <= next.at
+  claim result.is_on(ticket, limits) and result.end <= next.at
   claim if result.ending is :over(:played) { next.kind is :entry and result.end == next.at }
   claim if result.ending is :restarted(_) { next.kind is :ticket and result.end == next.at }
 
@@ -47,10 +84,16 @@ pub fn Attempt.new(ticket: Ticket, next: Next, limits: Limits) -> Attempt {
     ticket.cancel?.at == result.end and next.at - result.end > limits.give_up_after
   }
 
-  // Whatever comes soon enough after a cancel is part of the same wait.
-  claim if ticket.cancel is some(cancel) and next.at - cancel.at <= limits.give_up_after {
-    (next.kind is :ticket) == (result.ending is :restarted(_))
-      and (next.kind is :entry) == (result.ending is :over(:played))
+  // Whatever comes soon enough is part of the same wait, whether or not the ticket was canceled.
+  claim if is_in_time(ticket, next.at, limits) {
+    match next.kind {
+      :ticket => result.ending is :restarted(_)
+      :entry => result.ending is :over(:played)
+      :end_of_log => result.ending is :over(:unfinished)
+        and result.end == min(ticket.cancel?.at else next.at, next.at)
+    }
+  } else {
+    result.ending is :over(:gave_up | :lost)
   }
 
   (end, ending) = conclude(ticket, next, limits)

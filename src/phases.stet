@@ -13,6 +13,19 @@ pub spec fn Phases.cover(self, start: Moment, end: Moment) -> Bool {
       == end.micros() - start.micros()
 }
 
+// The microseconds that a phase has lasted by `end`. The next phase stops it, and so does a cancel.
+spec fn time_by(end: Moment, began: Moment?, next_began: Moment?, canceled: Moment?) -> Int {
+  start = began else return 0
+  max(min(end, min(next_began else end, canceled else end)).micros() - start.micros(), 0)
+}
+
+// Whether confirming is the time until `end` in which the ticket had a match that wasn't confirmed,
+// and startup is the time in which it had one that was. A cancel takes the match away.
+pub spec fn Phases.follow(self, ticket: Ticket, end: Moment) -> Bool {
+  @confirming.micros() == time_by(end, ticket.matched_at, ticket.confirmed_at, ticket.cancel?.at)
+    and @startup.micros() == time_by(end, ticket.confirmed_at, none, ticket.cancel?.at)
+}
+
 pub fn Phases.total(self) -> Duration { @searching + @confirming + @startup }
 
 pub fn Phases.plus(self, other: Phases) -> Phases {
@@ -51,7 +64,7 @@ pub fn Phases.to_nearest_second(self) -> Phases {
 // searching, since the player has no match then.
 pub fn divide(ticket: Ticket, end: Moment) -> Phases {
   require ticket.queued_at <= end
-  claim result.cover(ticket.queued_at, end)
+  claim result.cover(ticket.queued_at, end) and result.follow(ticket, end)
   claim if ticket.matched_at is none { result.confirming == 0s }
   claim if ticket.confirmed_at is none { result.startup == 0s }
 
