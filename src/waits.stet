@@ -16,6 +16,14 @@ pub type Wait {
   claim @phases.cover(@start, @end)
   claim @attempts.size > 0
 
+  // Its attempts fill it from start to end, and each one but the last ends in a restart.
+  claim has_no_gaps(@attempts) and all_restart(@attempts[..@attempts.size - 1])
+  claim @start == @attempts[0].start and @end == @attempts[@attempts.size - 1].end
+  claim @attempts[@attempts.size - 1].ending == :over(@outcome)
+
+  // No time moves from one phase to another when the attempts are joined.
+  claim is_sum_of(@phases, @attempts)
+
 pub fn Wait.length(self) -> Duration { @end - @start }
 pub fn Wait.restarts(self) -> Int { @attempts.size - 1 }
 pub fn Wait.last_attempt(self) -> read Attempt { @attempts[@attempts.size - 1] }
@@ -24,8 +32,19 @@ spec fn has_no_gaps(chain: [Attempt]) -> Bool {
   every i in 1..chain.size { chain[i - 1].end == chain[i].start }
 }
 
+spec fn all_restart(chain: [Attempt]) -> Bool {
+  every attempt in chain { attempt.ending is :restarted(_) }
+}
+
+spec fn is_sum_of(total: Phases, chain: [Attempt]) -> Bool {
+  total.searching.micros() == chain.sum(attempt => attempt.phases.searching.micros())
+    and total.confirming.micros() == chain.sum(attempt => attempt.phases.confirming.micros())
+    and total.startup.micros() == chain.sum(attempt => attempt.phases.startup.micros())
+}
+
 fn Wait.new(player: Str, take chain: List<Attempt>, outcome: Outcome) -> Wait {
-  proved require chain.size > 0 and has_no_gaps(chain)
+  proved require chain.size > 0 and has_no_gaps(chain) and all_restart(chain[..chain.size - 1])
+  proved require chain[chain.size - 1].ending == :over(outcome)
   claim result.player == player and result.outcome == outcome and result.attempts == old chain
   claim result.start == (old chain)[0].start and result.end == (old chain)[old chain.size - 1].end
 
@@ -35,7 +54,7 @@ fn Wait.new(player: Str, take chain: List<Attempt>, outcome: Outcome) -> Wait {
     invariant end == if index == 0 { start } else { chain[index - 1].end }
 
     // Each attempt begins where the last one ended, which is why the phases add up.
-    invariant total.cover(start, end)
+    invariant total.cover(start, end) and is_sum_of(total, chain[..index])
 
     total = total.plus(attempt.phases)
     end = attempt.end
@@ -147,7 +166,7 @@ fn follow(
   var waits = List<Wait>(), chain = List<Attempt>()
   for index, ticket in held {
     invariant waits.sum(wait => wait.attempts.size) + chain.size == index
-    invariant chain.size <= index and has_no_gaps(chain)
+    invariant chain.size <= index and has_no_gaps(chain) and all_restart(chain)
     invariant if chain.size > 0 {
       index < held.size
         and chain[0].start == held[index - chain.size].queued_at
