@@ -28,6 +28,24 @@ pub fn Wait.length(self) -> Duration { @end - @start }
 pub fn Wait.restarts(self) -> Int { @attempts.size - 1 }
 pub fn Wait.last_attempt(self) -> read Attempt { @attempts[@attempts.size - 1] }
 
+// Whether a ticket or an entry of the player's at this time belongs to this wait. One that comes
+// soon after a cancel or a silence still does, since the player hasn't left yet.
+pub spec fn Wait.is_open_at(self, at: Moment, limits: Limits) -> Bool {
+  @start <= at and match @outcome {
+    :played => at <= @end
+    :gave_up => at - @end <= limits.give_up_after
+    :lost => at - @end <= limits.lost_after
+    :unfinished => true
+  }
+}
+
+// Whether any of these entries that comes while the wait is open is the one that it ends at.
+spec fn Wait.stops_at_first(self, entries: [Moment], limits: Limits) -> Bool {
+  every at in entries {
+    if @is_open_at(at, limits) { @outcome is :played and @end == at }
+  }
+}
+
 spec fn has_no_gaps(chain: [Attempt]) -> Bool {
   every i in 1..chain.size { chain[i - 1].end == chain[i].start }
 }
@@ -72,6 +90,11 @@ pub fn rebuild(log: History, limits: Limits) -> List<Wait> {
     }
   }
 
+  // A player's first entry during a wait always ends it, as a success.
+  claim every wait in result {
+    if log.entries.get(wait.player) is some(times) { wait.stops_at_first(times, limits) }
+  }
+
   // A wait begins with a ticket that the player is on, and so never with a party's earlier ticket.
   claim every wait in result { was_queued(log, wait.player, wait.start) }
 
@@ -84,6 +107,12 @@ pub fn rebuild(log: History, limits: Limits) -> List<Wait> {
     invariant waits.sum(wait => wait.attempts.size)
         + _rest.entry_list().sum(entry => entry.value.size)
       == by_player.entry_list().sum(entry => entry.value.size)
+
+    invariant every wait in waits {
+      if wait.outcome is :played {
+        log.entries.get(wait.player) is some(times) and times.has(wait.end)
+      }
+    }
 
     held = in_queue_order(log.tickets, positions)
     prove every ticket in held { was_queued(log, player, ticket.queued_at) }
@@ -150,7 +179,9 @@ fn follow(
   log_end: Moment,
   limits: Limits,
 ) -> List<Wait> {
+  proved require history.is_rising(entries)
   claim every wait in result { wait.player == player }
+  claim every wait in result { wait.stops_at_first(entries, limits) }
   claim every wait in result {
     if wait.outcome is :played { entries.has(wait.end) }
   }
@@ -171,6 +202,10 @@ fn follow(
       index < held.size
         and chain[0].start == held[index - chain.size].queued_at
         and chain[chain.size - 1].end == held[index].queued_at
+    }
+
+    invariant if chain.size > 0 {
+      every at in entries { at < chain[0].start or held[index].queued_at <= at }
     }
 
     invariant if waits.size > 0 and index < held.size {
@@ -194,6 +229,21 @@ fn what_follows(
   entries: [Moment],
   log_end: Moment,
 ) -> Next {
+  proved require history.is_rising(entries)
+  claim match result.kind {
+    :entry => entries.has(result.at) and queued_at <= result.at
+    :ticket => requeued_at == result.at
+    :end_of_log => requeued_at is none and result.at == log_end
+  }
+
+  // Nothing is skipped. No entry comes sooner, and the next ticket is later than an entry that's
+  // chosen.
+  claim every at in entries {
+    at < queued_at or (result.kind is not :end_of_log and result.at <= at)
+  }
+
+  claim if result.kind is :entry and requeued_at is some(requeued) { result.at < requeued }
+
   entered_at = entries.get(entries.partition_point(at => at < queued_at))
   match (entered_at, requeued_at) {
     (some(at), some(requeued)) if at < requeued => Next { kind: :entry, at }

@@ -96,3 +96,16 @@ test "an empty log, and one that spans thousands of years" {
     queued(9, "b", "bob"),
   ]) == ["ann 0-{far} played", "bob 9-9 lost"]
 }
+
+test "the first entry ends a wait, and it can't end the next one too" {
+  expect outline([queued(0, "a", "ann"), entered(9, "ann"), entered(5, "ann")])
+    == ["ann 0-5 played"]
+  expect outline([
+    queued(0, "a", "ann"),
+    entered(5, "ann"),
+    queued(6, "b", "ann"),
+    queued(10, "c", "bob"),
+  ]) == ["ann 0-5 played", "ann 6-10 unfinished", "bob 10-10 unfinished"]
+  expect outline([queued(0, "a", "ann"), entered(5, "ann"), queued(5, "b", "ann")])
+    == ["ann 0-5 played"]
+}
