@@ -46,6 +46,16 @@ spec fn Wait.stops_at_first(self, entries: [Moment], limits: Limits) -> Bool {
   }
 }
 
+// Whether this wait was over before the other began, and too long before for the other to be a
+// restart.
+pub spec fn Wait.is_over_before(self, other: Wait, limits: Limits) -> Bool {
+  @end < other.start and not @is_open_at(other.start, limits)
+}
+
+spec fn are_apart(a: Wait, b: Wait, limits: Limits) -> Bool {
+  a.player != b.player or a.is_over_before(b, limits) or b.is_over_before(a, limits)
+}
+
 spec fn has_no_gaps(chain: [Attempt]) -> Bool {
   every i in 1..chain.size { chain[i - 1].end == chain[i].start }
 }
@@ -98,6 +108,11 @@ pub fn rebuild(log: History, limits: Limits) -> List<Wait> {
   // A wait begins with a ticket that the player is on, and so never with a party's earlier ticket.
   claim every wait in result { was_queued(log, wait.player, wait.start) }
 
+  // One player's waits don't overlap or even touch, so no time counts twice and no entry ends two.
+  claim every j in 0..result.size {
+    every i in 0..j { are_apart(result[i], result[j], limits) }
+  }
+
   // The waits hold as many tickets as the log gave out to players.
   claim result.sum(wait => wait.attempts.size) == log.tickets.sum(ticket => ticket.players.size)
 
@@ -112,6 +127,11 @@ pub fn rebuild(log: History, limits: Limits) -> List<Wait> {
       if wait.outcome is :played {
         log.entries.get(wait.player) is some(times) and times.has(wait.end)
       }
+    }
+
+    invariant every wait in waits { not _rest.has(wait.player) }
+    invariant every j in 0..waits.size {
+      every i in 0..j { are_apart(waits[i], waits[j], limits) }
     }
 
     held = in_queue_order(log.tickets, positions)
@@ -192,7 +212,9 @@ fn follow(
 
   // No ticket is left out, and no time is counted twice.
   claim result.sum(wait => wait.attempts.size) == held.size
-  claim every i in 1..result.size { result[i - 1].end <= result[i].start }
+  claim every j in 0..result.size {
+    every i in 0..j { result[i].is_over_before(result[j], limits) }
+  }
 
   var waits = List<Wait>(), chain = List<Attempt>()
   for index, ticket in held {
@@ -208,8 +230,15 @@ fn follow(
       every at in entries { at < chain[0].start or held[index].queued_at <= at }
     }
 
-    invariant if waits.size > 0 and index < held.size {
-      waits[waits.size - 1].end <= held[index - chain.size].queued_at
+    invariant if index < held.size {
+      every wait in waits {
+        wait.end < held[index - chain.size].queued_at
+          and not wait.is_open_at(held[index - chain.size].queued_at, limits)
+      }
+    }
+
+    invariant every j in 0..waits.size {
+      every i in 0..j { waits[i].is_over_before(waits[j], limits) }
     }
 
     next = what_follows(ticket.queued_at, held.get(index + 1)?.queued_at, entries, log_end)
