@@ -113,6 +113,13 @@ pub fn rebuild(log: History, limits: Limits) -> List<Wait> {
     every i in 0..j { are_apart(result[i], result[j], limits) }
   }
 
+  // A player's waits hold each ticket that names them exactly once, and no other ticket.
+  claim every player: Text {
+    every id: Text {
+      times_held(result, player, id) == Int(has_ticket(log, player, id))
+    }
+  }
+
   // The waits hold as many tickets as the log gave out to players.
   claim result.sum(wait => wait.attempts.size) == log.tickets.sum(ticket => ticket.players.size)
 
@@ -134,9 +141,27 @@ pub fn rebuild(log: History, limits: Limits) -> List<Wait> {
       every i in 0..j { are_apart(waits[i], waits[j], limits) }
     }
 
+    invariant every other: Text {
+      every id: Text {
+        times_held(waits, other, id) == Int(has_ticket(log, other, id) and not _rest.has(other))
+      }
+    }
+
     held = in_queue_order(log.tickets, positions)
     prove every ticket in held { was_queued(log, player, ticket.queued_at) }
-    waits.append(follow(player, held, log.entries_of(player), log.end, limits))
+    prove every id: Text {
+      has_ticket(log, player, id) == held.any(ticket => ticket.id == id)
+    }
+
+    prove every id: Text {
+      held.count(ticket => ticket.id == id) == Int(has_ticket(log, player, id))
+    } by {
+      distinct_ids_count_once(held, id)
+    }
+
+    own = follow(player, held, log.entries_of(player), log.end, limits)
+    proof adds_only_own_tickets(waits, own, player)
+    waits.append(own)
   }
 
   waits.sort_by(wait => (wait.start, wait.player[..]))
@@ -147,12 +172,48 @@ spec fn was_queued(log: History, player: Str, at: Moment) -> Bool {
   any ticket in log.tickets { ticket.players.has(player) and ticket.queued_at == at }
 }
 
+// How many times the player's waits hold the ticket with this id.
+pub spec fn times_held(waits: [Wait], player: Str, id: Str) -> Int {
+  waits.sum(wait => if wait.player == player {
+    wait.attempts.count(attempt => attempt.ticket == id)
+  } else {
+    0
+  })
+}
+
+spec fn has_ticket(log: History, player: Str, id: Str) -> Bool {
+  any ticket in log.tickets { ticket.id == id and ticket.players.has(player) }
+}
+
+proof fn distinct_ids_count_once(held: [read Ticket], id: Str) {
+  require held.all_distinct(ticket => ticket.id)
+  claim held.count(ticket => ticket.id == id) == Int(held.any(ticket => ticket.id == id))
+}
+
+proof fn adds_only_own_tickets(waits: [Wait], own: [Wait], player: Str) {
+  require every wait in own { wait.player == player }
+  claim every other: Text {
+    every id: Text {
+      times_held(waits + own, other, id)
+        == times_held(waits, other, id)
+          + if other == player { times_held(own, player, id) } else { 0 }
+    }
+  }
+}
+
 // The positions of each player's tickets.
 fn tickets_by_player(all: [Ticket]) -> Map<Text, List<Int>> {
+  proved require every ticket in all { ticket.players.all_distinct(player => player) }
   claim result.entry_list().sum(entry => entry.value.size) == all.sum(ticket => ticket.players.size)
   claim every player, positions in result {
-    every position in positions {
+    positions.all_distinct(position => position) and every position in positions {
       0 <= position < all.size and all[position].players.has(player)
+    }
+  }
+
+  claim every position, ticket in all {
+    every player in ticket.players {
+      result.get(player) is some(positions) and positions.has(position)
     }
   }
 
@@ -160,10 +221,21 @@ fn tickets_by_player(all: [Ticket]) -> Map<Text, List<Int>> {
   for position, ticket in all {
     invariant by_player.entry_list().sum(entry => entry.value.size)
       == all[..position].sum(each => each.players.size)
+    invariant every player, positions in by_player {
+      positions.all_distinct(p => p)
+        and every p in positions { 0 <= p < position and all[p].players.has(player) }
+    }
 
     for done, player in ticket.players {
       invariant by_player.entry_list().sum(entry => entry.value.size)
         == all[..position].sum(each => each.players.size) + done
+      invariant every other, positions in by_player {
+        positions.all_distinct(p => p) and every p in positions {
+          0 <= p <= position
+            and all[p].players.has(other)
+            and (p < position or ticket.players[..done].has(other))
+        }
+      }
 
       by_player.get_or_insert(player, []).push(position)
     }
@@ -175,9 +247,19 @@ fn tickets_by_player(all: [Ticket]) -> Map<Text, List<Int>> {
 // The tickets are borrowed, since a copy for each member would be quadratic in a party's size.
 fn in_queue_order(all: [Ticket], positions: [Int]) -> List<read Ticket> {
   require every position in positions { 0 <= position < all.size }
-  claim result.size == positions.size
+  proved require all.all_distinct(ticket => ticket.id)
+    and positions.all_distinct(position => position)
+  claim result.size == positions.size and result.all_distinct(ticket => ticket.id)
   claim every ticket in result {
-    any position in positions { all[position].queued_at == ticket.queued_at }
+    any position in positions { all[position] == ticket }
+  }
+
+  claim every position in positions {
+    any ticket in result { all[position] == ticket }
+  }
+
+  claim every j in 0..result.size {
+    every i in 0..j { result[i].queued_at <= result[j].queued_at }
   }
 
   var held = List<read Ticket>()
@@ -211,6 +293,10 @@ fn follow(
   }
 
   // No ticket is left out, and no time is counted twice.
+  claim every id: Text {
+    times_held(result, player, id) == held.count(ticket => ticket.id == id)
+  }
+
   claim result.sum(wait => wait.attempts.size) == held.size
   claim every j in 0..result.size {
     every i in 0..j { result[i].is_over_before(result[j], limits) }
@@ -219,6 +305,11 @@ fn follow(
   var waits = List<Wait>(), chain = List<Attempt>()
   for index, ticket in held {
     invariant waits.sum(wait => wait.attempts.size) + chain.size == index
+    invariant every id: Text {
+      times_held(waits, player, id) + chain.count(attempt => attempt.ticket == id)
+        == held[..index].count(each => each.id == id)
+    }
+
     invariant chain.size <= index and has_no_gaps(chain) and all_restart(chain)
     invariant if chain.size > 0 {
       index < held.size
