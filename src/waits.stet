@@ -39,6 +39,24 @@ pub spec fn Wait.is_open_at(self, at: Moment, limits: Limits) -> Bool {
   }
 }
 
+// Whether each of the player's tickets that's queued while the wait is open is part of it.
+spec fn Wait.takes_in(self, all: [Ticket], limits: Limits) -> Bool {
+  every ticket in all {
+    if ticket.players.has(@player) and @is_open_at(ticket.queued_at, limits) {
+      any attempt in @attempts { attempt.ticket == ticket.id }
+    }
+  }
+}
+
+// Whether each attempt is a true account of a ticket that names the player.
+spec fn Wait.is_spent_on(self, all: [Ticket], limits: Limits) -> Bool {
+  every attempt in @attempts {
+    any ticket in all {
+      ticket.players.has(@player) and attempt.is_on(ticket, limits)
+    }
+  }
+}
+
 // Whether any of these entries that comes while the wait is open is the one that it ends at.
 spec fn Wait.stops_at_first(self, entries: [Moment], limits: Limits) -> Bool {
   every at in entries {
@@ -108,6 +126,12 @@ pub fn rebuild(log: History, limits: Limits) -> List<Wait> {
   // A wait begins with a ticket that the player is on, and so never with a party's earlier ticket.
   claim every wait in result { was_queued(log, wait.player, wait.start) }
 
+  // A fresh ticket never resets the clock, whether or not the one before it was canceled.
+  claim every wait in result { wait.takes_in(log.tickets, limits) }
+
+  // Every part of a wait is on a ticket of that player's, and none is after they gave up.
+  claim every wait in result { wait.is_spent_on(log.tickets, limits) }
+
   // One player's waits don't overlap or even touch, so no time counts twice and no entry ends two.
   claim every j in 0..result.size {
     every i in 0..j { are_apart(result[i], result[j], limits) }
@@ -147,19 +171,21 @@ pub fn rebuild(log: History, limits: Limits) -> List<Wait> {
       }
     }
 
+    invariant every wait in waits { wait.takes_in(log.tickets, limits) }
+    invariant every wait in waits { wait.is_spent_on(log.tickets, limits) }
+
     held = in_queue_order(log.tickets, positions)
     prove every ticket in held { was_queued(log, player, ticket.queued_at) }
-    prove every id: Text {
-      has_ticket(log, player, id) == held.any(ticket => ticket.id == id)
-    }
-
-    prove every id: Text {
-      held.count(ticket => ticket.id == id) == Int(has_ticket(log, player, id))
-    } by {
-      distinct_ids_count_once(held, id)
-    }
+    prove are_tickets_of(log, player, held)
+    proof holds_each_ticket_once(log, player, held)
 
     own = follow(player, held, log.entries_of(player), log.end, limits)
+    prove every wait in own {
+      wait.takes_in(log.tickets, limits) and wait.is_spent_on(log.tickets, limits)
+    } by {
+      other_tickets_are_irrelevant(log, wait, held, limits)
+    }
+
     proof adds_only_own_tickets(waits, own, player)
     waits.append(own)
   }
@@ -185,9 +211,32 @@ spec fn has_ticket(log: History, player: Str, id: Str) -> Bool {
   any ticket in log.tickets { ticket.id == id and ticket.players.has(player) }
 }
 
-proof fn distinct_ids_count_once(held: [read Ticket], id: Str) {
+spec fn are_tickets_of(log: History, player: Str, held: [Ticket]) -> Bool {
+  held.all_distinct(ticket => ticket.id)
+    and every ticket in held { ticket.players.has(player) and log.tickets.has(ticket) }
+    and every ticket in log.tickets { not ticket.players.has(player) or held.has(ticket) }
+}
+
+proof fn holds_each_ticket_once(log: History, player: Str, held: [Ticket]) {
+  require are_tickets_of(log, player, held)
+  claim every id: Text {
+    held.count(ticket => ticket.id == id) == Int(has_ticket(log, player, id))
+  }
+
+  prove every id: Text { held.count(ticket => ticket.id == id) <= 1 } by {
+    distinct_ids_count_once(held, id)
+  }
+}
+
+proof fn distinct_ids_count_once(held: [Ticket], id: Str) {
   require held.all_distinct(ticket => ticket.id)
-  claim held.count(ticket => ticket.id == id) == Int(held.any(ticket => ticket.id == id))
+  claim held.count(ticket => ticket.id == id) <= 1
+}
+
+proof fn other_tickets_are_irrelevant(log: History, wait: Wait, held: [Ticket], limits: Limits) {
+  require are_tickets_of(log, wait.player, held)
+  require wait.takes_in(held, limits) and wait.is_spent_on(held, limits)
+  claim wait.takes_in(log.tickets, limits) and wait.is_spent_on(log.tickets, limits)
 }
 
 proof fn adds_only_own_tickets(waits: [Wait], own: [Wait], player: Str) {
@@ -244,6 +293,12 @@ fn tickets_by_player(all: [Ticket]) -> Map<Text, List<Int>> {
   by_player
 }
 
+spec fn is_earliest_first(held: [read Ticket]) -> Bool {
+  every j in 0..held.size {
+    every i in 0..j { held[i].queued_at <= held[j].queued_at }
+  }
+}
+
 // The tickets are borrowed, since a copy for each member would be quadratic in a party's size.
 fn in_queue_order(all: [Ticket], positions: [Int]) -> List<read Ticket> {
   require every position in positions { 0 <= position < all.size }
@@ -258,9 +313,7 @@ fn in_queue_order(all: [Ticket], positions: [Int]) -> List<read Ticket> {
     any ticket in result { all[position] == ticket }
   }
 
-  claim every j in 0..result.size {
-    every i in 0..j { result[i].queued_at <= result[j].queued_at }
-  }
+  claim is_earliest_first(result)
 
   var held = List<read Ticket>()
   for position in positions { held.push(all[position]) }
@@ -281,7 +334,8 @@ fn follow(
   log_end: Moment,
   limits: Limits,
 ) -> List<Wait> {
-  proved require history.is_rising(entries)
+  proved require history.is_rising(entries) and is_earliest_first(held)
+  proved require every ticket in held { ticket.players.has(player) }
   claim every wait in result { wait.player == player }
   claim every wait in result { wait.stops_at_first(entries, limits) }
   claim every wait in result {
@@ -291,6 +345,9 @@ fn follow(
   claim every wait in result {
     any ticket in held { ticket.queued_at == wait.start }
   }
+
+  claim every wait in result { wait.takes_in(held, limits) }
+  claim every wait in result { wait.is_spent_on(held, limits) }
 
   // No ticket is left out, and no time is counted twice.
   claim every id: Text {
@@ -331,6 +388,14 @@ fn follow(
     invariant every j in 0..waits.size {
       every i in 0..j { waits[i].is_over_before(waits[j], limits) }
     }
+
+    invariant every i, attempt in chain { attempt.is_on(held[index - chain.size + i], limits) }
+    invariant if 0 < index - chain.size < held.size {
+      held[index - chain.size - 1].queued_at < held[index - chain.size].queued_at
+    }
+
+    invariant every wait in waits { wait.takes_in(held, limits) }
+    invariant every wait in waits { wait.is_spent_on(held, limits) }
 
     next = what_follows(ticket.queued_at, held.get(index + 1)?.queued_at, entries, log_end)
     attempt = Attempt(ticket, next, limits)

@@ -109,3 +109,10 @@ test "the first entry ends a wait, and it can't end the next one too" {
   expect outline([queued(0, "a", "ann"), entered(5, "ann"), queued(5, "b", "ann")])
     == ["ann 0-5 played"]
 }
+
+test "a ticket that's replaced without a cancel keeps the clock running, up to the limit" {
+  first: List<Event> = [queued(0, "a", "ann"), matched(10, "a")]
+  expect outline(first + [queued(1810, "b", "ann"), entered(1820, "ann")]) == ["ann 0-1820 played"]
+  expect outline(first + [queued(1811, "b", "ann"), entered(1820, "ann")])
+    == ["ann 0-10 lost", "ann 1811-1820 played"]
+}
