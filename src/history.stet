@@ -13,6 +13,7 @@ pub type History {
   claim every ticket in @tickets { ticket.players.all_distinct(player => player) }
   claim every ticket in @tickets { ticket.queued_at <= @end }
   claim every _, times in @entries { is_rising(times) }
+  claim every _, times in @entries { times.all(at => at <= @end) }
 
 // Whether the times are earliest first, with no repeats.
 pub spec fn is_rising(times: [Moment]) -> Bool { times.strictly_sorted((a, b) => a < b) }
@@ -65,6 +66,7 @@ pub type Builder {
   claim every _, draft in @drafts {
     if draft.queued is some(queued) { @end is some(end) and queued.at <= end }
   }
+  claim every _, times in @entries { times.all(at => @end is some(end) and at <= end) }
 
 pub fn Builder.new() -> Builder { Builder {} }
 
@@ -160,6 +162,7 @@ pub fn Builder.finish(take self) -> History {
 
   for _, edit times in @entries {
     invariant every player, done in @entries { _rest.has(player) or is_rising(done) }
+    invariant every _, now in @entries { now.all(at => @end is some(last) and at <= last) }
     invariant every entered: Entered {
       (@entries.get(entered.player) is some(now) and now.has(entered.at))
         == (old self).holds(:entered(entered))

@@ -57,6 +57,19 @@ spec fn Wait.is_spent_on(self, all: [Ticket], limits: Limits) -> Bool {
   }
 }
 
+// Whether the wait is unfinished just if the log ends too soon to call it given up or lost.
+spec fn Wait.is_judged_in_time(self, all: [Ticket], log_end: Moment, limits: Limits) -> Bool {
+  match @outcome {
+    :played => true
+    :gave_up | :lost => @end < log_end and not @is_open_at(log_end, limits)
+    :unfinished => any ticket in all {
+      ticket.id == @attempts[@attempts.size - 1].ticket
+        and attempts.is_in_time(ticket, log_end, limits)
+        and @end == min(ticket.cancel?.at else log_end, log_end)
+    }
+  }
+}
+
 // Whether any of these entries that comes while the wait is open is the one that it ends at.
 spec fn Wait.stops_at_first(self, entries: [Moment], limits: Limits) -> Bool {
   every at in entries {
@@ -132,6 +145,9 @@ pub fn rebuild(log: History, limits: Limits) -> List<Wait> {
   // Every part of a wait is on a ticket of that player's, and none is after they gave up.
   claim every wait in result { wait.is_spent_on(log.tickets, limits) }
 
+  // Nobody has given up or is lost until the log has gone on for long enough to tell.
+  claim every wait in result { wait.is_judged_in_time(log.tickets, log.end, limits) }
+
   // One player's waits don't overlap or even touch, so no time counts twice and no entry ends two.
   claim every j in 0..result.size {
     every i in 0..j { are_apart(result[i], result[j], limits) }
@@ -173,6 +189,7 @@ pub fn rebuild(log: History, limits: Limits) -> List<Wait> {
 
     invariant every wait in waits { wait.takes_in(log.tickets, limits) }
     invariant every wait in waits { wait.is_spent_on(log.tickets, limits) }
+    invariant every wait in waits { wait.is_judged_in_time(log.tickets, log.end, limits) }
 
     held = in_queue_order(log.tickets, positions)
     prove every ticket in held { was_queued(log, player, ticket.queued_at) }
@@ -181,7 +198,9 @@ pub fn rebuild(log: History, limits: Limits) -> List<Wait> {
 
     own = follow(player, held, log.entries_of(player), log.end, limits)
     prove every wait in own {
-      wait.takes_in(log.tickets, limits) and wait.is_spent_on(log.tickets, limits)
+      wait.takes_in(log.tickets, limits)
+        and wait.is_spent_on(log.tickets, limits)
+        and wait.is_judged_in_time(log.tickets, log.end, limits)
     } by {
       other_tickets_are_irrelevant(log, wait, held, limits)
     }
@@ -236,7 +255,9 @@ proof fn distinct_ids_count_once(held: [Ticket], id: Str) {
 proof fn other_tickets_are_irrelevant(log: History, wait: Wait, held: [Ticket], limits: Limits) {
   require are_tickets_of(log, wait.player, held)
   require wait.takes_in(held, limits) and wait.is_spent_on(held, limits)
+  require wait.is_judged_in_time(held, log.end, limits)
   claim wait.takes_in(log.tickets, limits) and wait.is_spent_on(log.tickets, limits)
+  claim wait.is_judged_in_time(log.tickets, log.end, limits)
 }
 
 proof fn adds_only_own_tickets(waits: [Wait], own: [Wait], player: Str) {
@@ -335,7 +356,8 @@ fn follow(
   limits: Limits,
 ) -> List<Wait> {
   proved require history.is_rising(entries) and is_earliest_first(held)
-  proved require every ticket in held { ticket.players.has(player) }
+  proved require every ticket in held { ticket.players.has(player) and ticket.queued_at <= log_end }
+  proved require every at in entries { at <= log_end }
   claim every wait in result { wait.player == player }
   claim every wait in result { wait.stops_at_first(entries, limits) }
   claim every wait in result {
@@ -348,6 +370,7 @@ fn follow(
 
   claim every wait in result { wait.takes_in(held, limits) }
   claim every wait in result { wait.is_spent_on(held, limits) }
+  claim every wait in result { wait.is_judged_in_time(held, log_end, limits) }
 
   // No ticket is left out, and no time is counted twice.
   claim every id: Text {
@@ -396,6 +419,7 @@ fn follow(
 
     invariant every wait in waits { wait.takes_in(held, limits) }
     invariant every wait in waits { wait.is_spent_on(held, limits) }
+    invariant every wait in waits { wait.is_judged_in_time(held, log_end, limits) }
 
     next = what_follows(ticket.queued_at, held.get(index + 1)?.queued_at, entries, log_end)
     attempt = Attempt(ticket, next, limits)
