@@ -1,7 +1,10 @@
 // Follows each player through their tickets, and joins those into whole waits.
+part proofs/waits
+
 import ./attempts { Attempt, Limits, Next, Outcome }
 import ./history { History }
 import ./phases { Phases }
+import ./queues
 import ./tickets { Ticket }
 
 pub type Wait {
@@ -164,7 +167,7 @@ pub fn rebuild(log: History, limits: Limits) -> List<Wait> {
   claim result.sum(wait => wait.attempts.size) == log.tickets.sum(ticket => ticket.players.size)
 
   var waits = List<Wait>()
-  by_player = tickets_by_player(log.tickets)
+  by_player = queues.tickets_by_player(log.tickets)
   for player, positions in by_player {
     invariant waits.sum(wait => wait.attempts.size)
         + _rest.entry_list().sum(entry => entry.value.size)
@@ -191,7 +194,7 @@ pub fn rebuild(log: History, limits: Limits) -> List<Wait> {
     invariant every wait in waits { wait.is_spent_on(log.tickets, limits) }
     invariant every wait in waits { wait.is_judged_in_time(log.tickets, log.end, limits) }
 
-    held = in_queue_order(log.tickets, positions)
+    held = queues.in_queue_order(log.tickets, positions)
     prove every ticket in held { was_queued(log, player, ticket.queued_at) }
     prove are_tickets_of(log, player, held)
     proof holds_each_ticket_once(log, player, held)
@@ -230,123 +233,6 @@ spec fn has_ticket(log: History, player: Str, id: Str) -> Bool {
   any ticket in log.tickets { ticket.id == id and ticket.players.has(player) }
 }
 
-spec fn are_tickets_of(log: History, player: Str, held: [Ticket]) -> Bool {
-  held.all_distinct(ticket => ticket.id)
-    and every ticket in held { ticket.players.has(player) and log.tickets.has(ticket) }
-    and every ticket in log.tickets { not ticket.players.has(player) or held.has(ticket) }
-}
-
-proof fn holds_each_ticket_once(log: History, player: Str, held: [Ticket]) {
-  require are_tickets_of(log, player, held)
-  claim every id: Text {
-    held.count(ticket => ticket.id == id) == Int(has_ticket(log, player, id))
-  }
-
-  prove every id: Text { held.count(ticket => ticket.id == id) <= 1 } by {
-    distinct_ids_count_once(held, id)
-  }
-}
-
-proof fn distinct_ids_count_once(held: [Ticket], id: Str) {
-  require held.all_distinct(ticket => ticket.id)
-  claim held.count(ticket => ticket.id == id) <= 1
-}
-
-proof fn other_tickets_are_irrelevant(log: History, wait: Wait, held: [Ticket], limits: Limits) {
-  require are_tickets_of(log, wait.player, held)
-  require wait.takes_in(held, limits) and wait.is_spent_on(held, limits)
-  require wait.is_judged_in_time(held, log.end, limits)
-  claim wait.takes_in(log.tickets, limits) and wait.is_spent_on(log.tickets, limits)
-  claim wait.is_judged_in_time(log.tickets, log.end, limits)
-}
-
-proof fn adds_only_own_tickets(waits: [Wait], own: [Wait], player: Str) {
-  require every wait in own { wait.player == player }
-  claim every other: Text {
-    every id: Text {
-      times_held(waits + own, other, id)
-        == times_held(waits, other, id)
-          + if other == player { times_held(own, player, id) } else { 0 }
-    }
-  }
-}
-
-// The positions of each player's tickets.
-fn tickets_by_player(all: [Ticket]) -> Map<Text, List<Int>> {
-  proved require every ticket in all { ticket.players.all_distinct(player => player) }
-  claim result.entry_list().sum(entry => entry.value.size) == all.sum(ticket => ticket.players.size)
-  claim every player, positions in result {
-    positions.all_distinct(position => position) and every position in positions {
-      0 <= position < all.size and all[position].players.has(player)
-    }
-  }
-
-  claim every position, ticket in all {
-    every player in ticket.players {
-      result.get(player) is some(positions) and positions.has(position)
-    }
-  }
-
-  var by_player = Map<Text, List<Int>>()
-  for position, ticket in all {
-    invariant by_player.entry_list().sum(entry => entry.value.size)
-      == all[..position].sum(each => each.players.size)
-    invariant every player, positions in by_player {
-      positions.all_distinct(p => p)
-        and every p in positions { 0 <= p < position and all[p].players.has(player) }
-    }
-
-    for done, player in ticket.players {
-      invariant by_player.entry_list().sum(entry => entry.value.size)
-        == all[..position].sum(each => each.players.size) + done
-      invariant every other, positions in by_player {
-        positions.all_distinct(p => p) and every p in positions {
-          0 <= p <= position
-            and all[p].players.has(other)
-            and (p < position or ticket.players[..done].has(other))
-        }
-      }
-
-      by_player.get_or_insert(player, []).push(position)
-    }
-  }
-
-  by_player
-}
-
-spec fn is_earliest_first(held: [read Ticket]) -> Bool {
-  every j in 0..held.size {
-    every i in 0..j { held[i].queued_at <= held[j].queued_at }
-  }
-}
-
-// The tickets are borrowed, since a copy for each member would be quadratic in a party's size.
-fn in_queue_order(all: [Ticket], positions: [Int]) -> List<read Ticket> {
-  require every position in positions { 0 <= position < all.size }
-  proved require all.all_distinct(ticket => ticket.id)
-    and positions.all_distinct(position => position)
-  claim result.size == positions.size and result.all_distinct(ticket => ticket.id)
-  claim every ticket in result {
-    any position in positions { all[position] == ticket }
-  }
-
-  claim every position in positions {
-    any ticket in result { all[position] == ticket }
-  }
-
-  claim is_earliest_first(result)
-
-  var held = List<read Ticket>()
-  for position in positions { held.push(all[position]) }
-  held.sort_by(ticket => queue_order(ticket))
-  held
-}
-
-// Of tickets that were queued at the same instant, the one that lasted longest is the latest.
-fn queue_order(ticket: Ticket) -> (Moment, Bool, Moment, Str) {
-  (ticket.queued_at, ticket.cancel is none, ticket.cancel?.at else ticket.queued_at, ticket.id)
-}
-
 // One player's waits. `held` and `entries` are that player's own, earliest first.
 fn follow(
   player: Str,
@@ -355,7 +241,7 @@ fn follow(
   log_end: Moment,
   limits: Limits,
 ) -> List<Wait> {
-  proved require history.is_rising(entries) and is_earliest_first(held)
+  proved require history.is_rising(entries) and queues.is_earliest_first(held)
   proved require every ticket in held { ticket.players.has(player) and ticket.queued_at <= log_end }
   proved require every at in entries { at <= log_end }
   claim every wait in result { wait.player == player }

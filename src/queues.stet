@@ -1,0 +1,78 @@
+// Finds each player's tickets, and puts them in the order in which they were queued.
+import ./tickets { Ticket }
+
+// The positions of each player's tickets.
+pub fn tickets_by_player(all: [Ticket]) -> Map<Text, List<Int>> {
+  proved require every ticket in all { ticket.players.all_distinct(player => player) }
+  claim result.entry_list().sum(entry => entry.value.size) == all.sum(ticket => ticket.players.size)
+  claim every player, positions in result {
+    positions.all_distinct(position => position) and every position in positions {
+      0 <= position < all.size and all[position].players.has(player)
+    }
+  }
+
+  claim every position, ticket in all {
+    every player in ticket.players {
+      result.get(player) is some(positions) and positions.has(position)
+    }
+  }
+
+  var by_player = Map<Text, List<Int>>()
+  for position, ticket in all {
+    invariant by_player.entry_list().sum(entry => entry.value.size)
+      == all[..position].sum(each => each.players.size)
+    invariant every player, positions in by_player {
+      positions.all_distinct(p => p)
+        and every p in positions { 0 <= p < position and all[p].players.has(player) }
+    }
+
+    for done, player in ticket.players {
+      invariant by_player.entry_list().sum(entry => entry.value.size)
+        == all[..position].sum(each => each.players.size) + done
+      invariant every other, positions in by_player {
+        positions.all_distinct(p => p) and every p in positions {
+          0 <= p <= position
+            and all[p].players.has(other)
+            and (p < position or ticket.players[..done].has(other))
+        }
+      }
+
+      by_player.get_or_insert(player, []).push(position)
+    }
+  }
+
+  by_player
+}
+
+pub spec fn is_earliest_first(held: [read Ticket]) -> Bool {
+  every j in 0..held.size {
+    every i in 0..j { held[i].queued_at <= held[j].queued_at }
+  }
+}
+
+// The tickets are borrowed, since a copy for each member would be quadratic in a party's size.
+pub fn in_queue_order(all: [Ticket], positions: [Int]) -> List<read Ticket> {
+  require every position in positions { 0 <= position < all.size }
+  proved require all.all_distinct(ticket => ticket.id)
+    and positions.all_distinct(position => position)
+  claim result.size == positions.size and result.all_distinct(ticket => ticket.id)
+  claim every ticket in result {
+    any position in positions { all[position] == ticket }
+  }
+
+  claim every position in positions {
+    any ticket in result { all[position] == ticket }
+  }
+
+  claim is_earliest_first(result)
+
+  var held = List<read Ticket>()
+  for position in positions { held.push(all[position]) }
+  held.sort_by(ticket => queue_order(ticket))
+  held
+}
+
+// Of tickets that were queued at the same instant, the one that lasted longest is the latest.
+fn queue_order(ticket: Ticket) -> (Moment, Bool, Moment, Str) {
+  (ticket.queued_at, ticket.cancel is none, ticket.cancel?.at else ticket.queued_at, ticket.id)
+}
