@@ -39,9 +39,52 @@ pub data Summary {
   entries_without_wait: Int,
 }
 
+// A wait counts under its last ticket's region and party size.
+spec fn is_in(wait: Wait, region: Str, party_size: Int) -> Bool {
+  last = wait.attempts[wait.attempts.size - 1]
+  last.region == region and last.party_size == party_size
+}
+
+spec fn Group.members(self, all: [Wait]) -> [Wait] {
+  all.filter(wait => is_in(wait, @region, @party_size))
+}
+
+// Whether each of the waits is counted once, under its own outcome.
+spec fn Tally.counts(self, members: [Wait]) -> Bool {
+  @waits == members.size
+    and (@played?.waits else 0) == members.count(wait => wait.outcome is :played)
+    and (@gave_up?.waits else 0) == members.count(wait => wait.outcome is :gave_up)
+    and @unfinished == members.count(wait => wait.outcome is :unfinished)
+    and @lost == members.count(wait => wait.outcome is :lost)
+    and (@played?.waits else 0) + (@gave_up?.waits else 0) + @unfinished + @lost == @waits
+}
+
 pub fn summarize(log: History, all: [Wait]) -> Summary {
+  // Each wait is in exactly one group, and no group is empty.
+  claim every wait in all {
+    any group in result.groups { is_in(wait, group.region, group.party_size) }
+  }
+
+  claim result.groups.all_distinct(group => (group.region, group.party_size))
+  claim every group in result.groups { group.tally.waits > 0 }
+  claim result.groups.sum(group => group.tally.waits) == all.size
+
+  claim result.overall.counts(all)
+  claim every group in result.groups { group.tally.counts(group.members(all)) }
+
   var everyone = List<read Wait>(), by_group = Map<(Text, Int), List<read Wait>>()
-  for wait in all {
+  for index, wait in all {
+    invariant everyone == all[..index]
+    invariant every each in all[..index] {
+      by_group.has((each.last_attempt().region, each.last_attempt().party_size))
+    }
+
+    invariant every key, members in by_group {
+      members.size > 0 and members == all[..index].filter(each => is_in(each, key.0, key.1))
+    }
+
+    invariant by_group.entry_list().sum(entry => entry.value.size) == index
+
     last = wait.last_attempt()
     by_group.get_or_insert((last.region, last.party_size), []).push(wait)
     everyone.push(wait)
@@ -49,6 +92,10 @@ pub fn summarize(log: History, all: [Wait]) -> Summary {
 
   var groups = List<Group>()
   for (region, party_size), members in by_group {
+    invariant groups.sum(group => group.tally.waits)
+        + _rest.entry_list().sum(entry => entry.value.size)
+      == all.size
+
     groups.push(Group { region, party_size, tally: tally(members) })
   }
 
@@ -64,6 +111,8 @@ pub fn summarize(log: History, all: [Wait]) -> Summary {
 }
 
 fn tally(members: [read Wait]) -> Tally {
+  claim result.counts(members)
+
   Tally {
     waits: members.size,
     played: figures(members, :played),
@@ -75,6 +124,8 @@ fn tally(members: [read Wait]) -> Tally {
 }
 
 fn figures(members: [read Wait], outcome: Outcome) -> Figures? {
+  claim (result?.waits else 0) == members.count(wait => wait.outcome == outcome)
+
   chosen = members.filter(wait => wait.outcome == outcome)
   if chosen.is_empty() { return none }
   lengths = chosen.map(wait => wait.length()).sorted()
