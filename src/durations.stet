@@ -1,8 +1,15 @@
 // Statistics on lengths of time, and how to show them.
 
+// Whether `mean` is `total_ms` divided by `count`, rounded down to the millisecond.
+pub spec fn is_mean(mean: Duration, total_ms: Int, count: Int) -> Bool {
+  mean.micros() == mean.ms() * 1000 and mean.ms() * count <= total_ms < (mean.ms() + 1) * count
+}
+
 // The mean, rounded down to the millisecond.
 pub fn mean(lengths: [Duration]) -> Duration {
   require lengths.size > 0
+  proved require every length in lengths { length >= 0s }
+  claim is_mean(result, lengths.sum(length => length.ms()), lengths.size)
 
   // A sum of Durations would silently stop at 36,000 years.
   total_ms = lengths.sum(length => i128(length.ms()))
@@ -24,7 +31,20 @@ expect percentile([7s], 50) == 7s and percentile([1s, 9s], 50) == 1s
 expect percentile(List.filled_by(10, index => (index + 1) * 1s), 90) == 9s
 expect percentile(List.filled_by(11, index => (index + 1) * 1s), 90) == 10s
 
-pub fn to_nearest_second(length: Duration) -> Duration { (length + 500ms).round_down(1s) }
+// Arithmetic on Durations is exact below this. It's over 30,000 years, and a log spans at most
+// 10,000.
+pub const longest_exact = 300_000_000h
+
+// Whether `rounded` is the whole second that's nearest to `exact`, with a half going up.
+pub spec fn is_nearest_second(rounded: Duration, exact: Duration) -> Bool {
+  rounded.micros() % 1_000_000 == 0 and -500_000 < rounded.micros() - exact.micros() <= 500_000
+}
+
+pub fn to_nearest_second(length: Duration) -> Duration {
+  claim if 0s <= length <= longest_exact { is_nearest_second(result, length) }
+
+  (length + 500ms).round_down(1s)
+}
 
 expect to_nearest_second(1499ms) == 1s and to_nearest_second(1500ms) == 2s
 

@@ -13,6 +13,14 @@ pub spec fn Phases.cover(self, start: Moment, end: Moment) -> Bool {
       == end.micros() - start.micros()
 }
 
+// Whether the phases add up exactly to `whole`, with none of them negative.
+pub spec fn Phases.add_up_to(self, whole: Duration) -> Bool {
+  @searching >= 0s
+    and @confirming >= 0s
+    and @startup >= 0s
+    and @searching.micros() + @confirming.micros() + @startup.micros() == whole.micros()
+}
+
 // The microseconds that a phase has lasted by `end`. The next phase stops it, and so does a cancel.
 spec fn time_by(end: Moment, began: Moment?, next_began: Moment?, canceled: Moment?) -> Int {
   start = began else return 0
@@ -41,18 +49,54 @@ fn ending_at(searched: Duration, confirmed: Duration, started: Duration) -> Phas
   Phases { searching: searched, confirming: confirmed - searched, startup: started - confirmed }
 }
 
+// Whether the phases add up exactly to the mean wait, and each ends when it does on average.
+pub spec fn Phases.are_mean_of(self, all: [Phases]) -> Bool {
+  @add_up_to(@total())
+    and durations.is_mean(@searching, all.sum(each => each.searching.ms()), all.size)
+    and durations.is_mean(
+      @searching + @confirming,
+      all.sum(each => (each.searching + each.confirming).ms()),
+      all.size,
+    )
+    and durations.is_mean(@total(), all.sum(each => each.total().ms()), all.size)
+}
+
 // The phases of the mean wait, which is rounded down to the millisecond.
 pub fn mean(all: [Phases]) -> Phases {
   require all.size > 0
+  proved require every each in all { each.add_up_to(each.total()) }
+  claim result.are_mean_of(all)
 
-  ending_at(
-    durations.mean(all.map(each => each.searching)),
-    durations.mean(all.map(each => each.searching + each.confirming)),
-    durations.mean(all.map(each => each.total())),
-  )
+  searched = durations.mean(all.map(each => each.searching))
+  confirmed = durations.mean(all.map(each => each.searching + each.confirming))
+  started = durations.mean(all.map(each => each.total()))
+  spec searched_ms = all.sum(each => each.searching.ms())
+  spec confirmed_ms = all.sum(each => (each.searching + each.confirming).ms())
+  spec started_ms = all.sum(each => each.total().ms())
+  prove 0 <= searched_ms <= confirmed_ms <= started_ms
+  prove durations.is_mean(searched, searched_ms, all.size)
+  prove durations.is_mean(confirmed, confirmed_ms, all.size)
+  prove durations.is_mean(started, started_ms, all.size)
+
+  // No part is negative, since rounding down keeps the three means in order.
+  prove 0s <= searched <= confirmed <= started
+  ending_at(searched, confirmed, started)
+}
+
+spec fn is_rounded(rounded: Duration, exact: Duration) -> Bool {
+  rounded.micros() % 1_000_000 == 0 and (rounded - exact).abs() < 1s
 }
 
 pub fn Phases.to_nearest_second(self) -> Phases {
+  // The parts add up to the rounded whole. Each is whole seconds, and moves by less than one.
+  claim if @add_up_to(@total()) and @total() <= durations.longest_exact {
+    result.add_up_to(result.total())
+      and durations.is_nearest_second(result.total(), @total())
+      and is_rounded(result.searching, @searching)
+      and is_rounded(result.confirming, @confirming)
+      and is_rounded(result.startup, @startup)
+  }
+
   ending_at(
     durations.to_nearest_second(@searching),
     durations.to_nearest_second(@searching + @confirming),

@@ -59,6 +59,23 @@ spec fn Tally.counts(self, members: [Wait]) -> Bool {
     and (@played?.waits else 0) + (@gave_up?.waits else 0) + @unfinished + @lost == @waits
 }
 
+spec fn Figures.describe(self, chosen: [Wait]) -> Bool {
+  opaque
+  durations.is_mean(@mean.total(), chosen.sum(wait => (wait.end - wait.start).ms()), chosen.size)
+    and @mean.are_mean_of(chosen.map(wait => wait.phases))
+}
+
+// Whether the figures for each outcome are those of just the waits that had it.
+spec fn Tally.measures(self, members: [Wait]) -> Bool {
+  opaque
+  (if @played is some(played) {
+    played.describe(members.filter(wait => wait.outcome == :played))
+  })
+    and (if @gave_up is some(gave_up) {
+      gave_up.describe(members.filter(wait => wait.outcome == :gave_up))
+    })
+}
+
 pub fn summarize(log: History, all: [Wait]) -> Summary {
   // Each wait is in exactly one group, and no group is empty.
   claim every wait in all {
@@ -69,8 +86,9 @@ pub fn summarize(log: History, all: [Wait]) -> Summary {
   claim every group in result.groups { group.tally.waits > 0 }
   claim result.groups.sum(group => group.tally.waits) == all.size
 
-  claim result.overall.counts(all)
+  claim result.overall.counts(all) and result.overall.measures(all)
   claim every group in result.groups { group.tally.counts(group.members(all)) }
+  claim every group in result.groups { group.tally.measures(group.members(all)) }
 
   var everyone = List<read Wait>(), by_group = Map<(Text, Int), List<read Wait>>()
   for index, wait in all {
@@ -95,7 +113,10 @@ pub fn summarize(log: History, all: [Wait]) -> Summary {
     invariant groups.sum(group => group.tally.waits)
         + _rest.entry_list().sum(entry => entry.value.size)
       == all.size
+    invariant every group in groups { group.tally.counts(group.members(all)) }
+    invariant every group in groups { group.tally.measures(group.members(all)) }
 
+    prove members == all.filter(wait => is_in(wait, region, party_size))
     groups.push(Group { region, party_size, tally: tally(members) })
   }
 
@@ -111,7 +132,7 @@ pub fn summarize(log: History, all: [Wait]) -> Summary {
 }
 
 fn tally(members: [read Wait]) -> Tally {
-  claim result.counts(members)
+  claim result.counts(members) and result.measures(members)
 
   Tally {
     waits: members.size,
@@ -125,10 +146,16 @@ fn tally(members: [read Wait]) -> Tally {
 
 fn figures(members: [read Wait], outcome: Outcome) -> Figures? {
   claim (result?.waits else 0) == members.count(wait => wait.outcome == outcome)
+  claim if result is some(found) {
+    found.describe(members.filter(wait => wait.outcome == outcome))
+  }
 
   chosen = members.filter(wait => wait.outcome == outcome)
   if chosen.is_empty() { return none }
   lengths = chosen.map(wait => wait.length()).sorted()
+  prove every wait in chosen { wait.phases.total() == wait.end - wait.start }
+  prove chosen.map(wait => wait.phases).sum(each => each.total().ms())
+    == chosen.sum(wait => (wait.end - wait.start).ms())
   Figures {
     waits: chosen.size,
     restarts: chosen.sum(wait => wait.restarts()),
