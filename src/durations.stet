@@ -21,10 +21,36 @@ expect mean(List.filled(10, 80_000_000h)) == 80_000_000h
 
 // The shortest of the lengths that at least `percent` of them don't exceed. It's never an average,
 // so it's always a time that somebody really waited.
+pub spec fn is_percentile(value: Duration, lengths: [Duration], percent: Int) -> Bool {
+  lengths.has(value)
+    and 100 * lengths.count(length => length <= value) >= percent * lengths.size
+    and 100 * lengths.count(length => length < value) < percent * lengths.size
+}
+
 pub fn percentile(sorted: [Duration], percent: Int) -> Duration {
   require sorted.size > 0 and sorted.is_sorted() and 1 <= percent <= 100
+  claim is_percentile(result, sorted, percent)
 
+  proof position_bounds_counts(sorted, (sorted.size * percent).ceil_div(100) - 1)
   sorted[(sorted.size * percent).ceil_div(100) - 1]
+}
+
+pub proof fn order_is_irrelevant(a: [Duration], b: [Duration]) {
+  require is_permutation(a, b)
+  claim every value: Duration {
+    every percent in 1..=100 {
+      is_percentile(value, a, percent) == is_percentile(value, b, percent)
+    }
+  }
+}
+
+proof fn position_bounds_counts(sorted: [Duration], at: Int) {
+  require sorted.sorted((a, b) => a < b) and 0 <= at < sorted.size
+  claim sorted.count(length => length < sorted[at])
+    <= at
+    < sorted.count(length => length <= sorted[at])
+  prove sorted[..at + 1].count(length => length <= sorted[at]) == at + 1
+  prove sorted[at..].count(length => length < sorted[at]) == 0
 }
 
 expect percentile([7s], 50) == 7s and percentile([1s, 9s], 50) == 1s

@@ -61,8 +61,19 @@ spec fn Tally.counts(self, members: [Wait]) -> Bool {
 
 spec fn Figures.describe(self, chosen: [Wait]) -> Bool {
   opaque
-  durations.is_mean(@mean.total(), chosen.sum(wait => (wait.end - wait.start).ms()), chosen.size)
-    and @mean.are_mean_of(chosen.map(wait => wait.phases))
+  lengths = chosen.map(wait => wait.end - wait.start)
+  @restarts == chosen.sum(wait => wait.attempts.size - 1)
+    and durations.is_percentile(@median, lengths, 50)
+    and durations.is_percentile(@p90, lengths, 90)
+    and durations.is_percentile(@longest, lengths, 100)
+    and is_mean_wait(@mean, chosen)
+}
+
+// Whether the phases add up exactly to the mean of the waits' lengths, by the clock.
+spec fn is_mean_wait(mean: Phases, chosen: [Wait]) -> Bool {
+  opaque
+  durations.is_mean(mean.total(), chosen.sum(wait => (wait.end - wait.start).ms()), chosen.size)
+    and mean.are_mean_of(chosen.map(wait => wait.phases))
 }
 
 // Whether the figures for each outcome are those of just the waits that had it.
@@ -153,17 +164,25 @@ fn figures(members: [read Wait], outcome: Outcome) -> Figures? {
   chosen = members.filter(wait => wait.outcome == outcome)
   if chosen.is_empty() { return none }
   lengths = chosen.map(wait => wait.length()).sorted()
-  prove every wait in chosen { wait.phases.total() == wait.end - wait.start }
-  prove chosen.map(wait => wait.phases).sum(each => each.total().ms())
-    == chosen.sum(wait => (wait.end - wait.start).ms())
+  proof durations.order_is_irrelevant(lengths, chosen.map(wait => wait.end - wait.start))
   Figures {
     waits: chosen.size,
     restarts: chosen.sum(wait => wait.restarts()),
     median: durations.percentile(lengths, 50),
     p90: durations.percentile(lengths, 90),
     longest: durations.percentile(lengths, 100),
-    mean: phases.mean(chosen.map(wait => wait.phases)),
+    mean: mean_wait(chosen),
   }
+}
+
+fn mean_wait(chosen: [read Wait]) -> Phases {
+  require chosen.size > 0
+  claim is_mean_wait(result, chosen)
+
+  prove every wait in chosen { wait.phases.total() == wait.end - wait.start }
+  prove chosen.map(wait => wait.phases).sum(each => each.total().ms())
+    == chosen.sum(wait => (wait.end - wait.start).ms())
+  phases.mean(chosen.map(wait => wait.phases))
 }
 
 // The causes of restarts, commonest first.
