@@ -1,5 +1,5 @@
 // Sums up waits by region and party size.
-import ./attempts { Outcome }
+import ./attempts { Attempt, Outcome }
 import ./durations
 import ./history { History }
 import ./phases { Phases }
@@ -76,12 +76,28 @@ spec fn is_mean_wait(mean: Phases, chosen: [Wait]) -> Bool {
     and mean.are_mean_of(chosen.map(wait => wait.phases))
 }
 
-// Whether the figures for each outcome are those of just the waits that had it.
+spec fn restarts_for(name: Str, tried: [Attempt]) -> Int {
+  tried.count(attempt => attempt.ending is :restarted(cause) and cause == name)
+}
+
+// Whether each restart is counted once, under its own cause.
+spec fn explain(found: [Cause], members: [Wait]) -> Bool {
+  opaque
+  found.all_distinct(cause => cause.name)
+    and found.sum(cause => cause.restarts) == members.sum(wait => wait.attempts.size - 1)
+    and every cause in found {
+      cause.restarts == members.sum(wait => restarts_for(cause.name, wait.attempts))
+    }
+}
+
+// Whether the figures for each outcome are those of just the waits that had it, and the causes are
+// those of all.
 spec fn Tally.measures(self, members: [Wait]) -> Bool {
   opaque
-  (if @played is some(played) {
-    played.describe(members.filter(wait => wait.outcome == :played))
-  })
+  explain(@causes, members)
+    and (if @played is some(played) {
+      played.describe(members.filter(wait => wait.outcome == :played))
+    })
     and (if @gave_up is some(gave_up) {
       gave_up.describe(members.filter(wait => wait.outcome == :gave_up))
     })
@@ -187,9 +203,26 @@ fn mean_wait(chosen: [read Wait]) -> Phases {
 
 // The causes of restarts, commonest first.
 fn causes(members: [read Wait]) -> List<Cause> {
+  claim explain(result, members)
+
   var costs_by_cause = Map<Text, List<Duration>>()
-  for wait in members {
-    for attempt in wait.attempts {
+  for done, wait in members {
+    invariant costs_by_cause.entry_list().sum(entry => entry.value.size)
+      == members[..done].sum(each => each.attempts.size - 1)
+    invariant every name: Text {
+      (costs_by_cause.get(name)?.size else 0)
+        == members[..done].sum(each => restarts_for(name, each.attempts))
+    }
+
+    for index, attempt in wait.attempts {
+      invariant costs_by_cause.entry_list().sum(entry => entry.value.size)
+        == members[..done].sum(each => each.attempts.size - 1) + min(index, wait.attempts.size - 1)
+      invariant every other: Text {
+        (costs_by_cause.get(other)?.size else 0)
+          == members[..done].sum(each => restarts_for(other, each.attempts))
+            + restarts_for(other, wait.attempts[..index])
+      }
+
       name = attempt.restart_cause() else continue
       costs_by_cause.get_or_insert(name, []).push(attempt.phases.total())
     }
