@@ -1,5 +1,7 @@
 // These tests run the real main on a simulated machine.
 import server/scenarios { CommandResult, run_command, start_command, write_file }
+import ./attempts { Outcome }
+import ./known_waits { Cause, Parties, costs, percentile, read_clock }
 
 const evening: Str = embed "../sample/evening.jsonl"
 const evening_report: Str = embed "../test/evening.out"
@@ -119,4 +121,93 @@ test "a reader that goes away ends the tool with 141" with scenarios {
     process.close_output()
     expect process.wait_for_exit(1m) == 141
   })
+}
+
+// These tests read the figures back from what's printed, which is past the end of the claims.
+fn printed(log: Str, list: Bool = false, as_json: Bool = false) -> Text {
+  var builder = history.Builder()
+  for line in log.lines() { expect add_line(edit builder, line) is none }
+  report(builder.finish(), Options { files: [], list, as_json, skip_invalid: false })
+}
+
+fn to_second(ms: Int) -> Int { (ms + 500) / 1000 * 1000 }
+
+// The rows of one table of the text summary, with single spaces between their cells.
+fn rows_under(title: Str, text: Str) -> List<Text> {
+  section = text.split_text("\n\n").first_where(each => each.starts_with(title)) else return []
+  section.lines()[2..].map(row => row.words().list().join(" "))
+}
+
+// The cells that follow the label.
+fn cells_after(label: Str, row: Str) -> List<Text> {
+  expect row.starts_with("{label} ")
+  row[label.size..].words().map(cell => "{cell}")
+}
+
+test "each row of the text summary has its own waits' figures, and adds up" (parties: Parties) {
+  (log, known) = known_waits.play_out(parties)
+  text = printed(log)
+  counts = Outcome.all.map(outcome => known.count(wait => wait.party.outcome == outcome))
+  expect text.lines()[0]
+    == "Waits: {known.size} ({counts[0]} played, {counts[1]} gave up, "
+      + "{counts[2]} unfinished, {counts[3]} lost)"
+
+  for (outcome, ending) in [(Outcome.played, "a match"), (Outcome.gave_up, "giving up")] {
+    chosen = known.filter(wait => wait.party.outcome == outcome)
+    var groups = known_waits.groups(chosen)
+    if not chosen.is_empty() { groups.push(("(all)", chosen)) }
+    rows = rows_under("Waits that ended in {ending}", text)
+    expect rows.size == groups.size
+    for index, (label, members) in groups {
+      cells = cells_after(label, rows[index])
+      expect cells[..2] == ["{members.size}", "{members.sum(wait => wait.tickets.size - 1)}"]
+      times = cells[2..].map(cell => read_clock(cell))
+      lengths = members.map(wait => wait.length())
+      expect times[..3] == [50, 90, 100].map(percent => to_second(percentile(lengths, percent)))
+      expect times[3] == to_second(lengths.sum() / lengths.size) and times[3] == times[4..].sum()
+      for phase in 0..3 {
+        expect (times[4 + phase] - members.sum(wait => wait.phase(phase)) / members.size).abs()
+          <= 1000
+      }
+    }
+  }
+}
+
+test "the text summary has each group's causes, commonest first" (parties: Parties) {
+  (log, known) = known_waits.play_out(parties)
+  var expected = List<(Text, Int)>()
+  for (label, members) in known_waits.groups(known) + [("(all)", known)] {
+    for cause in Cause.all.sorted_by(each => (-costs(members, each).size, each.name)) {
+      lost = costs(members, cause)
+      if lost.is_empty() { continue }
+      expected.push(("{label} {cause} {lost.size}", to_second(lost.sum() / lost.size)))
+    }
+  }
+
+  rows = rows_under("Causes of restarts", printed(log))
+  expect rows.size == expected.size
+  for index, (label, cost) in expected {
+    expect cells_after(label, rows[index]).map(cell => read_clock(cell)) == [cost]
+  }
+}
+
+test "the text list has each wait's exact phases, and each ticket's" (parties: Parties) {
+  (log, known) = known_waits.play_out(parties)
+  rows = printed(log, list: true).lines()[1..].map(row => row.words().list())
+  expect rows.size == known.sum(wait => 1 + wait.tickets.size)
+  for wait in known {
+    first = rows.find_where(row => row[0] == wait.player) else panic("a wait is missing")
+    expect rows[first][2..6].map(cell => read_clock(cell))
+      == [wait.length(), wait.phase(0), wait.phase(1), wait.phase(2)]
+    expect rows[first][6..] == [wait.party.outcome.name]
+    for index, phases in wait.tickets {
+      row = rows[first + 1 + index]
+      expect row[2..4].join(" ") == "{wait.party.region} {wait.party.size()}"
+      expect row[4..8].map(cell => read_clock(cell))
+        == [phases.sum(), phases[0], phases[1], phases[2]]
+      is_last = index == wait.tickets.size - 1
+      expect row[8..].join(" ")
+        == if is_last { "" } else { "restart: {wait.party.legs[index].cause}" }
+    }
+  }
 }
