@@ -64,7 +64,7 @@ pub fn play_out(parties: [Party]) -> (Text, List<Known>) {
 }
 
 // The time lost to each restart that had this cause.
-pub fn costs(known: [Known], cause: Cause) -> List<Int> {
+fn costs(known: [Known], cause: Cause) -> List<Int> {
   var found = List<Int>()
   for wait in known {
     for index in 0..wait.tickets.size - 1 {
@@ -73,6 +73,17 @@ pub fn costs(known: [Known], cause: Cause) -> List<Int> {
   }
 
   found
+}
+
+// Each cause that occurs, commonest first, with its restarts and their mean cost.
+pub fn causes(known: [Known]) -> List<(Text, Int, Int)> {
+  var found = List<(Text, Int, Int)>()
+  for cause in Cause.all {
+    lost = costs(known, cause)
+    if not lost.is_empty() { found.push((cause.name, lost.size, lost.sum() / lost.size)) }
+  }
+
+  found.sorted_by(((name, restarts, _)) => (-restarts, name[..]))
 }
 
 // The waits of each group that has any, in the report's order, with the labels of its rows.

@@ -1,7 +1,7 @@
 // These tests run the real main on a simulated machine.
 import server/scenarios { CommandResult, run_command, start_command, write_file }
 import ./attempts { Outcome }
-import ./known_waits { Cause, Parties, costs, percentile, read_clock }
+import ./known_waits { Known, Parties, percentile, read_clock }
 
 const evening: Str = embed "../sample/evening.jsonl"
 const evening_report: Str = embed "../test/evening.out"
@@ -177,10 +177,8 @@ test "the text summary has each group's causes, commonest first" (parties: Parti
   (log, known) = known_waits.play_out(parties)
   var expected = List<(Text, Int)>()
   for (label, members) in known_waits.groups(known) + [("(all)", known)] {
-    for cause in Cause.all.sorted_by(each => (-costs(members, each).size, each.name)) {
-      lost = costs(members, cause)
-      if lost.is_empty() { continue }
-      expected.push(("{label} {cause} {lost.size}", to_second(lost.sum() / lost.size)))
+    for (cause, restarts, cost) in known_waits.causes(members) {
+      expected.push(("{label} {cause} {restarts}", to_second(cost)))
     }
   }
 
@@ -209,5 +207,92 @@ test "the text list has each wait's exact phases, and each ticket's" (parties: P
       expect row[8..].join(" ")
         == if is_last { "" } else { "restart: {wait.party.legs[index].cause}" }
     }
+  }
+}
+
+// Reads the phases of a time in the JSON, which have to add up to its total.
+fn json_phases(time: json.Node) -> [Int; 3] {
+  phases = [
+    time.at("searching_ms").int(),
+    time.at("confirming_ms").int(),
+    time.at("startup_ms").int(),
+  ]
+  expect time.at("total_ms").int() == phases.sum()
+  phases
+}
+
+fn expect_figures(figures: json.Node, members: [Known]) {
+  if members.is_empty() {
+    expect figures.json() == "null"
+    return
+  }
+
+  lengths = members.map(wait => wait.length())
+  expect figures.at("waits").int() == members.size
+  expect figures.at("restarts").int() == members.sum(wait => wait.tickets.size - 1)
+  expect figures.at("median_ms").int() == percentile(lengths, 50)
+  expect figures.at("p90_ms").int() == percentile(lengths, 90)
+  expect figures.at("longest_ms").int() == lengths.max()
+  mean = json_phases(figures.at("mean"))
+  expect mean.sum() == lengths.sum() / lengths.size
+  for phase in 0..3 {
+    expect (mean[phase] * members.size - members.sum(wait => wait.phase(phase))).abs()
+      < members.size
+  }
+}
+
+fn expect_tally(tally: json.Node, members: [Known]) {
+  expect tally.at("waits").int() == members.size
+  for outcome in Outcome.all {
+    chosen = members.filter(wait => wait.party.outcome == outcome)
+    match outcome {
+      :played | :gave_up => expect_figures(tally.at(outcome.name), chosen)
+      :unfinished | :lost => { expect tally.at(outcome.name).int() == chosen.size }
+    }
+  }
+
+  expect tally.at("causes")
+      .items()
+      .map(row => (row.at("cause").text(), row.at("restarts").int(), row.at("mean_cost_ms").int()))
+    == known_waits.causes(members)
+}
+
+test "the JSON summary has each group's own figures, to the millisecond" (parties: Parties) {
+  (log, known) = known_waits.play_out(parties)
+  summary = json.parse(printed(log, as_json: true))
+  expect_tally(summary.at("overall"), known)
+  groups = known_waits.groups(known)
+  expect summary.at("groups")
+      .items()
+      .map(group => "{group.at("region").text()} {group.at("party_size").int()}")
+    == groups.map(((label, _)) => label)
+  for index, (_, members) in groups {
+    expect_tally(summary.at("groups").item(index).at("tally"), members)
+  }
+
+  // A pair's ticket counts once.
+  searches = known
+    .filter(wait => wait.player.ends_with("-0"))
+    .flat_map(wait => wait.tickets.map(phases => phases[0]))
+  expect summary.at("median_ticket_search_ms").opt_int()
+    == if searches.is_empty() { none } else { percentile(searches, 50) }
+  expect summary.at("entries_without_wait").int() == 1
+    and summary.at("tickets_never_queued").int() == 0
+}
+
+test "the JSON list has each wait's exact phases, and each ticket's" (parties: Parties) {
+  (log, known) = known_waits.play_out(parties)
+  lines = printed(log, list: true, as_json: true).lines()
+  expect lines.size == known.size
+  for wait in known {
+    line =
+      lines.first_where(each => each.contains("\"{wait.player}\"")) else panic("a wait is missing")
+    listed = json.parse(line)
+    expect listed.at("outcome").text() == wait.party.outcome.name
+    expect json_phases(listed.at("time")) == [wait.phase(0), wait.phase(1), wait.phase(2)]
+    tickets = listed.at("tickets").items()
+    expect tickets.map(ticket => json_phases(ticket.at("time"))) == wait.tickets
+    expect tickets.filter_map(ticket => ticket.at("restart_cause").opt_text())
+      == wait.party.legs[..wait.tickets.size - 1].map(leg => "{leg.cause}")
   }
 }
