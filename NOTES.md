@@ -23,6 +23,8 @@ SPEC.md leaves these open. Each has the answer that the program gives today.
 ## Other rules
 - Times are cut to the millisecond as they're read. The text summary rounds to the second, in such a
   way that the phases still add up to the mean. Lists are exact.
+- A line is invalid if its time is outside RFC 3339's years, 0000 to 9999, by more than an offset
+  could explain (a day).
 - A median or a 90th percentile is always a time that somebody waited: the median of two is the
   shorter.
 - A new ticket takes a player off their old one, canceled or not. The restart's cause is `unexplained`

@@ -1,15 +1,22 @@
 // The lines of a matchmaking log, each of which is one JSON object.
 import json { Json }
 
+// RFC 3339's years are 0000 to 9999, and its offsets add under a day at each end. The JSON reader
+// also takes signed years, out to where a wait is too long to round correctly.
+const earliest = Moment.from_seconds(-62_167_219_200) - 24h
+const latest = Moment.from_seconds(253_402_300_800) + 24h
+
+pub type LogTime = Moment where earliest <= it <= latest, "must be in the years 0000 to 9999"
+
 pub type Name = Text where not it.is_blank(), "can't be blank"
 
 pub type Party = List<Name>
   where not it.is_empty(), "can't be empty", Set.of(it).size == it.size, "can't name a player twice"
 
-pub data Queued { at: Moment, ticket: Name, region: Name, players: Party }
-pub data Progress { at: Moment, ticket: Name }
-pub data Canceled { at: Moment, ticket: Name, reason: Name }
-pub data Entered { at: Moment, player: Name }
+pub data Queued { at: LogTime, ticket: Name, region: Name, players: Party }
+pub data Progress { at: LogTime, ticket: Name }
+pub data Canceled { at: LogTime, ticket: Name, reason: Name }
+pub data Entered { at: LogTime, player: Name }
 
 pub type Event =
   | queued(Queued)       // A party got a ticket, and began searching.

@@ -40,3 +40,15 @@ test "a line that isn't an event says what's wrong with it" {
   expect parse(`{"event":"won"}`) fails json.Error { path: "event", .. }
   expect parse(`{"event":"ent`) fails json.Error { .. }
 }
+
+test "a time beyond RFC 3339's years is refused" {
+  at = each(
+    "-016298-09-08T13:14:56.576512Z",
+    "-000001-12-30T23:59:59.999Z",
+    "+010000-01-02T00:00:00.001Z",
+    "+020237-04-25T10:45:03.423Z",
+  )
+
+  expect complaint(`{"event":"entered","player":"ann","at":"` + at + `"}`)
+    == `"at": must be in the years 0000 to 9999`
+}

@@ -296,3 +296,28 @@ test "the JSON list has each wait's exact phases, and each ticket's" (parties: P
       == wait.party.legs[..wait.tickets.size - 1].map(leg => "{leg.cause}")
   }
 }
+
+// The claim about rounding stops at durations.longest_exact, which is longer than this.
+test "the longest wait that a log can hold is printed, and its phases add up" {
+  log = [
+    `{"at":"0000-01-01T00:00:00+23:59","event":"queued","ticket":"a","region":"eu","players":["x"]}`,
+    `{"at":"9999-12-31T23:59:58.5-23:59","event":"matched","ticket":"a"}`,
+    `{"at":"9999-12-31T23:59:59.9999-23:59","event":"entered","player":"x"}`,
+  ].join("\n")
+
+  expect cells_after("(all)", rows_under("Waits that ended in a match", printed(log))[1])[5..]
+    == ["87658247:58:00", "87658247:57:59", "0:01", "0:00"]
+  expect json_phases(json.parse(printed(log, list: true, as_json: true)).at("time"))
+    == [315_569_692_678_500, 1499, 0]
+}
+
+test "no name in a list can send codes to the terminal, or start a row of its own" {
+  log = [
+    `{"at":"2027-01-05T20:00:00Z","event":"queued","ticket":"a#","region":"#","players":["#"]}`,
+    `{"at":"2027-01-05T20:00:01Z","event":"canceled","ticket":"a#","reason":"#"}`,
+    `{"at":"2027-01-05T20:00:02Z","event":"queued","ticket":"b","region":"eu","players":["#"]}`,
+  ].join("\n")
+
+  text = printed(log.replace("#", `\u001b[2J\n`), list: true)
+  expect text.count("[2J") == 4 and not text.contains("\u{1b}") and text.lines().size == 4
+}

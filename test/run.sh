@@ -28,5 +28,11 @@ expect_text err 'standard input:1:'
 expect_exit 2 "$PROGRAM" missing
 expect_text err 'no such file or folder'
 
+# A report that can't be written mustn't look like a success.
+if [ -w /dev/full ]; then
+  expect_exit 101 sh -c '"$0" "$1" > /dev/full' "$PROGRAM" "$here/../sample/evening.jsonl"
+  expect_text err 'the output is incomplete'
+fi
+
 expect_exit 0 "$PROGRAM" --help
 expect_text out usage
