@@ -19,19 +19,18 @@ pub fn mean(lengths: [Duration]) -> Duration {
 expect mean([1s, 2s, 2s]) == 1666ms
 expect mean(List.filled(10, 80_000_000h)) == 80_000_000h
 
-// The shortest of the lengths that at least `percent` of them don't exceed. It's never an average,
-// so it's always a time that somebody really waited.
 pub spec fn is_percentile(value: Duration, lengths: [Duration], percent: Int) -> Bool {
   lengths.has(value)
     and 100 * lengths.count(length => length <= value) >= percent * lengths.size
     and 100 * lengths.count(length => length < value) < percent * lengths.size
 }
 
+// The shortest of the lengths that at least `percent` of them don't exceed. It's never an average,
+// so it's always a time that somebody really waited.
 pub fn percentile(sorted: [Duration], percent: Int) -> Duration {
   require sorted.size > 0 and sorted.is_sorted() and 1 <= percent <= 100
   claim is_percentile(result, sorted, percent)
 
-  proof position_bounds_counts(sorted, (sorted.size * percent).ceil_div(100) - 1)
   sorted[(sorted.size * percent).ceil_div(100) - 1]
 }
 
@@ -44,21 +43,11 @@ pub proof fn order_is_irrelevant(a: [Duration], b: [Duration]) {
   }
 }
 
-proof fn position_bounds_counts(sorted: [Duration], at: Int) {
-  require sorted.sorted((a, b) => a < b) and 0 <= at < sorted.size
-  claim sorted.count(length => length < sorted[at])
-    <= at
-    < sorted.count(length => length <= sorted[at])
-  prove sorted[..at + 1].count(length => length <= sorted[at]) == at + 1
-  prove sorted[at..].count(length => length < sorted[at]) == 0
-}
-
 expect percentile([7s], 50) == 7s and percentile([1s, 9s], 50) == 1s
 expect percentile(List.filled_by(10, index => (index + 1) * 1s), 90) == 9s
 expect percentile(List.filled_by(11, index => (index + 1) * 1s), 90) == 10s
 
-// Arithmetic on Durations is exact below this. It's over 30,000 years, and a log spans at most
-// 10,000.
+// Rounding is exact up to here, which is over 30,000 years. A log spans about 10,000 at most.
 pub const longest_exact = 300_000_000h
 
 // Whether `rounded` is the whole second that's nearest to `exact`, with a half going up.

@@ -113,6 +113,7 @@ pub fn summarize(log: History, all: [Wait]) -> Summary {
   claim every group in result.groups { group.tally.waits > 0 }
   claim result.groups.sum(group => group.tally.waits) == all.size
 
+  // The figures of each group, and of everyone, are those of just its own waits.
   claim result.overall.counts(all) and result.overall.measures(all)
   claim every group in result.groups { group.tally.counts(group.members(all)) }
   claim every group in result.groups { group.tally.measures(group.members(all)) }
@@ -195,7 +196,6 @@ fn mean_wait(chosen: [read Wait]) -> Phases {
   require chosen.size > 0
   claim is_mean_wait(result, chosen)
 
-  prove every wait in chosen { wait.phases.total() == wait.end - wait.start }
   prove chosen.map(wait => wait.phases).sum(each => each.total().ms())
     == chosen.sum(wait => (wait.end - wait.start).ms())
   phases.mean(chosen.map(wait => wait.phases))

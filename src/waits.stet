@@ -60,7 +60,7 @@ spec fn Wait.is_spent_on(self, all: [Ticket], limits: Limits) -> Bool {
   }
 }
 
-// Whether the wait is unfinished just if the log ends too soon to call it given up or lost.
+// Whether a wait that wasn't played is unfinished exactly when the log ends too soon to tell.
 spec fn Wait.is_judged_in_time(self, all: [Ticket], log_end: Moment, limits: Limits) -> Bool {
   match @outcome {
     :played => true
@@ -73,7 +73,7 @@ spec fn Wait.is_judged_in_time(self, all: [Ticket], log_end: Moment, limits: Lim
   }
 }
 
-// Whether any of these entries that comes while the wait is open is the one that it ends at.
+// Whether no entry comes while the wait is open, except the one that ends it as played.
 spec fn Wait.stops_at_first(self, entries: [Moment], limits: Limits) -> Bool {
   every at in entries {
     if @is_open_at(at, limits) { @outcome is :played and @end == at }
@@ -287,6 +287,7 @@ fn follow(
       every at in entries { at < chain[0].start or held[index].queued_at <= at }
     }
 
+    // The waits so far were all over before the one in progress began.
     invariant if index < held.size {
       every wait in waits {
         wait.end < held[index - chain.size].queued_at
@@ -331,8 +332,7 @@ fn what_follows(
     :end_of_log => requeued_at is none and result.at == log_end
   }
 
-  // Nothing is skipped. No entry comes sooner, and the next ticket is later than an entry that's
-  // chosen.
+  // It's the first thing to happen, so no entry or ticket is skipped.
   claim every at in entries {
     at < queued_at or (result.kind is not :end_of_log and result.at <= at)
   }

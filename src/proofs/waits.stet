@@ -12,15 +12,6 @@ proof fn holds_each_ticket_once(log: History, player: Str, held: [Ticket]) {
   claim every id: Text {
     held.count(ticket => ticket.id == id) == Int(has_ticket(log, player, id))
   }
-
-  prove every id: Text { held.count(ticket => ticket.id == id) <= 1 } by {
-    distinct_ids_count_once(held, id)
-  }
-}
-
-proof fn distinct_ids_count_once(held: [Ticket], id: Str) {
-  require held.all_distinct(ticket => ticket.id)
-  claim held.count(ticket => ticket.id == id) <= 1
 }
 
 proof fn other_tickets_are_irrelevant(log: History, wait: Wait, held: [Ticket], limits: Limits) {
