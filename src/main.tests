@@ -321,3 +321,39 @@ test "no name in a list can send codes to the terminal, or start a row of its ow
   text = printed(log.replace("#", `\u001b[2J\n`), list: true)
   expect text.count("[2J") == 4 and not text.contains("\u{1b}") and text.lines().size == 4
 }
+
+test "by default, giving up takes two minutes and being lost takes thirty" with scenarios {
+  (ann_at, bob_at, counts) = each(
+    ("20:02:00", "20:30:00", "2 played, 0 gave up, 0 unfinished, 0 lost"),
+    ("20:02:00.001", "20:30:00.001", "0 played, 1 gave up, 0 unfinished, 1 lost"),
+  )
+
+  input = [
+    `{"at":"2027-01-05T20:00:00Z","event":"queued","ticket":"a","region":"eu","players":["ann"]}`,
+    `{"at":"2027-01-05T20:00:00Z","event":"canceled","ticket":"a","reason":"left"}`,
+    `{"at":"2027-01-05T20:00:00Z","event":"queued","ticket":"b","region":"eu","players":["bob"]}`,
+    `{"at":"2027-01-05T` + ann_at + `Z","event":"entered","player":"ann"}`,
+    `{"at":"2027-01-05T` + bob_at + `Z","event":"entered","player":"bob"}`,
+  ].join("\n")
+
+  with_tool(() => {
+    expect run_command("", input: input).stdout.lines()[0] == "Waits: 2 ({counts})"
+  })
+}
+
+test "both summaries say how many tickets and entries were left out" {
+  log = [
+    `{"at":"2027-01-05T20:00:00Z","event":"matched","ticket":"a"}`,
+    `{"at":"2027-01-05T20:00:00Z","event":"confirmed","ticket":"b"}`,
+    `{"at":"2027-01-05T20:00:00Z","event":"entered","player":"ann"}`,
+  ].join("\n")
+
+  expect printed(log).lines()[2..] == [
+    "Left out: 2 tickets with no queued event",
+    "Left out: 1 match entry with no wait in progress",
+  ]
+
+  summary = json.parse(printed(log, as_json: true))
+  expect summary.at("tickets_never_queued").int() == 2
+  expect summary.at("entries_without_wait").int() == 1
+}

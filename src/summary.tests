@@ -81,3 +81,9 @@ test "events that belong to no wait are counted" {
 
   expect summary.tickets_never_queued == 1 and summary.entries_without_wait == 1
 }
+
+test "a ticket's search ends when it's matched, or else when it's confirmed" {
+  start: List<Event> = [queued(0, "a", "ann"), confirmed(40, "a")]
+  expect summary_of(start).median_ticket_search == 40s
+  expect summary_of(start + [matched(30, "a")]).median_ticket_search == 30s
+}

@@ -116,3 +116,9 @@ test "a ticket that's replaced without a cancel keeps the clock running, up to t
   expect outline(first + [queued(1811, "b", "ann"), entered(1820, "ann")])
     == ["ann 0-10 lost", "ann 1811-1820 played"]
 }
+
+test "waits that begin together are in order of name, whatever the order of the log" {
+  log: List<Event> = [queued(0, "a", "cy ann"), queued(0, "b", "bob")]
+  expect outline(each(log, log.reversed()))
+    == ["ann 0-0 unfinished", "bob 0-0 unfinished", "cy 0-0 unfinished"]
+}
