@@ -61,7 +61,7 @@ ann              2027-01-05T20:00:00.000Z                  10:00       3:42     
 | `--skip-invalid` | Warn about each invalid line, and carry on without it. |
 
 The exit code is 1 for an invalid line, which is named by its file and number, and 2 for a wrong
-option or a file that can't be read.
+option or a file that can't be read. It's 101 if the report couldn't be written in full.
 
 ## The log
 Give it any number of files, or standard input. Each line is a JSON object, as in
@@ -91,18 +91,45 @@ quiet time. The log is held in memory: summing up a million tickets (350 MB) too
 0.8 GB, and listing them all as text took 2.2 GB.
 
 ## What's proved, and what's tested
-These are proved, for any tickets and entries that have been read from a log:
-- A wait counts as played only if it ends at the moment when that same player entered a match.
+The proofs begin once a line has been read as an event, and end before anything is printed. They
+hold for any events and any limits.
+
+**Each player's waits**
+- A wait counts as played only if it ends at the moment when that same player entered a match. Their
+  first entry during a wait always ends it as played, and no entry ends two waits.
 - A wait begins when a ticket that names that player was queued, so joining a party never gives
   someone the others' earlier time.
-- The three phases of a wait are never negative, and add up exactly to the whole wait.
-- One player's waits never overlap, and the waits hold as many tickets as players were given.
-- A ticket's time ends in a restart if the next ticket comes within the limit after its cancel. It
-  ends in giving up only if what comes next is past that limit, and then it stops at the cancel.
-  Finding what comes next is only tested.
-- An event that's refused for contradicting another changes nothing.
+- The three phases of a wait are never negative, and add up exactly to the whole wait. Confirming and
+  startup are just the time that its tickets spent in those phases.
+- A fresh ticket doesn't reset the clock. If it comes within the limit, it's part of the same wait,
+  whether or not the ticket before it was canceled.
+- Each restart has one cause: the reason for the old ticket's cancel, or `unexplained` if there's no
+  cancel in time.
+- A player's waits hold each ticket that names them exactly once, and no other ticket. Their waits
+  never overlap.
+- Someone who gave up stops waiting at their cancel, and no wait runs on past a limit. A wait is
+  given up or lost only if the log goes on past that limit, and is unfinished only if it doesn't.
 
-The rest is only tested: reading the log, which phase each moment falls in, the causes of restarts,
-lost and unfinished waits, the summary's figures, and the text and JSON that are printed. The tests
-compare waits with a second-by-second stopwatch on generated logs, and with the known waits of a
-simulated day. That a ticket's times are in order is checked as the log is read.
+**The summary**
+- Each wait is counted in exactly one group, its last ticket's, and under exactly one outcome. Each
+  restart is counted once there, under its own cause.
+- Each median, 90th percentile, longest and mean wait is that of just the waits that it describes.
+- The mean's phases are never negative, and add up exactly to the mean wait, which is rounded down to
+  the millisecond. Rounding them to seconds keeps them adding up to the rounded mean, and moves each
+  by less than a second. That's proved for means up to 30,000 years, and a log can span about 10,000.
+
+**Gathering the events**
+- An event that's accepted is kept, cut to the millisecond, and no other is lost or changed. The waits
+  are built from all the entries and queued tickets that were kept.
+- An event that's refused for contradicting another changes nothing. Which events are refused is only
+  tested.
+
+**Only tested** are reading the lines and the options, passing the results from one stage to the next,
+the text and JSON that are printed, and the order of their rows. So are which of two tickets queued
+at the same instant is the earlier, finding the log's last event, the mean cost of a restart, the
+median search per ticket, and the counts of what's left out. The tests compare waits with a
+second-by-second stopwatch on generated logs. They also read the printed figures back, and compare
+them with generated waits whose times are known, and with a simulated day.
+
+**Checked as the log is read** are that a ticket's times are in order, that a party names nobody twice,
+and that each time is in the years 0000 to 9999. It isn't proved that the program never crashes.
