@@ -19,6 +19,8 @@ SPEC.md leaves these open. Each has the answer that the program gives today.
 4. A fresh ticket doesn't reset my clock, and each restart has one cause.
 5. None of my tickets is left out, and none of my time is counted twice.
 6. The time after I gave up isn't waiting.
+7. My first entry during a wait ends it as a success, and that entry ends no other wait.
+8. The summary counts my wait in one group and under one outcome, and a mean's phases add up to it.
 
 ## Other rules
 - Times are cut to the millisecond as they're read. The text summary rounds to the second, in such a
