@@ -86,6 +86,21 @@ test "things that happen at the same instant" {
   ]) == ["ann 0-600 played"]
 }
 
+test "of tickets queued at the same instant, a player is on the one that finds a match" {
+  (alone, together) = each(("t8", "t9"), ("t9", "t10"))
+  start: List<Event> = [
+    queued(0, alone, "ann"),
+    queued(0, together, "ann bob"),
+    matched(30, together),
+    confirmed(40, together),
+  ]
+
+  retry: List<Event> = [canceled(90, together, "server_failed"), queued(90, "last", "ann bob")]
+  log = each(start, start + retry) + [entered(100, "ann"), entered(100, "bob")]
+  [ann, bob] = rebuild(history_of(log), limits) else panic("each player has one wait")
+  expect ann.phases == bob.phases and ann.attempts[1..] == bob.attempts
+}
+
 test "an empty log, and one that spans thousands of years" {
   expect outline([]).is_empty()
   far = 253_000_000_000
