@@ -26,6 +26,7 @@ fn Plan.matched(self) -> Int? { @queued + (try @to_match) }
 fn Plan.confirmed(self) -> Int? { (@matched() else @queued) + (try @to_confirm) }
 fn Plan.canceled(self) -> Int? { @queued + (try @to_cancel) }
 
+// The tickets' ids sort in the order of the plans.
 fn World.log(self) -> List<Event> {
   var log = @entries.map(((player, second)) => entered(second, player.name))
   for index, plan in @plans {
@@ -38,6 +39,10 @@ fn World.log(self) -> List<Event> {
   }
 
   log
+}
+
+fn World.rebuild(self, log: [Event]) -> List<Wait> {
+  waits.rebuild(history_of(log), Limits { give_up_after: @give_up * 1s, lost_after: @lost * 1s })
 }
 
 // `seconds` has a letter for the phase of each second so far.
@@ -117,11 +122,32 @@ test "the waits match a stopwatch, whatever the order of the log" (
   var log = world.log()
   if is_reversed { log.reverse() }
   log_end = log.map(event => event.at().seconds()).max() else 0
-  limits = Limits { give_up_after: world.give_up * 1s, lost_after: world.lost * 1s }
-  rebuilt = waits.rebuild(history_of(log), limits)
+  rebuilt = world.rebuild(log)
   expect rebuilt.map(wait => wait.start).is_sorted()
   for player in Player.all {
     expect rebuilt.filter(wait => wait.player == player.name).map(reading_of)
       == world.expected(player, log_end)
   }
+}
+
+// These laws don't use the rule for ties, which the stopwatch shares with the code.
+fn World.times(self) -> List<Text> {
+  @rebuild(@log()).map(wait => {
+    "{wait.player} {wait.start} {wait.end} {wait.outcome.name} {wait.phases}"
+  })
+}
+
+test "nobody's times or outcome depend on how the tickets' ids are spelled" (world: World) {
+  expect World { ..world, plans: world.plans.reversed() }.times() == world.times()
+}
+
+test "a ticket that's never heard of again takes no time from a match on its twin" (world: World) {
+  var with_twins = copy world
+  for plan in world.plans {
+    found = plan.matched() else plan.confirmed() else continue
+    if has_come(plan.canceled(), found) { continue }
+    with_twins.plans.push(Plan { ..plan, to_match: none, to_confirm: none, to_cancel: none })
+  }
+
+  expect with_twins.times() == world.times()
 }
