@@ -35,8 +35,10 @@ SPEC.md leaves these open. Each has the answer that the program gives today.
   outcome.
 - An entry ends the player's wait in progress, even just after a cancel. One with no wait in progress,
   such as a reconnect, is left out, and so is a ticket with no `queued` line. The summary counts both.
-- An entry at the same instant as a new ticket belongs to that ticket. Of two tickets queued at the
-  same instant, the one that's canceled first is the earlier.
+- An entry at the same instant as a new ticket belongs to that ticket.
+- Of two tickets queued at the same instant, a player stays on the one that found a match before any
+  cancel. If both or neither did, it's the one that's canceled last or never, and then the one that's
+  confirmed or matched last. Only if all their times are equal does the id that sorts last decide.
 - A ticket may skip `matched` or `confirmed`, and then stays in the phase that it was in. Either one
   after the cancel adds nothing to its phase.
 - A line is invalid if it gives a ticket a second, different version of one event, or puts one before

@@ -50,6 +50,15 @@ data Stopwatch { start: Int, ticket: Plan, seconds: Text = "", causes: List<Text
 
 fn has_come(event: Int?, now: Int) -> Bool { event is some(second) and second <= now }
 
+fn Plan.held_a_match(self) -> Bool {
+  (@matched() else @confirmed()) is some(found) and not has_come(@canceled(), found)
+}
+
+// Of tickets that are queued together, a player stays on the one that ranks highest.
+fn Plan.rank(self) -> (Bool, Int, Int, Int) {
+  (@held_a_match(), @canceled() else 1000, @confirmed() else -1, @matched() else -1)
+}
+
 fn Stopwatch.tick(edit self, now: Int) {
   @seconds.add(
     if has_come(@ticket.canceled(), now) {
@@ -84,7 +93,7 @@ fn World.expected(self, player: Player, log_end: Int) -> List<Text> {
     }
 
     joined = @plans.filter(plan => plan.queued == now and [plan.leader, plan.friend].has(player))
-    for plan in joined.sorted_by(each => each.canceled() else 1000) {
+    for plan in joined.sorted_by(each => each.rank()) {
       if edit running is some(watch) {
         is_explained = has_come(watch.ticket.canceled(), now + @give_up)
         watch.causes.push(if is_explained { watch.ticket.reason.name } else { "unexplained" })
@@ -143,9 +152,7 @@ test "nobody's times or outcome depend on how the tickets' ids are spelled" (wor
 
 test "a ticket that's never heard of again takes no time from a match on its twin" (world: World) {
   var with_twins = copy world
-  for plan in world.plans {
-    found = plan.matched() else plan.confirmed() else continue
-    if has_come(plan.canceled(), found) { continue }
+  for plan in world.plans.filter(each => each.held_a_match()) {
     with_twins.plans.push(Plan { ..plan, to_match: none, to_confirm: none, to_cancel: none })
   }
 

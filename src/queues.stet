@@ -72,7 +72,13 @@ pub fn in_queue_order(all: [Ticket], positions: [Int]) -> List<read Ticket> {
   held
 }
 
-// Of tickets that were queued at the same instant, the one that lasted longest is the latest.
-fn queue_order(ticket: Ticket) -> (Moment, Bool, Moment, Str) {
-  (ticket.queued_at, ticket.cancel is none, ticket.cancel?.at else ticket.queued_at, ticket.id)
+// Of tickets that were queued at the same instant, the player stayed on one that held a match, then
+// on the one that lasted longest, then on the one that got furthest. The id only decides between
+// tickets whose times are all equal.
+fn queue_order(ticket: Ticket) -> (Moment, Bool, [(Bool, Moment); 3], Str) {
+  start = ticket.queued_at
+  canceled = (ticket.cancel is none, ticket.cancel?.at else start)
+  confirmed = (ticket.confirmed_at is not none, ticket.confirmed_at else start)
+  matched = (ticket.matched_at is not none, ticket.matched_at else start)
+  (start, ticket.held_a_match(), [canceled, confirmed, matched], ticket.id)
 }

@@ -33,5 +33,11 @@ pub fn is_in_order(
 // When the ticket was canceled, or `limit` if it was still open then.
 pub fn Ticket.open_until(self, limit: Moment) -> Moment { min(@cancel?.at else limit, limit) }
 
+// Whether the ticket found a match before it was canceled.
+pub fn Ticket.held_a_match(self) -> Bool {
+  found_at = @matched_at else @confirmed_at else return false
+  if @cancel is some(cancel) { found_at < cancel.at } else { true }
+}
+
 // How long the ticket took to find a match, if it found one.
 pub fn Ticket.search_time(self) -> Duration? { (try (@matched_at else @confirmed_at)) - @queued_at }
