@@ -52,3 +52,8 @@ test "a time beyond RFC 3339's years is refused" {
   expect complaint(`{"event":"entered","player":"ann","at":"` + at + `"}`)
     == `"at": must be in the years 0000 to 9999`
 }
+
+test "an id that was cut inside an emoji is refused, since it would be read as another's" {
+  expect complaint(queued_with(`["bob","ann\ud83d"]`))
+    == "an id can't hold half a character, as a lone \\ud83d is"
+}
