@@ -57,3 +57,41 @@ test "an id that was cut inside an emoji is refused, since it would be read as a
   expect complaint(queued_with(`["bob","ann\ud83d"]`))
     == "an id can't hold half a character, as a lone \\ud83d is"
 }
+
+// The pieces of a name, as JSON escapes. `high` and then `low` make one emoji.
+table Unit    | escape: Str {
+  letter      | `\u0061`
+  replacement | `\ufffd`
+  high        | `\ud83d`
+  low         | `\ude00`
+}
+
+type Units = List<Unit> where 1 <= it.size <= 4
+
+test "every id is read just as it's written, or else refused" (units: Units) {
+  written = units.map(unit => unit.escape).join("")
+  meant = written
+    .replace(`\ud83d\ude00`, "\u{1f600}")
+    .replace(`\u0061`, "a")
+    .replace(`\ufffd`, "\u{fffd}")
+  fields = each(
+    `"event":"queued","ticket":"#","region":"eu","players":["x"]`,
+    `"event":"queued","ticket":"t","region":"eu","players":["x","#"]`,
+    `"event":"matched","ticket":"#"`,
+    `"event":"confirmed","ticket":"#"`,
+    `"event":"canceled","ticket":"#","reason":"left"`,
+    `"event":"entered","player":"#"`,
+  )
+
+  line = `{"at":"1970-01-01T00:00:05Z",` + fields + "}"
+  if meant.contains(`\u`) {
+    expect complaint(line.replace("#", written)) != "accepted"
+  } else {
+    expect parse(line.replace("#", written)) == parse(line.replace("#", meant))
+  }
+}
+
+test "half a character does no harm outside an id" {
+  start = `{"at":"1970-01-01T00:00:05Z","event":"canceled","ticket":"t",`
+  expect complaint(start + `"reason":"\ud83d","chat":"\ude00"}`) == "accepted"
+}
