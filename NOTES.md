@@ -27,6 +27,8 @@ SPEC.md leaves these open. Each has the answer that the program gives today.
   way that the phases still add up to the mean. Lists are exact.
 - A line is invalid if its time is outside RFC 3339's years, 0000 to 9999, by more than an offset
   could explain (a day).
+- Ids are compared exactly. A line is invalid if a player's or a ticket's id holds half a character
+  (a lone `\ud83d`), or holds U+FFFD while the line has such a half anywhere.
 - A median or a 90th percentile is always a time that somebody waited: the median of two is the
   shorter.
 - A new ticket takes a player off their old one, canceled or not. The restart's cause is `unexplained`

@@ -36,5 +36,24 @@ pub fn Event.at(self) -> Moment {
   }
 }
 
+// Whether `test` holds for the event's ticket or for any of its players.
+fn Event.any_id(self, test: fn(Str) -> Bool) -> Bool {
+  match self {
+    :queued(queued) => test(queued.ticket) or queued.players.any(player => test(player))
+    :matched(progress) | :confirmed(progress) => test(progress.ticket)
+    :canceled(canceled) => test(canceled.ticket)
+    :entered(entered) => test(entered.player)
+  }
+}
+
 // Fields that aren't listed above are skipped, since a game's log holds much else.
-pub fn parse(line: [u8]) -> Event { json.decode<Event>(line) }
+pub fn parse(line: [u8]) -> Event {
+  event = json.decode<Event>(line)
+
+  // Any half of a surrogate pair is read as U+FFFD, which would make two ids the same.
+  if event.any_id(id => id.contains("\u{fffd}")) and json.has_lone_surrogate(line) {
+    fail json.Error { path: "", reason: "an id can't hold half of a surrogate pair" }
+  }
+
+  event
+}

@@ -55,7 +55,7 @@ test "a time beyond RFC 3339's years is refused" {
 
 test "an id that was cut inside an emoji is refused, since it would be read as another's" {
   expect complaint(queued_with(`["bob","ann\ud83d"]`))
-    == "an id can't hold half a character, as a lone \\ud83d is"
+    == "an id can't hold half of a surrogate pair"
 }
 
 // The pieces of a name, as JSON escapes. `high` and then `low` make one emoji.
