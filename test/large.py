@@ -94,6 +94,14 @@ def check_extremes(size):
     assert overall["played"]["restarts"] == size - 1 and overall["unfinished"] == size, overall
 
 
+def check_repeats(size):
+    """A short line mustn't cost as much as the large ticket that it's about."""
+    log = [line(0, "queued", ticket="t", region="eu", players=[f"p{n}" for n in range(size)])]
+    log += [line(1, "matched", ticket="t")] * 2 * size
+    assert json.loads(run(log, "--json"))["overall"]["unfinished"] == size
+
+
 random.seed(1)
 check_extremes(100_000)
+check_repeats(100_000)
 check_a_day()
