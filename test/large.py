@@ -21,7 +21,9 @@ def line(second, event, **fields):
 def run(log, *options):
     with open("log.jsonl", "w") as file:
         file.writelines(log)
-    return subprocess.check_output([os.environ["PROGRAM"], "log.jsonl", *options], timeout=60)
+    warnings = subprocess.DEVNULL if "--skip-invalid" in options else None
+    command = [os.environ["PROGRAM"], "log.jsonl", *options]
+    return subprocess.check_output(command, stderr=warnings, timeout=60)
 
 
 def simulate_party(name, log):
@@ -95,10 +97,23 @@ def check_extremes(size):
 
 
 def check_repeats(size):
-    """A short line mustn't cost as much as the large ticket that it's about."""
-    log = [line(0, "queued", ticket="t", region="eu", players=[f"p{n}" for n in range(size)])]
-    log += [line(1, "matched", ticket="t")] * 2 * size
-    assert json.loads(run(log, "--json"))["overall"]["unfinished"] == size
+    """No short line, kept or refused, may cost as much as the large ticket that it's about."""
+    long = "x" * 100 * size
+    small = {
+        "queued": {"region": "eu", "players": ["ann"]},
+        "matched": {},
+        "confirmed": {},
+        "canceled": {"reason": "left"},
+    }
+    for event, fields in (
+        ("queued", {"region": "eu", "players": [f"p{n}" for n in range(size)]}),
+        ("queued", {"region": long, "players": ["ann"]}),
+        ("canceled", {"reason": long}),
+    ):
+        log = [line(0, event, ticket="t", **fields)]
+        log += [line(0, kind, ticket="t", **small[kind]) for kind in small] * size
+        waits = json.loads(run(log, "--json", "--skip-invalid"))["overall"]["waits"]
+        assert waits == len(fields.get("players", ["ann"])), event
 
 
 random.seed(1)
