@@ -29,12 +29,13 @@ pub table Conflict | message: Str {
   out_of_order     | "a ticket must be queued before anything else, and matched before it's confirmed"
 }
 
-// A ticket whose events are still arriving.
+// A ticket whose events are still arriving. Each of its lines copies it, so the parts that can be
+// large are shared.
 type Draft {
-  queued: Queued? = none,
+  queued: Frozen<Queued>? = none,
   matched_at: Moment? = none,
   confirmed_at: Moment? = none,
-  cancel: Cancel? = none,
+  cancel: Frozen<Cancel>? = none,
 }
 
 fn Draft.is_in_order(self) -> Bool {
@@ -48,7 +49,7 @@ spec fn Draft.describes(self, ticket: Ticket) -> Bool {
     and queued.players == ticket.players
     and @matched_at == ticket.matched_at
     and @confirmed_at == ticket.confirmed_at
-    and @cancel == ticket.cancel
+    and @cancel?.value == ticket.cancel
 }
 
 // Logs are often delivered more than once, so an exact repeat is no conflict.
@@ -73,10 +74,10 @@ pub fn Builder.new() -> Builder { Builder {} }
 // Whether the builder has been given this event.
 pub spec fn Builder.holds(self, event: Event) -> Bool {
   match event {
-    :queued(queued) => @drafts.get(queued.ticket)?.queued == queued
+    :queued(queued) => @drafts.get(queued.ticket)?.queued?.value == queued
     :matched(matched) => @drafts.get(matched.ticket)?.matched_at == matched.at
     :confirmed(confirmed) => @drafts.get(confirmed.ticket)?.confirmed_at == confirmed.at
-    :canceled(canceled) => @drafts.get(canceled.ticket)?.cancel
+    :canceled(canceled) => @drafts.get(canceled.ticket)?.cancel?.value
       == Cancel { at: canceled.at, reason: canceled.reason }
     :entered(entered) => @entries.get(entered.player) is some(times) and times.has(entered.at)
   }
@@ -109,14 +110,14 @@ pub fn Builder.add(edit self, event: Event) {
     :queued(queued) => update(
       edit @drafts,
       queued.ticket,
-      draft => set_once(edit draft.queued, Queued { ..queued, at }),
+      draft => set_once(edit draft.queued, Frozen.of(Queued { ..queued, at })),
     )
     :matched(matched) =>
       update(edit @drafts, matched.ticket, draft => set_once(edit draft.matched_at, at))
     :confirmed(confirmed) =>
       update(edit @drafts, confirmed.ticket, draft => set_once(edit draft.confirmed_at, at))
     :canceled(canceled) => update(edit @drafts, canceled.ticket, draft => {
-      set_once(edit draft.cancel, Cancel { at, reason: canceled.reason })
+      set_once(edit draft.cancel, Frozen.of(Cancel { at, reason: canceled.reason }))
     })
     :entered(entered) => @entries.get_or_insert(entered.player, []).push(at)
   }
@@ -156,7 +157,7 @@ pub fn Builder.finish(take self) -> History {
       queued_at: queued.at,
       matched_at: draft.matched_at,
       confirmed_at: draft.confirmed_at,
-      cancel: draft.cancel,
+      cancel: draft.cancel?.value,
     })
   }
 
