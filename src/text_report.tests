@@ -44,3 +44,11 @@ test "a name from the log can't send codes to the terminal" {
   text = report([queued(0, "a", "ann", region: "\u{1b}[2J"), entered(5, "ann")])
   expect text.contains("[2J") and not text.contains("\u{1b}")
 }
+
+fn listing(lines: [Event]) -> Text { of_waits(waits.rebuild(history_of(lines), limits)) }
+
+test "one very long name doesn't pad every other row of a list" {
+  others = List.filled_by(100, index => queued(0, "t{index}", "p{index}"))
+  text = listing(others + [queued(0, "long", "x".repeat(10_000))])
+  expect text.lines()[..201] == listing(others).lines()
+}
