@@ -52,3 +52,45 @@ test "one very long name doesn't pad every other row of a list" {
   text = listing(others + [queued(0, "long", "x".repeat(10_000))])
   expect text.lines()[..201] == listing(others).lines()
 }
+
+// A log with this many ordinary waits, and two whose ticket, player, region and reason are given.
+fn log_with(names: [Text; 4], others: Int) -> List<Event> {
+  [ticket, player, region, reason] = names
+  var log: List<Event> = [
+    queued(0, ticket, "{player} friend", region),
+    canceled(1, ticket, reason),
+    queued(1, "again", "{player} friend", region),
+    entered(2, player),
+    canceled(3, "again", "left"),
+  ]
+
+  for index in 0..others {
+    log.push(queued(0, "a{index}", "p{index}", "r{index}"))
+    log.push(queued(1, "b{index}", "p{index}", "r{index}"))
+    log.push(entered(500, "p{index}"))
+  }
+
+  log
+}
+
+type NameSize = Int where 1 <= it <= 20_000
+
+fn words_of(text: Str) -> List<Text> { text.lines().map(row => row.words().list().join(" ")) }
+
+test "a long name is printed whole and in its place, and costs only its own rows" (
+  sizes: [NameSize; 4],
+) {
+  short: [Text; 4] = ["~", "^", "%", "$"]
+  var long = copy short
+  for index, edit name in long { name = name.repeat(sizes[index]) }
+  for is_list in [true, false] {
+    [usual, text] = [log_with(short, 30), log_with(long, 30)].map(log => {
+      if is_list { listing(log) } else { report(log) }
+    }) else panic("there are two logs")
+
+    var expected = copy usual
+    for index, name in short { expected = expected.replace(name, long[index]) }
+    expect words_of(text) == words_of(expected)
+    expect text.size <= expected.size + 400 * usual.lines().size
+  }
+}
