@@ -33,6 +33,7 @@ SPEC.md leaves these open. Each has the answer that the program gives today.
   shorter.
 - A new ticket takes a player off their old one, canceled or not. The restart's cause is `unexplained`
   if the old one is never canceled, or only more than `--give-up-after` later.
+- A name of over 200 bytes is printed whole, but doesn't widen its column, so its row isn't lined up.
 - A restart counts once for each player who carried on. The table of causes covers waits of every
   outcome.
 - An entry ends the player's wait in progress, even just after a cancel. One with no wait in progress,

@@ -68,7 +68,7 @@ fn by_group(
   for cells in rows_of(totals.overall) { rows.push(["(all)", ""] + cells) }
   alignments =
     [Align.left, Align.right] + labels.map(_ => Align.left) + numbers.map(_ => Align.right)
-  "{title}\n{unicode.format_table(rows, alignments)}"
+  "{title}\n{line_up(rows, alignments)}"
 }
 
 fn figure_rows(found: Figures?) -> List<List<Text>> {
@@ -117,7 +117,27 @@ pub fn of_waits(all: [Wait]) -> Text {
     }
   }
 
-  unicode.format_table(rows, labels.map(_ => Align.left) + numbers.map(_ => Align.right))
+  line_up(rows, labels.map(_ => Align.left) + numbers.map(_ => Align.right))
+}
+
+// A cell of more bytes than this doesn't widen its column, or one name could pad a million rows.
+const widest_column = 200
+
+// Formats a table. A row with a cell that's too wide keeps its place, but isn't lined up.
+fn line_up(take rows: List<List<Text>>, alignments: [Align]) -> Text {
+  var set_aside = Map<Int, Text>()
+  for index, edit row in rows {
+    // The last cell is a short figure, or else a note that no other row is padded to match.
+    if row[..row.size - 1].any(cell => cell.size > widest_column) {
+      set_aside[index] = unicode.format_table([replace(edit row, [])], alignments)
+    }
+  }
+
+  aligned = unicode.format_table(rows, alignments)
+  if set_aside.is_empty() { return aligned }
+  var text = ""
+  for index, line in aligned.lines() { text.add(set_aside.get(index) else "{line}\n") }
+  text
 }
 
 fn restart_note(attempt: Attempt) -> Text {
