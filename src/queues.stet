@@ -72,13 +72,16 @@ pub fn in_queue_order(all: [Ticket], positions: [Int]) -> List<read Ticket> {
   held
 }
 
+// An optional time that can be sorted. The Bool says which end a missing time goes to.
+type Rank = (Bool, Moment)
+
 // Of tickets that were queued at the same instant, the player stayed on one that held a match, then
 // on the one that lasted longest, then on the one that got furthest. The id only decides between
 // tickets whose times are all equal.
-fn queue_order(ticket: Ticket) -> (Moment, Bool, [(Bool, Moment); 3], Str) {
+fn queue_order(ticket: Ticket) -> (Moment, Bool, Rank, Rank, Rank, Str) {
   start = ticket.queued_at
   canceled = (ticket.cancel is none, ticket.cancel?.at else start)
   confirmed = (ticket.confirmed_at is not none, ticket.confirmed_at else start)
   matched = (ticket.matched_at is not none, ticket.matched_at else start)
-  (start, ticket.held_a_match(), [canceled, confirmed, matched], ticket.id)
+  (start, ticket.held_a_match(), canceled, confirmed, matched, ticket.id)
 }
