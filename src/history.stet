@@ -69,7 +69,11 @@ pub type Builder {
   }
   claim every _, times in @entries { times.all(at => @end is some(end) and at <= end) }
 
-pub fn Builder.new() -> Builder { Builder {} }
+pub fn Builder.new() -> Builder {
+  claim result.end is none and every event: Event { not result.holds(event) }
+
+  Builder {}
+}
 
 // Whether the builder has been given this event.
 pub spec fn Builder.holds(self, event: Event) -> Bool {
@@ -99,6 +103,12 @@ pub fn Builder.add(edit self, event: Event) {
     every other: Event {
       @holds(other) == ((old self).holds(other) or other == cut_to_millisecond(event))
     }
+  }
+
+  // The log ends with its latest event, so nobody is judged by time that it doesn't cover.
+  claim if succeeds {
+    added_at = cut_to_millisecond(event).at()
+    @end == if old @end is some(end) and end > added_at { end } else { added_at }
   }
 
   // A line that's refused leaves no trace, so it's safe to skip.
@@ -146,6 +156,8 @@ pub fn Builder.finish(take self) -> History {
   claim every id, draft in old @drafts {
     draft.queued is none or any ticket in result.tickets { ticket.id == id }
   }
+
+  claim if old @end is some(latest) { result.end == latest }
 
   var complete = List<Ticket>()
   for id, draft in @drafts {
