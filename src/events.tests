@@ -34,6 +34,12 @@ test "a party has at least one player, and nobody twice" {
   expect complaint(queued_with(`[" "]`)) == `"players[0]": can't be blank`
 }
 
+test "a region or a reason can't be blank" {
+  expect complaint(queued_with(`["ann"]`).replace(`"eu"`, `""`)) == `"region": can't be blank`
+  expect complaint(`{"at":"1970-01-01T00:00:05Z","event":"canceled","ticket":"t","reason":" "}`)
+    == `"reason": can't be blank`
+}
+
 test "a line that isn't an event says what's wrong with it" {
   expect complaint(`{"event":"entered","player":"ann"}`) == `"at": is needed`
   expect parse(`{"event":"entered","player":"ann","at":"noon"}`) fails json.Error { path: "at", .. }

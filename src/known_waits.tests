@@ -63,6 +63,13 @@ pub fn play_out(parties: [Party]) -> (Text, List<Known>) {
   (log, known)
 }
 
+// How long each ticket took to find a match. A pair's ticket counts once.
+pub fn searches(known: [Known]) -> List<Int> {
+  known
+    .filter(wait => wait.player.ends_with("-0"))
+    .flat_map(wait => wait.tickets.map(phases => phases[0]))
+}
+
 // The time lost to each restart that had this cause.
 fn costs(known: [Known], cause: Cause) -> List<Int> {
   var found = List<Int>()

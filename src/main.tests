@@ -39,6 +39,7 @@ test "one player's waits are listed ticket by ticket" with scenarios {
 
       """
     expect run_command("evening --player nobody").stdout == "No waits\n"
+    expect run_command("evening --player an --player anna --player Ann").stdout == "No waits\n"
     expect run_command("evening --list")
       == run_command("evening --player ann --player bob --player cy --player dee")
   })
@@ -173,6 +174,20 @@ test "each row of the text summary has its own waits' figures, and adds up" (par
   }
 }
 
+test "the headline's medians are rounded to the second" (parties: Parties) {
+  (log, known) = known_waits.play_out(parties)
+  rows = printed(log).lines()
+  searches = known_waits.searches(known)
+  played = known.filter(wait => wait.party.outcome is :played).map(wait => wait.length())
+  for (label, lengths) in [("search per ticket:", searches), ("whole wait to play:", played)] {
+    shown = rows.filter_map(row => row.strip_prefix("Median {label}"))
+    expect shown.size == Int(not lengths.is_empty())
+    for cell in shown {
+      expect read_clock(cell.trim()) == to_second(percentile(lengths, 50))
+    }
+  }
+}
+
 test "the text summary has each group's causes, commonest first" (parties: Parties) {
   (log, known) = known_waits.play_out(parties)
   var expected = List<(Text, Int)>()
@@ -270,10 +285,7 @@ test "the JSON summary has each group's own figures, to the millisecond" (partie
     expect_tally(summary.at("groups").item(index).at("tally"), members)
   }
 
-  // A pair's ticket counts once.
-  searches = known
-    .filter(wait => wait.player.ends_with("-0"))
-    .flat_map(wait => wait.tickets.map(phases => phases[0]))
+  searches = known_waits.searches(known)
   expect summary.at("median_ticket_search_ms").opt_int()
     == if searches.is_empty() { none } else { percentile(searches, 50) }
   expect summary.at("entries_without_wait").int() == 1
@@ -292,6 +304,11 @@ test "the JSON list has each wait's exact phases, and each ticket's" (parties: P
     expect json_phases(listed.at("time")) == [wait.phase(0), wait.phase(1), wait.phase(2)]
     tickets = listed.at("tickets").items()
     expect tickets.map(ticket => json_phases(ticket.at("time"))) == wait.tickets
+    for ticket in tickets {
+      expect ticket.at("region").text() == wait.party.region.name
+      expect ticket.at("party_size").int() == wait.party.size()
+    }
+
     expect tickets.filter_map(ticket => ticket.at("restart_cause").opt_text())
       == wait.party.legs[..wait.tickets.size - 1].map(leg => "{leg.cause}")
   }

@@ -54,6 +54,11 @@ test "each outcome is kept apart, and groups are in order" {
     == ["eu 1", "eu 2", "eu 3", "us 1"]
 }
 
+test "a party of ten comes after a party of two" {
+  summary = summary_of([queued(0, "a", "a b c d e f g h i j"), queued(0, "b", "ann bob")])
+  expect summary.groups.map(group => group.party_size) == [2, 10]
+}
+
 test "a restart counts once for each player who carried on, and the commonest cause is first" {
   summary = summary_of([
     queued(0, "a", "ann bob cy"),
