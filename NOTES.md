@@ -9,7 +9,20 @@ SPEC.md leaves these open. Each has the answer that the program gives today.
 - **Which phase is the time between two tickets?** Searching. The spec has three phases that must add
   up, and the player has no match then.
 - **Which region and party size does a wait count under, if they changed?** Its last ticket's: those
-  with which the player played or gave up.
+  with which the player played or gave up. Its restarts go with it, so a server that failed in us-east
+  is listed under eu-west if the player then moved there. They could count under their own tickets.
+- **Does a very late cancel show that a player was still waiting?** Yes: `--lost-after` only applies to
+  a ticket that's never canceled. So if a cleanup job cancels dead tickets a day later, someone who
+  never got in and came back after ten hours has one wait of ten hours. The limit could apply to any
+  silence, but that would cut off real long searches.
+- **Whose is an entry at the same instant as a new ticket?** The new ticket's, as if it was filled at
+  once. If the game queues people for their next match as they enter one, that adds a false restart
+  and hides the next wait. The entry could end the old ticket in that case.
+- **When does the log end?** At its latest event, in any file. So one line dated far ahead, or a file
+  that stops before the others, turns waits that were still going into lost or given up. An option
+  could give the end.
+- **Is a run with `--skip-invalid` a success?** Yes, it exits with 0 even if every line was skipped,
+  and only standard error says so. The summary could count those lines, or the exit code could differ.
 
 ## Rules that must always hold
 1. My wait is a success only if I entered a match myself. A match that was found, a server that
@@ -23,8 +36,9 @@ SPEC.md leaves these open. Each has the answer that the program gives today.
 8. The summary counts my wait in one group and under one outcome, and a mean's phases add up to it.
 
 ## Other rules
-- Times are cut to the millisecond as they're read. The text summary rounds to the second, in such a
-  way that the phases still add up to the mean. Lists are exact.
+- Times are cut to the millisecond as they're read, so events in one millisecond are at the same
+  instant. The text summary rounds to the second, in such a way that the phases still add up to the
+  mean. Lists are exact.
 - A line is invalid if its time is outside RFC 3339's years, 0000 to 9999, by more than an offset
   could explain (a day).
 - Ids are compared exactly. A line is invalid if a player's or a ticket's id holds half a character
@@ -38,13 +52,13 @@ SPEC.md leaves these open. Each has the answer that the program gives today.
   outcome.
 - An entry ends the player's wait in progress, even just after a cancel. One with no wait in progress,
   such as a reconnect, is left out, and so is a ticket with no `queued` line. The summary counts both.
-- An entry at the same instant as a new ticket belongs to that ticket.
 - Of two tickets queued at the same instant, a player stays on the one that found a match before any
   cancel. If both or neither did, it's the one that's canceled last or never, and then the one that's
   confirmed or matched last. Only if all their times are equal does the id that sorts last decide.
 - A ticket may skip `matched` or `confirmed`, and then stays in the phase that it was in. Either one
   after the cancel adds nothing to its phase.
 - A line is invalid if it gives a ticket a second, different version of one event, or puts one before
-  `queued`, or `confirmed` before `matched`. With `--skip-invalid`, the line that was read first wins.
+  `queued`, or `confirmed` before `matched`. The same players in another order are a different
+  version. With `--skip-invalid`, the line that was read first wins.
 - The median search per ticket runs from `queued` to `matched`, or else to `confirmed`, and counts each
-  ticket that found a match once.
+  ticket that found a match once, even if the match came after its cancel.

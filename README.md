@@ -60,8 +60,9 @@ ann              2027-01-05T20:00:00.000Z                  10:00       3:42     
 | `--lost-after 30m` | How long a ticket that's never canceled still counts as waiting, after its last event. |
 | `--skip-invalid` | Warn about each invalid line, and carry on without it. |
 
-The exit code is 1 for an invalid line, which is named by its file and number, and 2 for a wrong
-option or a file that can't be read. It's 101 if the report couldn't be written in full.
+The exit code is 1 for an invalid line that isn't skipped, which is named by its file and number, and
+2 for a wrong option or a file that can't be read. It's 101 if the report couldn't be written in full,
+or 141 if that's because a pipe was closed, as by `| head`.
 
 ## The log
 Give it any number of files, or standard input. Each line is a JSON object, as in
@@ -87,8 +88,9 @@ A wait has one of four outcomes. The last two are counted, but kept out of the s
 | unfinished | The log ends too soon to tell. | the cancel, or else the log's last event |
 
 A wait that began before the log did is only seen from its first `queued` line, so begin the log at a
-quiet time. The log is held in memory: summing up a million tickets (350 MB) took 12 seconds and
-0.8 GB, and listing them all as text took 2.2 GB.
+quiet time. End all its files at the same time, or a player whose entry is missing seems lost. The log
+is held in memory: summing up a million tickets (350 MB) took 12 seconds and 0.8 GB, and listing them
+all as text took 2.2 GB.
 
 ## What's proved, and what's tested
 The proofs begin once a line has been read as an event, and end before anything is printed. They
@@ -120,16 +122,17 @@ hold for any events and any limits.
 
 **Gathering the events**
 - An event that's accepted is kept, cut to the millisecond, and no other is lost or changed. The waits
-  are built from all the entries and queued tickets that were kept.
+  are built from all the entries and queued tickets that were kept, and the log ends at the latest
+  event that was kept.
 - An event that's refused for contradicting another changes nothing. Which events are refused is only
   tested.
 
 **Only tested** are reading the lines and the options, passing the results from one stage to the next,
 the text and JSON that are printed, and the order of their rows. So are which of two tickets queued
-at the same instant is the earlier, finding the log's last event, the mean cost of a restart, the
-median search per ticket, and the counts of what's left out. The tests compare waits with a
-second-by-second stopwatch on generated logs. They also read the printed figures back, and compare
-them with generated waits whose times are known, and with a simulated day.
+at the same instant is the earlier, the mean cost of a restart, the median search per ticket, and the
+counts of what's left out. The tests compare waits with a second-by-second stopwatch on generated
+logs, and check that renaming the tickets changes nobody's times. They also read the printed figures
+back, and compare them with generated waits whose times are known, and with a simulated day.
 
 **Checked as the log is read** are that a ticket's times are in order, that a party names nobody twice,
 and that each time is in the years 0000 to 9999. It isn't proved that the program never crashes.
