@@ -374,3 +374,69 @@ test "both summaries say how many tickets and entries were left out" {
   expect summary.at("tickets_never_queued").int() == 2
   expect summary.at("entries_without_wait").int() == 1
 }
+
+test "a cleanup cancel doesn't join an evening's wait to the next morning's" with scenarios {
+  input = [
+    `{"at":"2027-01-05T20:00:00Z","event":"queued","ticket":"t1","region":"eu-west","players":["ann"]}`,
+    `{"at":"2027-01-05T20:00:30Z","event":"matched","ticket":"t1"}`,
+    `{"at":"2027-01-05T20:00:40Z","event":"confirmed","ticket":"t1"}`,
+    `{"at":"2027-01-06T06:00:00Z","event":"queued","ticket":"t2","region":"eu-west","players":["ann"]}`,
+    `{"at":"2027-01-06T06:00:20Z","event":"matched","ticket":"t2"}`,
+    `{"at":"2027-01-06T06:00:25Z","event":"confirmed","ticket":"t2"}`,
+    `{"at":"2027-01-06T06:00:45Z","event":"entered","player":"ann"}`,
+    `{"at":"2027-01-06T20:00:00Z","event":"canceled","ticket":"t1","reason":"expired"}`,
+  ].join("\n")
+
+  listed = """
+    Player / ticket  Began                     Region   Party  Wait  Searching  Confirming  Startup  Ending
+    ann              2027-01-05T20:00:00.000Z                  0:40       0:30        0:10     0:00  lost
+      t1             2027-01-05T20:00:00.000Z  eu-west      1  0:40       0:30        0:10     0:00
+    ann              2027-01-06T06:00:00.000Z                  0:45       0:20        0:05     0:20  played
+      t2             2027-01-06T06:00:00.000Z  eu-west      1  0:45       0:20        0:05     0:20
+
+    """
+
+  with_tool(() => {
+    expect run_command("--list", input: input) == CommandResult { stdout: listed }
+  })
+}
+
+test "a cancel counts up to --lost-after from its ticket's last event, and no later"
+    with scenarios {
+  input = [
+    `{"at":"2027-01-05T20:00:00Z","event":"queued","ticket":"t1","region":"eu-west","players":["ann"]}`,
+    `{"at":"2027-01-05T20:10:00Z","event":"canceled","ticket":"t1","reason":"player_canceled"}`,
+    `{"at":"2027-01-05T20:00:00Z","event":"queued","ticket":"t2","region":"eu-west","players":["bob"]}`,
+    `{"at":"2027-01-05T20:10:00.001Z","event":"canceled","ticket":"t2","reason":"expired"}`,
+    `{"at":"2027-01-05T20:00:00Z","event":"queued","ticket":"t3","region":"eu-west","players":["cy"]}`,
+    `{"at":"2027-01-05T20:15:00Z","event":"matched","ticket":"t3"}`,
+    `{"at":"2027-01-05T20:15:20Z","event":"canceled","ticket":"t3","reason":"match_declined"}`,
+    `{"at":"2027-01-05T20:00:00Z","event":"queued","ticket":"t4","region":"eu-west","players":["di"]}`,
+    `{"at":"2027-01-05T20:40:00Z","event":"canceled","ticket":"t4","reason":"expired"}`,
+    `{"at":"2027-01-05T20:40:00Z","event":"queued","ticket":"t5","region":"eu-west","players":["di"]}`,
+    `{"at":"2027-01-05T20:41:00Z","event":"entered","player":"di"}`,
+    `{"at":"2027-01-05T20:45:00Z","event":"queued","ticket":"t6","region":"eu-west","players":["ed"]}`,
+    `{"at":"2027-01-05T22:00:00Z","event":"canceled","ticket":"t6","reason":"expired"}`,
+  ].join("\n")
+
+  listed = """
+    Player / ticket  Began                     Region   Party   Wait  Searching  Confirming  Startup  Ending
+    ann              2027-01-05T20:00:00.000Z                  10:00      10:00        0:00     0:00  gave_up
+      t1             2027-01-05T20:00:00.000Z  eu-west      1  10:00      10:00        0:00     0:00
+    bob              2027-01-05T20:00:00.000Z                   0:00       0:00        0:00     0:00  lost
+      t2             2027-01-05T20:00:00.000Z  eu-west      1   0:00       0:00        0:00     0:00
+    cy               2027-01-05T20:00:00.000Z                  15:20      15:00        0:20     0:00  gave_up
+      t3             2027-01-05T20:00:00.000Z  eu-west      1  15:20      15:00        0:20     0:00
+    di               2027-01-05T20:00:00.000Z                   0:00       0:00        0:00     0:00  lost
+      t4             2027-01-05T20:00:00.000Z  eu-west      1   0:00       0:00        0:00     0:00
+    di               2027-01-05T20:40:00.000Z                   1:00       1:00        0:00     0:00  played
+      t5             2027-01-05T20:40:00.000Z  eu-west      1   1:00       1:00        0:00     0:00
+    ed               2027-01-05T20:45:00.000Z                   0:00       0:00        0:00     0:00  lost
+      t6             2027-01-05T20:45:00.000Z  eu-west      1   0:00       0:00        0:00     0:00
+
+    """
+
+  with_tool(() => {
+    expect run_command("--list --lost-after 10m", input: input) == CommandResult { stdout: listed }
+  })
+}
