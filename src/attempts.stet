@@ -43,6 +43,11 @@ spec fn last_event(ticket: Ticket) -> Moment {
   )
 }
 
+// Whether the ticket was canceled after so long a silence that it may have been a cleanup.
+pub spec fn has_late_cancel(ticket: Ticket, limits: Limits) -> Bool {
+  ticket.cancel is some(cancel) and cancel.at - last_event(ticket) > limits.lost_after
+}
+
 // Whether a player on this ticket is still waiting at `at`, if nothing has happened to them before.
 pub spec fn is_in_time(ticket: Ticket, at: Moment, limits: Limits) -> Bool {
   if ticket.cancel is some(cancel) {
@@ -50,6 +55,11 @@ pub spec fn is_in_time(ticket: Ticket, at: Moment, limits: Limits) -> Bool {
   } else {
     at - last_event(ticket) <= limits.lost_after
   }
+}
+
+// However a ticket ends, it can't keep a player waiting through a longer silence than this.
+spec fn is_within_both_limits(ticket: Ticket, at: Moment, limits: Limits) -> Bool {
+  (at - last_event(ticket)).micros() <= limits.lost_after.micros() + limits.give_up_after.micros()
 }
 
 // Whether the attempt tells the truth about this ticket, as far as the ticket alone can show.
@@ -60,6 +70,7 @@ pub spec fn Attempt.is_on(self, ticket: Ticket, limits: Limits) -> Bool {
     and @start == ticket.queued_at
     and @phases.follow(ticket, @end)
     and is_in_time(ticket, @end, limits)
+    and is_within_both_limits(ticket, @end, limits)
     and match @ending {
       :restarted(cause) => if ticket.cancel is some(cancel)
           and cancel.at - @end <= limits.give_up_after {
@@ -106,6 +117,12 @@ pub fn Attempt.new(ticket: Ticket, next: Next, limits: Limits) -> Attempt {
     phases: phases.divide(ticket, end),
     ending,
   }
+}
+
+// A late cancel changes neither when nor how a player's time on the ticket ends, nor its phases.
+pub proof fn late_cancel_changes_no_attempt(ticket: Ticket, next: Next, limits: Limits) {
+  require ticket.queued_at <= next.at and has_late_cancel(ticket, limits)
+  claim Attempt(ticket, next, limits) == Attempt(Ticket { ..ticket, cancel: none }, next, limits)
 }
 
 pub fn Attempt.restart_cause(self) -> Str? {

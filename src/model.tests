@@ -25,6 +25,18 @@ data World { plans: List<Plan>, entries: List<(Player, Second)>, give_up: Delay,
 fn Plan.matched(self) -> Int? { @queued + (try @to_match) }
 fn Plan.confirmed(self) -> Int? { (@matched() else @queued) + (try @to_confirm) }
 fn Plan.canceled(self) -> Int? { @queued + (try @to_cancel) }
+fn Plan.last_heard(self) -> Int { @confirmed() else @matched() else @queued }
+
+fn World.without_late_cancels(self) -> World {
+  var world = copy self
+  for edit plan in world.plans {
+    if plan.canceled() is some(second) and second > plan.last_heard() + @lost {
+      plan.to_cancel = none
+    }
+  }
+
+  world
+}
 
 // The tickets' ids sort in the order of the plans.
 fn World.log(self) -> List<Event> {
@@ -82,7 +94,7 @@ fn World.expected(self, player: Player, log_end: Int) -> List<Text> {
   var readings = List<Text>(), running: Stopwatch? = none
   for now in 0..=log_end {
     if running is some(watch) {
-      heard = watch.ticket.confirmed() else watch.ticket.matched() else watch.ticket.queued
+      heard = watch.ticket.last_heard()
       if watch.ticket.canceled() is some(second) and now > second + @give_up {
         readings.push(watch.reading(second, "gave_up"))
         running = none
@@ -135,8 +147,15 @@ test "the waits match a stopwatch, whatever the order of the log" (
   expect rebuilt.map(wait => wait.start).is_sorted()
   for player in Player.all {
     expect rebuilt.filter(wait => wait.player == player.name).map(reading_of)
-      == world.expected(player, log_end)
+      == world.without_late_cancels().expected(player, log_end)
   }
+}
+
+test "late cancels leave every wait as it is without them, if the log ends as late" (world: World) {
+  log = world.log()
+  log_end = log.map(event => event.at().seconds()).max() else 0
+  without = world.without_late_cancels().log() + [entered(log_end, "stray")]
+  expect world.rebuild(log) == world.rebuild(without)
 }
 
 // These laws don't use the rule for ties, which the stopwatch shares with the code.
