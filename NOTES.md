@@ -11,10 +11,6 @@ SPEC.md leaves these open. Each has the answer that the program gives today.
 - **Which region and party size does a wait count under, if they changed?** Its last ticket's: those
   with which the player played or gave up. Its restarts go with it, so a server that failed in us-east
   is listed under eu-west if the player then moved there. They could count under their own tickets.
-- **Does a very late cancel show that a player was still waiting?** Yes: `--lost-after` only applies to
-  a ticket that's never canceled. So if a cleanup job cancels dead tickets a day later, someone who
-  never got in and came back after ten hours has one wait of ten hours. The limit could apply to any
-  silence, but that would cut off real long searches.
 - **Whose is an entry at the same instant as a new ticket?** The new ticket's, as if it was filled at
   once. If the game queues people for their next match as they enter one, that adds a false restart
   and hides the next wait. The entry could end the old ticket in that case.
@@ -34,6 +30,8 @@ SPEC.md leaves these open. Each has the answer that the program gives today.
 6. The time after I gave up isn't waiting.
 7. My first entry during a wait ends it as a success, and that entry ends no other wait.
 8. The summary counts my wait in one group and under one outcome, and a mean's phases add up to it.
+9. A cancel that comes after more than `--lost-after` of silence leaves my waits as they'd be without
+   it, in a log that ends at the same time.
 
 ## Other rules
 - Times are cut to the millisecond as they're read, so events in one millisecond are at the same
@@ -55,6 +53,9 @@ SPEC.md leaves these open. Each has the answer that the program gives today.
 - Of two tickets queued at the same instant, a player stays on the one that found a match before any
   cancel. If both or neither did, it's the one that's canceled last or never, and then the one that's
   confirmed or matched last. Only if all their times are equal does the id that sorts last decide.
+- A cancel's lateness is measured from its ticket's latest `queued`, `matched` or `confirmed` in the
+  whole log. So it's never late if the ticket is matched or confirmed after it. A late cancel is no
+  cancel in any of these rules: it explains no restart, and breaks no tie.
 - A ticket may skip `matched` or `confirmed`, and then stays in the phase that it was in. Either one
   after the cancel adds nothing to its phase.
 - A line is invalid if it gives a ticket a second, different version of one event, or puts one before

@@ -57,7 +57,7 @@ ann              2027-01-05T20:00:00.000Z                  10:00       3:42     
 | `--player NAME` | List only this player's waits. It may be repeated. |
 | `--json` | Write JSON, in milliseconds: [one document](test/evening.json) for the summary, or a line for each wait in a list. |
 | `--give-up-after 2m` | How long after a cancel a new ticket or an entry still belongs to the same wait. |
-| `--lost-after 30m` | How long a ticket that's never canceled still counts as waiting, after its last event. |
+| `--lost-after 30m` | How long a silent ticket still counts as waiting. A cancel that comes later is ignored. Set it above the longest real search. |
 | `--skip-invalid` | Warn about each invalid line, and carry on without it. |
 
 The exit code is 1 for an invalid line that isn't skipped, which is named by its file and number, and
@@ -84,8 +84,13 @@ A wait has one of four outcomes. The last two are counted, but kept out of the s
 |-|-|-|
 | played | The player entered a match. | the entry |
 | gave up | Nothing followed a cancel within `--give-up-after`. | the cancel |
-| lost | A ticket was never canceled, and nothing followed within `--lost-after`. | the ticket's last event |
+| lost | No cancel, new ticket or entry came within `--lost-after` of the ticket's last event. | that event |
 | unfinished | The log ends too soon to tell. | the cancel, or else the log's last event |
+
+A cancel that comes more than `--lost-after` after its ticket's latest `queued`, `matched` or
+`confirmed` is *late*, and counts as if the ticket was never canceled. It's still a valid line, and can
+be the log's last event. The log can't tell a cleanup of a dead ticket from a very long search that was
+canceled, so such a search shows as lost. `--lost-after` should be above the longest real search.
 
 A wait that began before the log did is only seen from its first `queued` line, so begin the log at a
 quiet time. End all its files at the same time, or a player whose entry is missing seems lost. The log
@@ -111,6 +116,9 @@ hold for any events and any limits.
   never overlap.
 - Someone who gave up stops waiting at their cancel, and no wait runs on past a limit. A wait is
   given up or lost only if the log goes on past that limit, and is unfinished only if it doesn't.
+- A late cancel changes nothing about a player's time on that ticket, or its place among tickets queued
+  at the same instant. No wait runs past its ticket's last event by more than the two limits together.
+  That a whole log has the same waits without its late cancels is only tested.
 
 **The summary**
 - Each wait is counted in exactly one group, its last ticket's, and under exactly one outcome. Each

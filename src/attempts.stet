@@ -7,7 +7,7 @@ pub type Limit = Duration where it >= 0s, "can't be negative"
 // How long the log may say nothing about a player before their wait is over.
 pub data Limits {
   give_up_after: Limit,  // once their ticket is canceled
-  lost_after: Limit,     // if their ticket is never canceled
+  lost_after: Limit,     // if their ticket isn't canceled by then
 }
 
 pub type Outcome =
@@ -50,7 +50,7 @@ pub spec fn has_late_cancel(ticket: Ticket, limits: Limits) -> Bool {
 
 // Whether a player on this ticket is still waiting at `at`, if nothing has happened to them before.
 pub spec fn is_in_time(ticket: Ticket, at: Moment, limits: Limits) -> Bool {
-  if ticket.cancel is some(cancel) {
+  if ticket.cancel is some(cancel) and not has_late_cancel(ticket, limits) {
     at - cancel.at <= limits.give_up_after
   } else {
     at - last_event(ticket) <= limits.lost_after
@@ -73,14 +73,16 @@ pub spec fn Attempt.is_on(self, ticket: Ticket, limits: Limits) -> Bool {
     and is_within_both_limits(ticket, @end, limits)
     and match @ending {
       :restarted(cause) => if ticket.cancel is some(cancel)
+          and not has_late_cancel(ticket, limits)
           and cancel.at - @end <= limits.give_up_after {
         cause == cancel.reason
       } else {
         cause == "unexplained"
       }
       :over(:played | :unfinished) => true
-      :over(:gave_up) => ticket.cancel?.at == @end
-      :over(:lost) => ticket.cancel is none and @end == last_event(ticket)
+      :over(:gave_up) => ticket.cancel?.at == @end and not has_late_cancel(ticket, limits)
+      :over(:lost) =>
+        (ticket.cancel is none or has_late_cancel(ticket, limits)) and @end == last_event(ticket)
     }
 }
 
@@ -130,10 +132,10 @@ pub fn Attempt.restart_cause(self) -> Str? {
 }
 
 fn conclude(ticket: Ticket, next: Next, limits: Limits) -> (Moment, Ending) {
-  if ticket.cancel is some(cancel) {
+  if ticket.timely_cancel(limits.lost_after) is some(cancel) {
     if next.at - cancel.at > limits.give_up_after { return (cancel.at, :over(:gave_up)) }
   } else {
-    last_heard = ticket.confirmed_at else ticket.matched_at else ticket.queued_at
+    last_heard = ticket.last_heard()
     if next.at - last_heard > limits.lost_after { return (last_heard, :over(:lost)) }
   }
 
@@ -147,7 +149,8 @@ fn conclude(ticket: Ticket, next: Next, limits: Limits) -> (Moment, Ending) {
 // A cancel may be logged a little after the ticket that replaces it. One that comes much later is
 // about those who stayed on the ticket, and doesn't say why this player left.
 fn explain_restart(ticket: Ticket, restarted_at: Moment, limits: Limits) -> Text {
-  if ticket.cancel is some(cancel) and cancel.at - restarted_at <= limits.give_up_after {
+  if ticket.timely_cancel(limits.lost_after) is some(cancel)
+      and cancel.at - restarted_at <= limits.give_up_after {
     cancel.reason
   } else {
     unexplained

@@ -31,9 +31,23 @@ test "a ticket that goes silent is lost at its last event" {
   expect ends(ticket(matched: 10, confirmed: 20), :entry, 1820) == (1820, :over(:played))
 }
 
-test "a long search isn't lost if the log says how it ended" {
+test "a long search isn't lost if it finds a match" {
   expect ends(ticket(matched: 7200), :entry, 7230) == (7230, :over(:played))
-  expect ends(ticket(canceled: 7200), :end_of_log, 9000) == (7200, :over(:gave_up))
+}
+
+test "a long search that's canceled is lost, as if it never was canceled" {
+  expect ends(ticket(canceled: 7200), :end_of_log, 9000) == (0, :over(:lost))
+  expect ends(ticket(canceled: 1801), :end_of_log, 9000) == (0, :over(:lost))
+  expect ends(ticket(canceled: 1800), :end_of_log, 9000) == (1800, :over(:gave_up))
+}
+
+test "a cancel isn't late if its ticket is heard of afterward" {
+  expect ends(ticket(matched: 7201, canceled: 7200), :end_of_log, 9000) == (7200, :over(:gave_up))
+}
+
+test "a late cancel isn't the cause of a restart, even of one just before it" {
+  expect ends(ticket(canceled: 1800), :ticket, 1790) == (1790, :restarted("server_failed"))
+  expect ends(ticket(canceled: 1801), :ticket, 1790) == (1790, :restarted("unexplained"))
 }
 
 test "a restart takes its cause from a cancel that's a little late, but not a lot" {

@@ -20,7 +20,7 @@ data Options {
   players: List<Text> = [],   // list only this player's waits
   as_json: Bool = false,      // write JSON, with times in milliseconds
   give_up_after: Limit = 2m,  // a player with no new ticket this long after a cancel gave up
-  lost_after: Limit = 30m,    // a ticket that's never canceled is lost after this much silence
+  lost_after: Limit = 30m,    // a ticket is lost after this much silence, even if canceled later
   skip_invalid: Bool,         // warn about each invalid line, and carry on without it
 }
 

@@ -81,7 +81,7 @@ test "the limits decide where waits end" with scenarios {
     expect run_command("evening --give-up-after 5s").stdout.lines()[0]
       == "Waits: 5 (3 played, 2 gave up, 0 unfinished, 0 lost)"
     expect run_command("evening --lost-after 30s").stdout.lines()[0]
-      == "Waits: 4 (2 played, 1 gave up, 0 unfinished, 1 lost)"
+      == "Waits: 9 (2 played, 0 gave up, 0 unfinished, 7 lost)"
     expect run_command("evening --give-up-after=-1s").exit_code == 2
   })
 }

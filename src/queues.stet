@@ -1,4 +1,5 @@
 // Finds each player's tickets, and puts them in the order in which they were queued.
+import ./attempts { Limits }
 import ./tickets { Ticket }
 
 // The positions of each player's tickets.
@@ -51,7 +52,7 @@ pub spec fn is_earliest_first(held: [read Ticket]) -> Bool {
 }
 
 // The tickets are borrowed, since a copy for each member would be quadratic in a party's size.
-pub fn in_queue_order(all: [Ticket], positions: [Int]) -> List<read Ticket> {
+pub fn in_queue_order(all: [Ticket], positions: [Int], limits: Limits) -> List<read Ticket> {
   require every position in positions { 0 <= position < all.size }
   proved require all.all_distinct(ticket => ticket.id)
     and positions.all_distinct(position => position)
@@ -68,7 +69,7 @@ pub fn in_queue_order(all: [Ticket], positions: [Int]) -> List<read Ticket> {
 
   var held = List<read Ticket>()
   for position in positions { held.push(all[position]) }
-  held.sort_by(ticket => queue_order(ticket))
+  held.sort_by(ticket => queue_order(ticket, limits))
   held
 }
 
@@ -78,10 +79,17 @@ type Rank = (Bool, Moment)
 // Of tickets that were queued at the same instant, the player stayed on one that held a match, then
 // on the one that lasted longest, then on the one that got furthest. The id only decides between
 // tickets whose times are all equal.
-fn queue_order(ticket: Ticket) -> (Moment, Bool, Rank, Rank, Rank, Str) {
+fn queue_order(ticket: Ticket, limits: Limits) -> (Moment, Bool, Rank, Rank, Rank, Str) {
   start = ticket.queued_at
-  canceled = (ticket.cancel is none, ticket.cancel?.at else start)
+  canceled_at = ticket.timely_cancel(limits.lost_after)?.at
+  canceled = (canceled_at is none, canceled_at else start)
   confirmed = (ticket.confirmed_at is not none, ticket.confirmed_at else start)
   matched = (ticket.matched_at is not none, ticket.matched_at else start)
   (start, ticket.held_a_match(), canceled, confirmed, matched, ticket.id)
+}
+
+// A late cancel doesn't decide which of two tied tickets a player stayed on.
+pub proof fn late_cancel_changes_no_order(ticket: Ticket, limits: Limits) {
+  require attempts.has_late_cancel(ticket, limits)
+  claim queue_order(ticket, limits) == queue_order(Ticket { ..ticket, cancel: none }, limits)
 }

@@ -30,6 +30,15 @@ pub fn is_in_order(
     and is_no_later(matched, confirmed)
 }
 
+// The time of the ticket's latest event, other than a cancel.
+pub fn Ticket.last_heard(self) -> Moment { @confirmed_at else @matched_at else @queued_at }
+
+// The ticket's cancel, unless it came after more than `lost_after` of silence. One that late may be
+// a cleanup of a dead ticket, so it says nothing about the players.
+pub fn Ticket.timely_cancel(self, lost_after: Duration) -> read Cancel? {
+  if @cancel is some(cancel) and cancel.at - @last_heard() <= lost_after { cancel } else { none }
+}
+
 // When the ticket was canceled, or `limit` if it was still open then.
 pub fn Ticket.open_until(self, limit: Moment) -> Moment { min(@cancel?.at else limit, limit) }
 

@@ -101,6 +101,19 @@ test "of tickets queued at the same instant, a player is on the one that finds a
   expect ann.phases == bob.phases and ann.attempts[1..] == bob.attempts
 }
 
+test "a late cancel doesn't break a tie between tickets" {
+  log: List<Event> = [
+    queued(0, "a", "ann"),
+    queued(0, "b", "ann"),
+    matched(10, "a"),
+    matched(20, "b"),
+    entered(30, "ann"),
+    canceled(86_400, each("a", "b"), "expired"),
+  ]
+
+  expect rebuild(history_of(log), limits).map(wait => wait.last_attempt().ticket) == ["b"]
+}
+
 test "an empty log, and one that spans thousands of years" {
   expect outline([]).is_empty()
   far = 253_000_000_000
