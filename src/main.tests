@@ -440,3 +440,76 @@ test "a cancel counts up to --lost-after from its ticket's last event, and no la
     expect run_command("--list --lost-after 10m", input: input) == CommandResult { stdout: listed }
   })
 }
+
+test "a failed server is listed under the region where it failed" with scenarios {
+  input = [
+    `{"at":"2027-01-05T20:00:00Z","event":"queued","ticket":"t1","region":"us-east","players":["ann","bob"]}`,
+    `{"at":"2027-01-05T20:00:20Z","event":"matched","ticket":"t1"}`,
+    `{"at":"2027-01-05T20:00:30Z","event":"confirmed","ticket":"t1"}`,
+    `{"at":"2027-01-05T20:02:30Z","event":"canceled","ticket":"t1","reason":"server_failed"}`,
+    `{"at":"2027-01-05T20:02:31Z","event":"queued","ticket":"t2","region":"eu-west","players":["ann","bob"]}`,
+    `{"at":"2027-01-05T20:03:00Z","event":"matched","ticket":"t2"}`,
+    `{"at":"2027-01-05T20:03:10Z","event":"confirmed","ticket":"t2"}`,
+    `{"at":"2027-01-05T20:03:30Z","event":"entered","player":"ann"}`,
+    `{"at":"2027-01-05T20:03:30Z","event":"entered","player":"bob"}`,
+    `{"at":"2027-01-05T20:00:00Z","event":"queued","ticket":"t3","region":"eu-west","players":["cy"]}`,
+    `{"at":"2027-01-05T20:01:00Z","event":"canceled","ticket":"t3","reason":"party_changed"}`,
+    `{"at":"2027-01-05T20:01:00Z","event":"queued","ticket":"t4","region":"eu-west","players":["cy","di"]}`,
+    `{"at":"2027-01-05T20:01:30Z","event":"matched","ticket":"t4"}`,
+    `{"at":"2027-01-05T20:01:40Z","event":"confirmed","ticket":"t4"}`,
+    `{"at":"2027-01-05T20:02:00Z","event":"entered","player":"cy"}`,
+    `{"at":"2027-01-05T20:02:00Z","event":"entered","player":"di"}`,
+  ].join("\n")
+
+  summary = """
+    Waits: 4 (4 played, 0 gave up, 0 unfinished, 0 lost)
+    Median search per ticket:  0:29
+    Median whole wait to play: 2:00
+
+    Waits that ended in a match
+    Region   Party  Waits  Restarts  Median   P90  Longest  Mean  Searching  Confirming  Startup
+    eu-west      2      4         3    2:00  3:30     3:30  2:30       0:55        0:15     1:20
+    (all)               4         3    2:00  3:30     3:30  2:30       0:55        0:15     1:20
+
+    Causes of restarts
+    Region   Party  Cause          Restarts  Mean cost
+    eu-west      1  party_changed         1       1:00
+    us-east      2  server_failed         2       2:31
+    (all)           server_failed         2       2:31
+    (all)           party_changed         1       1:00
+
+    """
+
+  with_tool(() => {
+    expect run_command("", input: input) == CommandResult { stdout: summary }
+  })
+}
+
+test "a group with restarts but no waits is in the JSON, with no figures" with scenarios {
+  input = [
+    `{"at":"2027-01-05T20:00:00Z","event":"queued","ticket":"t1","region":"us-east","players":["ann"]}`,
+    `{"at":"2027-01-05T20:00:20Z","event":"matched","ticket":"t1"}`,
+    `{"at":"2027-01-05T20:00:30Z","event":"confirmed","ticket":"t1"}`,
+    `{"at":"2027-01-05T20:02:30Z","event":"canceled","ticket":"t1","reason":"server_failed"}`,
+    `{"at":"2027-01-05T20:02:31Z","event":"queued","ticket":"t2","region":"eu-west","players":["ann"]}`,
+    `{"at":"2027-01-05T20:03:00Z","event":"matched","ticket":"t2"}`,
+    `{"at":"2027-01-05T20:03:10Z","event":"confirmed","ticket":"t2"}`,
+    `{"at":"2027-01-05T20:03:30Z","event":"entered","player":"ann"}`,
+  ].join("\n")
+
+  played = `"waits":1,"played":{"waits":1,"restarts":1,"median_ms":210000,"p90_ms":210000,`
+    + `"longest_ms":210000,"mean":{"total_ms":210000,"searching_ms":50000,"confirming_ms":20000,`
+    + `"startup_ms":140000}},"gave_up":null,"unfinished":0,"lost":0,`
+  causes = `"causes":[{"cause":"server_failed","restarts":1,"mean_cost_ms":151000}]`
+  outline = `{"median_ticket_search_ms":20000,"overall":{PLAYED CAUSES},"groups":[`
+    + `{"region":"eu-west","party_size":1,"tally":{PLAYED "causes":[]}},`
+    + `{"region":"us-east","party_size":1,"tally":{`
+    + `"waits":0,"played":null,"gave_up":null,"unfinished":0,"lost":0,CAUSES}}],`
+    + `"tickets_never_queued":0,"entries_without_wait":0}`
+  summary = outline.replace("PLAYED ", played).replace("CAUSES", causes)
+
+  with_tool(() => {
+    expect run_command("--json", input: input)
+      == CommandResult { stdout: "{json.pretty(summary)}\n" }
+  })
+}
