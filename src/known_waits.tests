@@ -6,21 +6,29 @@ pub type Cause = declined | crashed | unexplained
 pub type Ms = Int where 0 <= it <= 90_000
 
 // One ticket. `cause` is why it's replaced, if it is.
-pub data Leg { searching: Ms, confirming: Ms, startup: Ms, cause: Cause }
+pub data Leg { region: Region, searching: Ms, confirming: Ms, startup: Ms, cause: Cause }
 pub type Legs = List<Leg> where 1 <= it.size <= 3
 
-pub data Party { region: Region, is_pair: Bool, legs: Legs, outcome: Outcome }
+pub type LegIndex = Int where 0 <= it <= 2
+
+// A friend joins on the leg `pair_from`, if the party has that many, and stays to the end.
+pub data Party { legs: Legs, pair_from: LegIndex?, outcome: Outcome }
 pub type Parties = List<Party> where it.size <= 12
 
-// One player's wait. A ticket's phases are listed as searching, confirming and startup.
-pub data Known { player: Text, party: Party, tickets: List<[Int; 3]> }
+// `group` is a region and a party size, as a row is labeled. The phases are listed as searching,
+// confirming and startup.
+pub data KnownTicket { group: Text, phases: [Int; 3], cause: Cause }
 
-pub fn Party.size(self) -> Int {
-  if @is_pair { 2 } else { 1 }
+// One player's wait.
+pub data Known { player: Text, party: Party, tickets: List<KnownTicket> }
+
+fn Party.size_on(self, leg: Int) -> Int {
+  if @pair_from is some(first) and first <= leg { 2 } else { 1 }
 }
 
-pub fn Known.phase(self, index: Int) -> Int { @tickets.sum(phases => phases[index]) }
-pub fn Known.length(self) -> Int { @tickets.sum(phases => phases.sum()) }
+pub fn Known.phase(self, index: Int) -> Int { @tickets.sum(ticket => ticket.phases[index]) }
+pub fn Known.length(self) -> Int { @tickets.sum(ticket => ticket.phases.sum()) }
+pub fn Known.abandoned(self) -> [KnownTicket] { @tickets[..@tickets.size - 1] }
 
 const log_end = 36_000_000
 
@@ -33,25 +41,36 @@ pub fn play_out(parties: [Party]) -> (Text, List<Known>) {
   var log = line(log_end, "entered", `"player":"stray"`), known = List<Known>()
   for number, party in parties {
     // Searching takes a moment more, so that a player's tickets are never queued together.
-    var tickets = party.legs.map(leg => [leg.searching + 1, leg.confirming, leg.startup])
-    if party.outcome is :lost { tickets[tickets.size - 1][2] = 0 }
-    players = List.filled_by(party.size(), seat => "p{number}-{seat}")
-    for player in players { known.push(Known { player, party, tickets }) }
+    var tickets = List<KnownTicket>()
+    for index, leg in party.legs {
+      tickets.push(KnownTicket {
+        group: "{leg.region} {party.size_on(index)}",
+        phases: [leg.searching + 1, leg.confirming, leg.startup],
+        cause: leg.cause,
+      })
+    }
+
+    if party.outcome is :lost { tickets[tickets.size - 1].phases[2] = 0 }
+    players = List.filled_by(party.size_on(tickets.size - 1), seat => "p{number}-{seat}")
+    known.push(Known { player: players[0], party, tickets })
+    if party.pair_from is some(first) and first < tickets.size {
+      known.push(Known { player: players[1], party, tickets: tickets[first..] })
+    }
 
     end = if party.outcome is :unfinished { log_end } else { log_end / 2 }
-    var now = end - tickets.sum(phases => phases.sum())
-    for index, phases in tickets {
+    var now = end - tickets.sum(ticket => ticket.phases.sum())
+    for index, leg in party.legs {
+      phases = tickets[index].phases
       ticket = "\"ticket\":\"t{number}-{index}\""
-      names = players.map(player => "\"{player}\"").join(",")
-      log.add(line(now, "queued", "{ticket},\"region\":\"{party.region}\",\"players\":[{names}]"))
+      names = players[..party.size_on(index)].map(player => "\"{player}\"").join(",")
+      log.add(line(now, "queued", "{ticket},\"region\":\"{leg.region}\",\"players\":[{names}]"))
       log.add(line(now + phases[0], "matched", ticket))
       log.add(line(now + phases[0] + phases[1], "confirmed", ticket))
       now += phases.sum()
 
-      cause = party.legs[index].cause
       is_last = index == tickets.size - 1
-      if if is_last { party.outcome is :gave_up } else { cause is not :unexplained } {
-        log.add(line(now, "canceled", "{ticket},\"reason\":\"{cause}\""))
+      if if is_last { party.outcome is :gave_up } else { leg.cause is not :unexplained } {
+        log.add(line(now, "canceled", "{ticket},\"reason\":\"{leg.cause}\""))
       }
     }
 
@@ -67,43 +86,36 @@ pub fn play_out(parties: [Party]) -> (Text, List<Known>) {
 pub fn searches(known: [Known]) -> List<Int> {
   known
     .filter(wait => wait.player.ends_with("-0"))
-    .flat_map(wait => wait.tickets.map(phases => phases[0]))
-}
-
-// The time lost to each restart that had this cause.
-fn costs(known: [Known], cause: Cause) -> List<Int> {
-  var found = List<Int>()
-  for wait in known {
-    for index in 0..wait.tickets.size - 1 {
-      if wait.party.legs[index].cause == cause { found.push(wait.tickets[index].sum()) }
-    }
-  }
-
-  found
+    .flat_map(wait => wait.tickets.map(ticket => ticket.phases[0]))
 }
 
 // Each cause that occurs, commonest first, with its restarts and their mean cost.
-pub fn causes(known: [Known]) -> List<(Text, Int, Int)> {
+pub fn causes(abandoned: [KnownTicket]) -> List<(Text, Int, Int)> {
   var found = List<(Text, Int, Int)>()
   for cause in Cause.all {
-    lost = costs(known, cause)
+    lost = abandoned.filter(ticket => ticket.cause == cause).map(ticket => ticket.phases.sum())
     if not lost.is_empty() { found.push((cause.name, lost.size, lost.sum() / lost.size)) }
   }
 
   found.sorted_by(((name, restarts, _)) => (-restarts, name[..]))
 }
 
-// The waits of each group that has any, in the report's order, with the labels of its rows.
-pub fn groups(known: [Known]) -> List<(Text, List<Known>)> {
-  var found = List<(Text, List<Known>)>()
-  for region in Region.all {
-    for size in 1..=2 {
-      members = known.filter(wait => wait.party.region == region and wait.party.size() == size)
-      if not members.is_empty() { found.push(("{region} {size}", members)) }
-    }
-  }
+// The waits that ended in a group, and the tickets that were abandoned there.
+pub data KnownGroup { label: Text, waits: List<Known>, abandoned: List<KnownTicket> }
 
-  found
+pub fn overall(known: [Known]) -> KnownGroup {
+  KnownGroup { label: "(all)", waits: known, abandoned: known.flat_map(wait => wait.abandoned()) }
+}
+
+// Each group that has any waits or restarts, in the report's order.
+pub fn groups(known: [Known]) -> List<KnownGroup> {
+  ["eu 1", "eu 2", "us 1", "us 2"]
+    .map(label => KnownGroup {
+      label,
+      waits: known.filter(wait => wait.tickets.last()?.group == label),
+      abandoned: overall(known).abandoned.filter(ticket => ticket.group == label),
+    })
+    .filter(group => not group.waits.is_empty() or not group.abandoned.is_empty())
 }
 
 // The shortest of the lengths that `percent` of them don't exceed.

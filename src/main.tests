@@ -1,7 +1,7 @@
 // These tests run the real main on a simulated machine.
 import server/scenarios { CommandResult, run_command, start_command, write_file }
 import ./attempts { Outcome }
-import ./known_waits { Known, Parties, percentile, read_clock }
+import ./known_waits { Known, KnownGroup, Parties, percentile, read_clock }
 
 const evening: Str = embed "../sample/evening.jsonl"
 const evening_report: Str = embed "../test/evening.out"
@@ -155,12 +155,14 @@ test "each row of the text summary has its own waits' figures, and adds up" (par
 
   for (outcome, ending) in [(Outcome.played, "a match"), (Outcome.gave_up, "giving up")] {
     chosen = known.filter(wait => wait.party.outcome == outcome)
-    var groups = known_waits.groups(chosen)
-    if not chosen.is_empty() { groups.push(("(all)", chosen)) }
+    groups = (known_waits.groups(chosen) + [known_waits.overall(chosen)]).filter(
+      group => not group.waits.is_empty()
+    )
     rows = rows_under("Waits that ended in {ending}", text)
     expect rows.size == groups.size
-    for index, (label, members) in groups {
-      cells = cells_after(label, rows[index])
+    for index, group in groups {
+      members = group.waits
+      cells = cells_after(group.label, rows[index])
       expect cells[..2] == ["{members.size}", "{members.sum(wait => wait.tickets.size - 1)}"]
       times = cells[2..].map(cell => read_clock(cell))
       lengths = members.map(wait => wait.length())
@@ -191,9 +193,9 @@ test "the headline's medians are rounded to the second" (parties: Parties) {
 test "the text summary has each group's causes, commonest first" (parties: Parties) {
   (log, known) = known_waits.play_out(parties)
   var expected = List<(Text, Int)>()
-  for (label, members) in known_waits.groups(known) + [("(all)", known)] {
-    for (cause, restarts, cost) in known_waits.causes(members) {
-      expected.push(("{label} {cause} {restarts}", to_second(cost)))
+  for group in known_waits.groups(known) + [known_waits.overall(known)] {
+    for (cause, restarts, cost) in known_waits.causes(group.abandoned) {
+      expected.push(("{group.label} {cause} {restarts}", to_second(cost)))
     }
   }
 
@@ -213,14 +215,14 @@ test "the text list has each wait's exact phases, and each ticket's" (parties: P
     expect rows[first][2..6].map(cell => read_clock(cell))
       == [wait.length(), wait.phase(0), wait.phase(1), wait.phase(2)]
     expect rows[first][6..] == [wait.party.outcome.name]
-    for index, phases in wait.tickets {
+    for index, ticket in wait.tickets {
+      phases = ticket.phases
       row = rows[first + 1 + index]
-      expect row[2..4].join(" ") == "{wait.party.region} {wait.party.size()}"
+      expect row[2..4].join(" ") == ticket.group
       expect row[4..8].map(cell => read_clock(cell))
         == [phases.sum(), phases[0], phases[1], phases[2]]
       is_last = index == wait.tickets.size - 1
-      expect row[8..].join(" ")
-        == if is_last { "" } else { "restart: {wait.party.legs[index].cause}" }
+      expect row[8..].join(" ") == if is_last { "" } else { "restart: {ticket.cause}" }
     }
   }
 }
@@ -256,7 +258,12 @@ fn expect_figures(figures: json.Node, members: [Known]) {
   }
 }
 
-fn expect_tally(tally: json.Node, members: [Known]) {
+fn json_group(node: json.Node) -> Text {
+  "{node.at("region").text()} {node.at("party_size").int()}"
+}
+
+fn expect_tally(tally: json.Node, group: KnownGroup) {
+  members = group.waits
   expect tally.at("waits").int() == members.size
   for outcome in Outcome.all {
     chosen = members.filter(wait => wait.party.outcome == outcome)
@@ -269,20 +276,18 @@ fn expect_tally(tally: json.Node, members: [Known]) {
   expect tally.at("causes")
       .items()
       .map(row => (row.at("cause").text(), row.at("restarts").int(), row.at("mean_cost_ms").int()))
-    == known_waits.causes(members)
+    == known_waits.causes(group.abandoned)
 }
 
 test "the JSON summary has each group's own figures, to the millisecond" (parties: Parties) {
   (log, known) = known_waits.play_out(parties)
   summary = json.parse(printed(log, as_json: true))
-  expect_tally(summary.at("overall"), known)
+  expect_tally(summary.at("overall"), known_waits.overall(known))
   groups = known_waits.groups(known)
-  expect summary.at("groups")
-      .items()
-      .map(group => "{group.at("region").text()} {group.at("party_size").int()}")
-    == groups.map(((label, _)) => label)
-  for index, (_, members) in groups {
-    expect_tally(summary.at("groups").item(index).at("tally"), members)
+  expect summary.at("groups").items().map(group => json_group(group))
+    == groups.map(group => group.label)
+  for index, group in groups {
+    expect_tally(summary.at("groups").item(index).at("tally"), group)
   }
 
   searches = known_waits.searches(known)
@@ -303,14 +308,11 @@ test "the JSON list has each wait's exact phases, and each ticket's" (parties: P
     expect listed.at("outcome").text() == wait.party.outcome.name
     expect json_phases(listed.at("time")) == [wait.phase(0), wait.phase(1), wait.phase(2)]
     tickets = listed.at("tickets").items()
-    expect tickets.map(ticket => json_phases(ticket.at("time"))) == wait.tickets
-    for ticket in tickets {
-      expect ticket.at("region").text() == wait.party.region.name
-      expect ticket.at("party_size").int() == wait.party.size()
-    }
-
+    expect tickets.map(ticket => json_phases(ticket.at("time")))
+      == wait.tickets.map(ticket => ticket.phases)
+    expect tickets.map(ticket => json_group(ticket)) == wait.tickets.map(ticket => ticket.group)
     expect tickets.filter_map(ticket => ticket.at("restart_cause").opt_text())
-      == wait.party.legs[..wait.tickets.size - 1].map(leg => "{leg.cause}")
+      == wait.abandoned().map(ticket => "{ticket.cause}")
   }
 }
 

@@ -49,6 +49,20 @@ spec fn Group.members(self, all: [Wait]) -> [Wait] {
   all.filter(wait => is_in(wait, @region, @party_size))
 }
 
+// The attempts that ended in a restart.
+spec fn restarts_in(all: [Wait]) -> [Attempt] {
+  all.flat_map(wait => wait.attempts.filter(attempt => attempt.ending is :restarted(_)))
+}
+
+// A restart counts under the region and party size of the ticket that was abandoned.
+spec fn is_on(attempt: Attempt, region: Str, party_size: Int) -> Bool {
+  attempt.region == region and attempt.party_size == party_size
+}
+
+spec fn Group.restarts(self, all: [Wait]) -> [Attempt] {
+  restarts_in(all).filter(attempt => is_on(attempt, @region, @party_size))
+}
+
 // Whether each of the waits is counted once, under its own outcome.
 spec fn Tally.counts(self, members: [Wait]) -> Bool {
   @waits == members.size
@@ -81,42 +95,50 @@ spec fn restarts_for(name: Str, tried: [Attempt]) -> Int {
 }
 
 // Whether each restart is counted once, under its own cause.
-spec fn explain(found: [Cause], members: [Wait]) -> Bool {
+spec fn explain(found: [Cause], restarts: [Attempt]) -> Bool {
   opaque
   found.all_distinct(cause => cause.name)
-    and found.sum(cause => cause.restarts) == members.sum(wait => wait.attempts.size - 1)
-    and every cause in found {
-      cause.restarts == members.sum(wait => restarts_for(cause.name, wait.attempts))
-    }
+    and found.sum(cause => cause.restarts) == restarts.size
+    and every cause in found { cause.restarts == restarts_for(cause.name, restarts) }
 }
 
-// Whether the figures for each outcome are those of just the waits that had it, and the causes are
-// those of all.
+// Whether the figures for each outcome are those of just the waits that had it.
 spec fn Tally.measures(self, members: [Wait]) -> Bool {
   opaque
-  explain(@causes, members)
-    and (if @played is some(played) {
-      played.describe(members.filter(wait => wait.outcome == :played))
-    })
+  (if @played is some(played) {
+    played.describe(members.filter(wait => wait.outcome == :played))
+  })
     and (if @gave_up is some(gave_up) {
       gave_up.describe(members.filter(wait => wait.outcome == :gave_up))
     })
 }
 
 pub fn summarize(log: History, all: [Wait]) -> Summary {
-  // Each wait is in exactly one group, and no group is empty.
+  // Each wait and each restart is in exactly one group, and no group is empty.
   claim every wait in all {
     any group in result.groups { is_in(wait, group.region, group.party_size) }
   }
 
+  claim every attempt in restarts_in(all) {
+    any group in result.groups { is_on(attempt, group.region, group.party_size) }
+  }
+
   claim result.groups.all_distinct(group => (group.region, group.party_size))
-  claim every group in result.groups { group.tally.waits > 0 }
+  claim every group in result.groups { group.tally.waits > 0 or group.restarts(all).size > 0 }
   claim result.groups.sum(group => group.tally.waits) == all.size
 
   // The figures of each group, and of everyone, are those of just its own waits.
   claim result.overall.counts(all) and result.overall.measures(all)
   claim every group in result.groups { group.tally.counts(group.members(all)) }
   claim every group in result.groups { group.tally.measures(group.members(all)) }
+
+  // The causes of each group are those of just the restarts on its own tickets.
+  claim explain(result.overall.causes, restarts_in(all))
+  claim every group in result.groups { explain(group.tally.causes, group.restarts(all)) }
+
+  // Every ticket of a wait but its last is counted as a restart.
+  claim result.overall.causes.sum(cause => cause.restarts)
+    == all.sum(wait => wait.attempts.size - 1)
 
   var everyone = List<read Wait>(), by_group = Map<(Text, Int), List<read Wait>>()
   for index, wait in all {
@@ -203,7 +225,7 @@ fn mean_wait(chosen: [read Wait]) -> Phases {
 
 // The causes of restarts, commonest first.
 fn causes(members: [read Wait]) -> List<Cause> {
-  claim explain(result, members)
+  claim explain(result, restarts_in(members))
 
   var costs_by_cause = Map<Text, List<Duration>>()
   for done, wait in members {
