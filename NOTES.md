@@ -9,8 +9,7 @@ SPEC.md leaves these open. Each has the answer that the program gives today.
 - **Which phase is the time between two tickets?** Searching. The spec has three phases that must add
   up, and the player has no match then.
 - **Which region and party size does a wait count under, if they changed?** Its last ticket's: those
-  with which the player played or gave up. Its restarts go with it, so a server that failed in us-east
-  is listed under eu-west if the player then moved there. They could count under their own tickets.
+  with which the player played or gave up.
 - **Whose is an entry at the same instant as a new ticket?** The new ticket's, as if it was filled at
   once. If the game queues people for their next match as they enter one, that adds a false restart
   and hides the next wait. The entry could end the old ticket in that case.
@@ -32,6 +31,8 @@ SPEC.md leaves these open. Each has the answer that the program gives today.
 8. The summary counts my wait in one group and under one outcome, and a mean's phases add up to it.
 9. A cancel that comes after more than `--lost-after` of silence leaves my waits as they'd be without
    it, in a log that ends at the same time.
+10. Each restart is counted once among the causes, under the region and party size of the ticket that
+    I left.
 
 ## Other rules
 - Times are cut to the millisecond as they're read, so events in one millisecond are at the same
@@ -47,7 +48,7 @@ SPEC.md leaves these open. Each has the answer that the program gives today.
   if the old one is never canceled, or only more than `--give-up-after` later.
 - A name of over 200 bytes is printed whole, but doesn't widen its column, so its row isn't lined up.
 - A restart counts once for each player who carried on. The table of causes covers waits of every
-  outcome.
+  outcome. A group that has restarts but no waits is in the JSON, with zero counts and null figures.
 - An entry ends the player's wait in progress, even just after a cancel. One with no wait in progress,
   such as a reconnect, is left out, and so is a ticket with no `queued` line. The summary counts both.
 - Of two tickets queued at the same instant, a player stays on the one that found a match before any

@@ -27,18 +27,19 @@ us-east      1      1         1    5:40  5:40     5:40  5:40       5:20        0
 
 Causes of restarts
 Region   Party  Cause           Restarts  Mean cost
+eu-west      1  match_declined         1       0:52
+eu-west      1  party_changed          1       1:38
 eu-west      2  server_failed          4       3:09
-eu-west      2  match_declined         1       0:52
-eu-west      2  party_changed          1       1:38
 us-east      1  match_declined         1       1:01
 (all)           server_failed          4       3:09
 (all)           match_declined         2       0:57
 (all)           party_changed          1       1:38
 ```
 
-Each player's wait counts separately, under their last ticket's region and party size. Searching,
-Confirming and Startup divide the Mean. A restart's cost is the time from the ticket that was
-abandoned to the one that replaced it. To see where one player's time went:
+Each player's wait counts separately, under their last ticket's region and party size, and so do the
+Restarts beside it. Searching, Confirming and Startup divide the Mean. Among the causes, a restart
+counts under the region and party size of the ticket that was abandoned, and its cost is the time from
+that ticket to the one that replaced it. To see where one player's time went:
 
 ```
 $ whole-wait sample/evening.jsonl --player ann
@@ -121,8 +122,9 @@ hold for any events and any limits.
   That a whole log has the same waits without its late cancels is only tested.
 
 **The summary**
-- Each wait is counted in exactly one group, its last ticket's, and under exactly one outcome. Each
-  restart is counted once there, under its own cause.
+- Each wait is counted in exactly one group, its last ticket's, and under exactly one outcome.
+- Each restart is counted once among the causes, under its own cause, in the group of the ticket that
+  was abandoned. It's counted once in the overall causes too.
 - Each median, 90th percentile, longest and mean wait is that of just the waits that it describes.
 - The mean's phases are never negative, and add up exactly to the mean wait, which is rounded down to
   the millisecond. Rounding them to seconds keeps them adding up to the rounded mean, and moves each

@@ -19,7 +19,8 @@ pub data Figures {
 // `mean_cost` is the time from the ticket that was abandoned to the one that replaced it.
 pub data Cause { name: Text, restarts: Int, mean_cost: Duration }
 
-// Unfinished and lost waits are only counted, since their lengths aren't known.
+// Unfinished and lost waits are only counted, since their lengths aren't known. `causes` covers the
+// restarts on this group's tickets, wherever those waits ended.
 pub data Tally {
   waits: Int,
   played: Figures?,
@@ -140,33 +141,20 @@ pub fn summarize(log: History, all: [Wait]) -> Summary {
   claim result.overall.causes.sum(cause => cause.restarts)
     == all.sum(wait => wait.attempts.size - 1)
 
-  var everyone = List<read Wait>(), by_group = Map<(Text, Int), List<read Wait>>()
-  for index, wait in all {
-    invariant everyone == all[..index]
-    invariant every each in all[..index] {
-      by_group.has((each.last_attempt().region, each.last_attempt().party_size))
-    }
-
-    invariant every key, members in by_group {
-      members.size > 0 and members == all[..index].filter(each => is_in(each, key.0, key.1))
-    }
-
-    invariant by_group.entry_list().sum(entry => entry.value.size) == index
-
-    last = wait.last_attempt()
-    by_group.get_or_insert((last.region, last.party_size), []).push(wait)
-    everyone.push(wait)
-  }
-
+  everyone = gather(all)
   var groups = List<Group>()
+  by_group = divide(everyone)
   for (region, party_size), members in by_group {
     invariant groups.sum(group => group.tally.waits)
-        + _rest.entry_list().sum(entry => entry.value.size)
+        + _rest.entry_list().sum(entry => entry.value.waits.size)
       == all.size
     invariant every group in groups { group.tally.counts(group.members(all)) }
     invariant every group in groups { group.tally.measures(group.members(all)) }
+    invariant every group in groups { explain(group.tally.causes, group.restarts(all)) }
+    invariant every group in groups { group.tally.waits > 0 or group.restarts(all).size > 0 }
 
-    prove members == all.filter(wait => is_in(wait, region, party_size))
+    prove members.waits == all.filter(wait => is_in(wait, region, party_size))
+    prove members.restarts == restarts_in(all).filter(attempt => is_on(attempt, region, party_size))
     groups.push(Group { region, party_size, tally: tally(members) })
   }
 
@@ -181,16 +169,77 @@ pub fn summarize(log: History, all: [Wait]) -> Summary {
   }
 }
 
-fn tally(members: [read Wait]) -> Tally {
-  claim result.counts(members) and result.measures(members)
+// What one tally covers. A wait and its restarts may be in different groups.
+data Members { waits: List<read Wait> = [], restarts: List<read Attempt> = [] }
+
+fn gather(all: [Wait]) -> Members {
+  claim result.waits == all and result.restarts == restarts_in(all)
+  claim result.restarts.size == all.sum(wait => wait.attempts.size - 1)
+
+  var waits = List<read Wait>(), restarts = List<read Attempt>()
+  for done, wait in all {
+    invariant waits == all[..done] and restarts == restarts_in(all[..done])
+    invariant restarts.size == all[..done].sum(each => each.attempts.size - 1)
+
+    waits.push(wait)
+    spec before = restarts
+    for index, attempt in wait.attempts {
+      invariant restarts
+        == before + wait.attempts[..index].filter(each => each.ending is :restarted(_))
+      invariant restarts.size == before.size + min(index, wait.attempts.size - 1)
+
+      if attempt.ending is :restarted(_) { restarts.push(attempt) }
+    }
+  }
+
+  Members { waits, restarts }
+}
+
+// Whether each group has just its own waits and restarts, none is left out, and no group is empty.
+spec fn are_divided(by_group: Map<(Text, Int), Members>, all: [Wait], restarts: [Attempt]) -> Bool {
+  by_group.entry_list().sum(entry => entry.value.waits.size) == all.size
+    and every wait in all {
+      by_group.has((wait.last_attempt().region, wait.last_attempt().party_size))
+    }
+    and every attempt in restarts { by_group.has((attempt.region, attempt.party_size)) }
+    and every key, members in by_group {
+      members.waits.size + members.restarts.size > 0
+        and members.waits == all.filter(wait => is_in(wait, key.0, key.1))
+        and members.restarts == restarts.filter(attempt => is_on(attempt, key.0, key.1))
+    }
+}
+
+fn divide(everyone: Members) -> Map<(Text, Int), Members> {
+  claim are_divided(result, everyone.waits, everyone.restarts)
+
+  var by_group = Map<(Text, Int), Members>()
+  for done, wait in everyone.waits {
+    invariant are_divided(by_group, everyone.waits[..done], [])
+
+    last = wait.last_attempt()
+    by_group.get_or_insert((last.region, last.party_size), Members {}).waits.push(wait)
+  }
+
+  for done, attempt in everyone.restarts {
+    invariant are_divided(by_group, everyone.waits, everyone.restarts[..done])
+
+    by_group.get_or_insert((attempt.region, attempt.party_size), Members {}).restarts.push(attempt)
+  }
+
+  by_group
+}
+
+fn tally(members: Members) -> Tally {
+  claim result.counts(members.waits) and result.measures(members.waits)
+  claim explain(result.causes, members.restarts)
 
   Tally {
-    waits: members.size,
-    played: figures(members, :played),
-    gave_up: figures(members, :gave_up),
-    unfinished: members.count(wait => wait.outcome is :unfinished),
-    lost: members.count(wait => wait.outcome is :lost),
-    causes: causes(members),
+    waits: members.waits.size,
+    played: figures(members.waits, :played),
+    gave_up: figures(members.waits, :gave_up),
+    unfinished: members.waits.count(wait => wait.outcome is :unfinished),
+    lost: members.waits.count(wait => wait.outcome is :lost),
+    causes: causes(members.restarts),
   }
 }
 
@@ -224,30 +273,18 @@ fn mean_wait(chosen: [read Wait]) -> Phases {
 }
 
 // The causes of restarts, commonest first.
-fn causes(members: [read Wait]) -> List<Cause> {
-  claim explain(result, restarts_in(members))
+fn causes(restarts: [read Attempt]) -> List<Cause> {
+  claim explain(result, restarts)
 
   var costs_by_cause = Map<Text, List<Duration>>()
-  for done, wait in members {
-    invariant costs_by_cause.entry_list().sum(entry => entry.value.size)
-      == members[..done].sum(each => each.attempts.size - 1)
-    invariant every name: Text {
-      (costs_by_cause.get(name)?.size else 0)
-        == members[..done].sum(each => restarts_for(name, each.attempts))
+  for done, attempt in restarts {
+    invariant costs_by_cause.entry_list().sum(entry => entry.value.size) == done
+    invariant every other: Text {
+      (costs_by_cause.get(other)?.size else 0) == restarts_for(other, restarts[..done])
     }
 
-    for index, attempt in wait.attempts {
-      invariant costs_by_cause.entry_list().sum(entry => entry.value.size)
-        == members[..done].sum(each => each.attempts.size - 1) + min(index, wait.attempts.size - 1)
-      invariant every other: Text {
-        (costs_by_cause.get(other)?.size else 0)
-          == members[..done].sum(each => restarts_for(other, each.attempts))
-            + restarts_for(other, wait.attempts[..index])
-      }
-
-      name = attempt.restart_cause() else continue
-      costs_by_cause.get_or_insert(name, []).push(attempt.phases.total())
-    }
+    name = attempt.restart_cause() else panic("a restart has a cause")
+    costs_by_cause.get_or_insert(name, []).push(attempt.phases.total())
   }
 
   costs_by_cause

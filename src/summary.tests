@@ -6,7 +6,7 @@ fn summary_of(lines: [Event]) -> Summary {
   summarize(log, waits.rebuild(log, limits))
 }
 
-test "a wait counts under its last ticket's region and party size" {
+test "a wait counts under its last ticket, and a restart's cause under the one that was left" {
   summary = summary_of([
     queued(0, "a", "ann", region: "us"),
     canceled(100, "a", "party_changed"),
@@ -33,7 +33,11 @@ test "a wait counts under its last ticket's region and party size" {
     causes: [Cause { name: "party_changed", restarts: 1, mean_cost: 110s }],
   }
 
-  expect summary.groups == [Group { region: "eu", party_size: 2, tally: expected }]
+  no_waits = Tally { ..expected, waits: 0, played: none }
+  expect summary.groups == [
+    Group { region: "eu", party_size: 2, tally: Tally { ..expected, causes: [] } },
+    Group { region: "us", party_size: 1, tally: no_waits },
+  ]
   expect summary.overall == expected and summary.median_ticket_search == 30s
 }
 

@@ -51,6 +51,29 @@
   "groups": [
     {
       "region": "eu-west",
+      "party_size": 1,
+      "tally": {
+        "waits": 0,
+        "played": null,
+        "gave_up": null,
+        "unfinished": 0,
+        "lost": 0,
+        "causes": [
+          {
+            "cause": "match_declined",
+            "restarts": 1,
+            "mean_cost_ms": 52000
+          },
+          {
+            "cause": "party_changed",
+            "restarts": 1,
+            "mean_cost_ms": 98000
+          }
+        ]
+      }
+    },
+    {
+      "region": "eu-west",
       "party_size": 2,
       "tally": {
         "waits": 2,
@@ -75,16 +98,6 @@
             "cause": "server_failed",
             "restarts": 4,
             "mean_cost_ms": 189000
-          },
-          {
-            "cause": "match_declined",
-            "restarts": 1,
-            "mean_cost_ms": 52000
-          },
-          {
-            "cause": "party_changed",
-            "restarts": 1,
-            "mean_cost_ms": 98000
           }
         ]
       }

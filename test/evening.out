@@ -15,9 +15,9 @@ us-east      1      1         1    5:40  5:40     5:40  5:40       5:20        0
 
 Causes of restarts
 Region   Party  Cause           Restarts  Mean cost
+eu-west      1  match_declined         1       0:52
+eu-west      1  party_changed          1       1:38
 eu-west      2  server_failed          4       3:09
-eu-west      2  match_declined         1       0:52
-eu-west      2  party_changed          1       1:38
 us-east      1  match_declined         1       1:01
 (all)           server_failed          4       3:09
 (all)           match_declined         2       0:57
