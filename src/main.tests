@@ -515,3 +515,52 @@ test "a group with restarts but no waits is in the JSON, with no figures" with s
       == CommandResult { stdout: "{json.pretty(summary)}\n" }
   })
 }
+
+test "the summary ends by saying how many lines were skipped" with scenarios {
+  input = [
+    `not json`,
+    "",
+    `{"at":"2027-01-05T20:00:00Z","event":"queued","ticket":"t1","region":"eu-west","players":["ann"]}`,
+    `{"at":"2027-01-05T20:00:30Z","event":"matched","ticket":"t1"}`,
+    `{"at":"2027-01-05T20:00:40Z","event":"confirmed","ticket":"t1"}`,
+    `{"at":"2027-01-05T20:01:00Z","event":"entered","player":"ann"}`,
+    `{"at":"2027-01-05T20:05:00Z","event":"entered","player":"zed"}`,
+    `{"at":"2027-01-05T20:00:31Z","event":"matched","ticket":"t1"}`,
+  ].join("\n")
+
+  summary = """
+    Waits: 1 (1 played, 0 gave up, 0 unfinished, 0 lost)
+    Median search per ticket:  0:30
+    Median whole wait to play: 1:00
+
+    Waits that ended in a match
+    Region   Party  Waits  Restarts  Median   P90  Longest  Mean  Searching  Confirming  Startup
+    eu-west      1      1         0    1:00  1:00     1:00  1:00       0:30        0:10     0:20
+    (all)               1         0    1:00  1:00     1:00  1:00       0:30        0:10     0:20
+
+    Left out: 1 match entry with no wait in progress
+    Left out: 2 invalid lines
+
+    """
+
+  with_tool(() => {
+    result = run_command("--skip-invalid", input: input)
+    expect result.exit_code == 0
+      and result.stdout == summary
+      and result.stderr.count("skipped") == 2
+  })
+}
+
+test "a log whose fields were renamed doesn't pass for a quiet night" with scenarios {
+  input = [
+    `{"time":"2027-01-05T20:00:00Z","type":"queued"}`,
+    "",
+    `{"time":"2027-01-05T20:00:30Z","type":"matched"}`,
+  ].join("\n")
+
+  with_tool(() => {
+    result = run_command("--skip-invalid", input: input)
+    expect result.exit_code == 1 and result.stdout == ""
+    expect result.stderr.lines()[2..] == ["whole-wait: no valid lines"]
+  })
+}
