@@ -564,3 +564,59 @@ test "a log whose fields were renamed doesn't pass for a quiet night" with scena
     expect result.stderr.lines()[2..] == ["whole-wait: no valid lines"]
   })
 }
+
+// What a line of a log may be. A rival contradicts the other version of itself, if that came first.
+type LogLine = blank | not_json | renamed | entry | rival(Bool)
+
+fn LogLine.text(self) -> Text {
+  match self {
+    :blank => " "
+    :not_json => "oops"
+    :renamed => `{"time":"2027-01-05T20:00:00Z","type":"entered","player":"ann"}`
+    :entry => `{"at":"1970-01-01T00:00:00Z","event":"entered","player":"ann"}`
+    :rival(is_late) => `{"at":"2027-01-05T20:00:0`
+      + "{Int(is_late)}"
+      + `Z","event":"queued","ticket":"t","region":"eu","players":["bob"]}`
+  }
+}
+
+type ShortLog = List<LogLine> where it.size <= 4
+
+test "a report is that of the valid lines, and owns up to the rest" (files: [ShortLog; 2])
+    with scenarios {
+  lines = (files[0] + files[1]).filter(line => line is not :blank)
+  first_rival = lines.first_where(line => line is :rival(_))
+  valid = lines.filter(line => line is :entry or first_rival == line)
+  skipped = lines.size - valid.size
+
+  with_tool(() => {
+    for index, file in files {
+      write_file("f{index}", file.map(line => line.text()).join("\n"))
+    }
+
+    write_file("valid", valid.map(line => line.text()).join("\n"))
+    for options in ["", "--json", "--list", "--list --json", "--player bob"] {
+      result = run_command("f0 f1 --skip-invalid {options}")
+      warnings = result.stderr.lines()
+      expect warnings[..skipped].all(line => line.starts_with("whole-wait: skipped f"))
+      if valid.is_empty() and skipped > 0 {
+        expect result.exit_code == 1 and result.stdout == ""
+        expect warnings[skipped..] == ["whole-wait: no valid lines"]
+        continue
+      }
+
+      expect result.exit_code == 0 and warnings.size == skipped
+      clean = run_command("valid {options}").stdout
+      if options == "--json" {
+        before = clean.strip_suffix("\"invalid_lines\": 0\n}\n")
+        expect before is some(start) and result.stdout == "{start}\"invalid_lines\": {skipped}\n}\n"
+      } else if options == "" and skipped > 0 {
+        gap = if clean.contains("Left out") { "" } else { "\n" }
+        noun = if skipped == 1 { "line" } else { "lines" }
+        expect result.stdout == "{clean}{gap}Left out: {skipped} invalid {noun}\n"
+      } else {
+        expect result.stdout == clean
+      }
+    }
+  })
+}
