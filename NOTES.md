@@ -16,8 +16,6 @@ SPEC.md leaves these open. Each has the answer that the program gives today.
 - **When does the log end?** At its latest event, in any file. So one line dated far ahead, or a file
   that stops before the others, turns waits that were still going into lost or given up. An option
   could give the end.
-- **Is a run with `--skip-invalid` a success?** Yes, it exits with 0 even if every line was skipped,
-  and only standard error says so. The summary could count those lines, or the exit code could differ.
 
 ## Rules that must always hold
 1. My wait is a success only if I entered a match myself. A match that was found, a server that
@@ -33,6 +31,7 @@ SPEC.md leaves these open. Each has the answer that the program gives today.
    it, in a log that ends at the same time.
 10. Each restart is counted once among the causes, under the region and party size of the ticket that
     I left.
+11. A summary never hides that lines were skipped.
 
 ## Other rules
 - Times are cut to the millisecond as they're read, so events in one millisecond are at the same

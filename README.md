@@ -59,11 +59,13 @@ ann              2027-01-05T20:00:00.000Z                  10:00       3:42     
 | `--json` | Write JSON, in milliseconds: [one document](test/evening.json) for the summary, or a line for each wait in a list. |
 | `--give-up-after 2m` | How long after a cancel a new ticket or an entry still belongs to the same wait. |
 | `--lost-after 30m` | How long a silent ticket still counts as waiting. A cancel that comes later is ignored. Set it above the longest real search. |
-| `--skip-invalid` | Warn about each invalid line, and carry on without it. |
+| `--skip-invalid` | Warn about each invalid line, and carry on without it. The text summary ends with how many there were, if any, and the JSON summary always ends with `invalid_lines`. |
 
-The exit code is 1 for an invalid line that isn't skipped, which is named by its file and number, and
-2 for a wrong option or a file that can't be read. It's 101 if the report couldn't be written in full,
-or 141 if that's because a pipe was closed, as by `| head`.
+The exit code is 1 for an invalid line that isn't skipped, which is named by its file and number. It's
+also 1, with "no valid lines" and no report, if lines were skipped and no file had a valid one. Blank
+lines count as neither, so an empty log succeeds. The code is 2 for a wrong option or a file that can't
+be read. It's 101 if the report couldn't be written in full, or 141 if that's because a pipe was closed,
+as by `| head`.
 
 ## The log
 Give it any number of files, or standard input. Each line is a JSON object, as in
@@ -140,7 +142,7 @@ hold for any events and any limits.
 **Only tested** are reading the lines and the options, passing the results from one stage to the next,
 the text and JSON that are printed, and the order of their rows. So are which of two tickets queued
 at the same instant is the earlier, the mean cost of a restart, the median search per ticket, and the
-counts of what's left out. The tests compare waits with a second-by-second stopwatch on generated
+counts of what's left out, skipped lines included. The tests compare waits with a second-by-second stopwatch on generated
 logs, and check that renaming the tickets changes nobody's times. They also read the printed figures
 back, and compare them with generated waits whose times are known, and with a simulated day.
 

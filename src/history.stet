@@ -75,6 +75,9 @@ pub fn Builder.new() -> Builder {
   Builder {}
 }
 
+// Whether no event has been accepted.
+pub fn Builder.is_empty(self) -> Bool { @end is none }
+
 // Whether the builder has been given this event.
 pub spec fn Builder.holds(self, event: Event) -> Bool {
   match event {

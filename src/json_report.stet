@@ -60,6 +60,7 @@ data SummaryJson {
   groups: List<GroupJson>,
   tickets_never_queued: Int,
   entries_without_wait: Int,
+  invalid_lines: Int,
 }
 
 TicketJson is Json { writes_null = true }
@@ -77,6 +78,7 @@ pub fn of_summary(totals: Summary) -> Text {
     }),
     tickets_never_queued: totals.tickets_never_queued,
     entries_without_wait: totals.entries_without_wait,
+    invalid_lines: totals.invalid_lines,
   }
 
   "{json.pretty(json.encode(document))}\n"

@@ -28,7 +28,7 @@ Options is cli.Cli {
   files as "FILE", players as "--player NAME", as_json as "--json"
 }
 
-type InvalidLine { message: Text }
+type InvalidLog { message: Text }
 
 // Adds the line's event to the history, or returns what's wrong with the line.
 fn add_line(edit builder: history.Builder, line: [u8]) -> Text? {
@@ -43,47 +43,59 @@ fn add_line(edit builder: history.Builder, line: [u8]) -> Text? {
   none
 }
 
-fn read_log(edit builder: history.Builder, file: cli.File?, skip_invalid: Bool) {
+// Returns the number of lines that were skipped.
+fn read_log(edit builder: history.Builder, file: cli.File?, skip_invalid: Bool) -> Int {
   name = file?.text() else "standard input"
-  var line_number = 0
+  var line_number = 0, skipped = 0
   io.reader_or_stdin(file?.path()).each_line(line => {
     line_number += 1
     problem = add_line(edit builder, line) else return
     message = "{name}:{line_number}: {problem}"
-    if not skip_invalid { fail InvalidLine { message } }
+    if not skip_invalid { fail InvalidLog { message } }
     io.print_error("whole-wait: skipped {system.unquoted_line(message)}")
+    skipped += 1
   })
+
+  skipped
 }
 
-fn read_history(options: Options) -> History {
-  var builder = history.Builder()
-  if options.files.is_empty() { read_log(edit builder, none, options.skip_invalid) }
-  for named in options.files { read_log(edit builder, named.file(), options.skip_invalid) }
-  builder.finish()
+// Returns the history, and the number of lines that were skipped in all the files.
+fn read_history(options: Options) -> (History, Int) {
+  var builder = history.Builder(), skipped = 0
+  if options.files.is_empty() {
+    skipped += read_log(edit builder, none, options.skip_invalid)
+  }
+
+  for named in options.files {
+    skipped += read_log(edit builder, named.file(), options.skip_invalid)
+  }
+
+  if skipped > 0 and builder.is_empty() { fail InvalidLog { message: "no valid lines" } }
+  (builder.finish(), skipped)
 }
 
-fn report(log: History, options: Options) -> Text {
+fn report(log: History, invalid_lines: Int, options: Options) -> Text {
   limits = Limits { give_up_after: options.give_up_after, lost_after: options.lost_after }
   var all = waits.rebuild(log, limits)
   if not options.players.is_empty() { all.retain(wait => options.players.has(wait.player)) }
   if options.list or not options.players.is_empty() {
     if options.as_json { json_report.of_waits(all) } else { text_report.of_waits(all) }
   } else {
-    totals = summary.summarize(log, all)
+    totals = summary.summarize(log, all, invalid_lines)
     if options.as_json { json_report.of_summary(totals) } else { text_report.of_summary(totals) }
   }
 }
 
 fn main() -> u8 {
   options = cli.read<Options>("whole-wait") catch e { return cli.report(e) }
-  log = read_history(options) catch e {
+  (log, invalid_lines) = read_history(options) catch e {
     return match e {
-      InvalidLine(line) => io.report(1, "whole-wait: {system.unquoted_line(line.message)}")
+      InvalidLog(invalid) => io.report(1, "whole-wait: {system.unquoted_line(invalid.message)}")
       io.Error(reason) => io.report(2, "whole-wait: {reason}")
     }
   }
 
-  io.with_stdout(add => add(report(log, options))) catch e {
+  io.with_stdout(add => add(report(log, invalid_lines, options))) catch e {
     return io.report(101, "whole-wait: the output is incomplete: {e}")
   }
 

@@ -96,8 +96,10 @@ test "an invalid line stops the run, unless it's to be skipped" with scenarios {
     write_file("bad", "\n{line}\n")
     expect run_command("evening bad")
       == CommandResult { exit_code: 1, stderr: "whole-wait: bad:2: {problem}\n" }
-    expect run_command("evening bad --skip-invalid")
-      == CommandResult { stdout: evening_report, stderr: "whole-wait: skipped bad:2: {problem}\n" }
+    expect run_command("evening bad --skip-invalid") == CommandResult {
+      stdout: "{evening_report}\nLeft out: 1 invalid line\n",
+      stderr: "whole-wait: skipped bad:2: {problem}\n",
+    }
   })
 }
 
@@ -113,7 +115,8 @@ test "a log with a damaged byte still gives a report" (position: u16, new_byte: 
   index = Int(position) % input.size
   if new_byte is some(byte) { input[index] = byte } else { input.truncate(index) }
   for line in input.split('\n') { _ = add_line(edit builder, line) }
-  expect report(builder.finish(), Options { files: [], skip_invalid: true }).starts_with("Waits: ")
+  expect report(builder.finish(), 0, Options { files: [], skip_invalid: true })
+    .starts_with("Waits: ")
 }
 
 test "a reader that goes away ends the tool with 141" with scenarios {
@@ -128,7 +131,7 @@ test "a reader that goes away ends the tool with 141" with scenarios {
 fn printed(log: Str, list: Bool = false, as_json: Bool = false) -> Text {
   var builder = history.Builder()
   for line in log.lines() { expect add_line(edit builder, line) is none }
-  report(builder.finish(), Options { files: [], list, as_json, skip_invalid: false })
+  report(builder.finish(), 0, Options { files: [], list, as_json, skip_invalid: false })
 }
 
 fn to_second(ms: Int) -> Int { (ms + 500) / 1000 * 1000 }
@@ -507,7 +510,7 @@ test "a group with restarts but no waits is in the JSON, with no figures" with s
     + `{"region":"eu-west","party_size":1,"tally":{PLAYED "causes":[]}},`
     + `{"region":"us-east","party_size":1,"tally":{`
     + `"waits":0,"played":null,"gave_up":null,"unfinished":0,"lost":0,CAUSES}}],`
-    + `"tickets_never_queued":0,"entries_without_wait":0}`
+    + `"tickets_never_queued":0,"entries_without_wait":0,"invalid_lines":0}`
   summary = outline.replace("PLAYED ", played).replace("CAUSES", causes)
 
   with_tool(() => {

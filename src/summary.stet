@@ -38,6 +38,7 @@ pub data Summary {
   median_ticket_search: Duration?,  // what a per-ticket dashboard shows
   tickets_never_queued: Int,
   entries_without_wait: Int,
+  invalid_lines: Int,
 }
 
 // A wait counts under its last ticket's region and party size.
@@ -114,7 +115,7 @@ spec fn Tally.measures(self, members: [Wait]) -> Bool {
     })
 }
 
-pub fn summarize(log: History, all: [Wait]) -> Summary {
+pub fn summarize(log: History, all: [Wait], invalid_lines: Int) -> Summary {
   // Each wait and each restart is in exactly one group, and no group is empty.
   claim every wait in all {
     any group in result.groups { is_in(wait, group.region, group.party_size) }
@@ -166,6 +167,7 @@ pub fn summarize(log: History, all: [Wait]) -> Summary {
     median_ticket_search: median_search(log.tickets),
     tickets_never_queued: log.tickets_never_queued,
     entries_without_wait: entries - all.count(wait => wait.outcome is :played),
+    invalid_lines,
   }
 }
 

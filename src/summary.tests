@@ -3,7 +3,7 @@ import ./fixtures { canceled, confirmed, entered, history_of, limits, matched, q
 
 fn summary_of(lines: [Event]) -> Summary {
   log = history_of(lines)
-  summarize(log, waits.rebuild(log, limits))
+  summarize(log, waits.rebuild(log, limits), invalid_lines: 0)
 }
 
 test "a wait counts under its last ticket, and a restart's cause under the one that was left" {

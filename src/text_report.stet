@@ -94,6 +94,10 @@ fn omissions(totals: Summary) -> Text {
     text.add("Left out: {count} with no wait in progress\n")
   }
 
+  if totals.invalid_lines > 0 {
+    text.add("Left out: {totals.invalid_lines.with_noun("invalid line")}\n")
+  }
+
   text
 }
 

@@ -4,7 +4,7 @@ import ./waits
 
 fn report(lines: [Event]) -> Text {
   log = history_of(lines)
-  of_summary(summary.summarize(log, waits.rebuild(log, limits)))
+  of_summary(summary.summarize(log, waits.rebuild(log, limits), invalid_lines: 0))
 }
 
 test "a report has only the sections that have something to say" {

@@ -146,5 +146,6 @@
     }
   ],
   "tickets_never_queued": 0,
-  "entries_without_wait": 0
+  "entries_without_wait": 0,
+  "invalid_lines": 0
 }
