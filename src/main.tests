@@ -623,3 +623,40 @@ test "a report is that of the valid lines, and owns up to the rest" (files: [Sho
     }
   })
 }
+
+test "a party that's repeated in another order is an ordinary repeat" with scenarios {
+  input = [
+    `{"at":"2027-01-05T20:00:00Z","event":"queued","ticket":"t1","region":"eu-west","players":["ann","bob"]}`,
+    `{"at":"2027-01-05T20:00:00Z","event":"queued","ticket":"t1","region":"eu-west","players":["bob","ann"]}`,
+    `{"at":"2027-01-05T20:00:30Z","event":"matched","ticket":"t1"}`,
+    `{"at":"2027-01-05T20:00:40Z","event":"confirmed","ticket":"t1"}`,
+    `{"at":"2027-01-05T20:01:00Z","event":"entered","player":"ann"}`,
+    `{"at":"2027-01-05T20:01:05Z","event":"entered","player":"bob"}`,
+  ].join("\n")
+
+  listed = """
+    Player / ticket  Began                     Region   Party  Wait  Searching  Confirming  Startup  Ending
+    ann              2027-01-05T20:00:00.000Z                  1:00       0:30        0:10     0:20  played
+      t1             2027-01-05T20:00:00.000Z  eu-west      2  1:00       0:30        0:10     0:20
+    bob              2027-01-05T20:00:00.000Z                  1:05       0:30        0:10     0:25  played
+      t1             2027-01-05T20:00:00.000Z  eu-west      2  1:05       0:30        0:10     0:25
+
+    """
+
+  with_tool(() => {
+    expect run_command("--list", input: input) == CommandResult { stdout: listed }
+  })
+}
+
+test "a party that's repeated with other players, or with a name twice, is invalid" with scenarios {
+  players = each(`["bob","cy"]`, `["bob","ann","bob"]`)
+  start =
+    `{"at":"2027-01-05T20:00:00Z","event":"queued","ticket":"t1","region":"eu-west","players":`
+  input = [start + `["ann","bob"]}`, start + players + `}`].join("\n")
+
+  with_tool(() => {
+    result = run_command("--list", input: input)
+    expect result.exit_code == 1 and result.stdout == ""
+    expect result.stderr.starts_with("whole-wait: standard input:2: ")
+  })
+}
