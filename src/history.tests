@@ -1,3 +1,4 @@
+import json
 import ./fixtures { at, canceled, confirmed, entered, history_of, matched, queued }
 
 test "a ticket is put together from events in any order, even if they're repeated" {
@@ -103,4 +104,41 @@ test "just the lines that contradict an earlier one are refused, and leave no tr
 
   named = Set.of(kept.filter(line => line.kind is not :entered).map(line => line.is_second_ticket))
   expect history.tickets.size + history.tickets_never_queued == named.size
+}
+
+// Every list of one to three of these names, in every order, even with a name twice.
+fn name_lists() -> List<List<Text>> {
+  names: List<Text> = ["ann", "Ann", "bob"]
+  var lists = List<List<Text>>()
+  for first in names {
+    lists.push([first])
+    for second in names {
+      lists.push([first, second])
+      for third in names { lists.push([first, second, third]) }
+    }
+  }
+
+  lists
+}
+
+fn party_line(players: List<Text>) -> Event {
+  start = `{"at":"1970-01-01T00:00:01Z","event":"queued","ticket":"t","region":"eu","players":`
+  events.parse(start + json.encode(players) + "}")
+}
+
+test "a party is just its set of players, so a repeat changes nothing if it has the same set" {
+  for first in name_lists().filter(names => Set.of(names).size == names.size) {
+    alone = history_of([party_line(first)])
+    expect Set.of(alone.tickets[0].players) == Set.of(first)
+    for second in name_lists() {
+      if Set.of(second).size < second.size {
+        expect party_line(second) fails json.Error(_)
+      } else if Set.of(second) != Set.of(first) {
+        expect history_of([party_line(first), party_line(second)]) fails Conflict(:repeated)
+      } else {
+        expect history_of([party_line(first), party_line(second)]).tickets == alone.tickets
+        expect history_of([party_line(second), party_line(first)]).tickets == alone.tickets
+      }
+    }
+  }
 }
