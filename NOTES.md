@@ -59,7 +59,7 @@ SPEC.md leaves these open. Each has the answer that the program gives today.
 - A ticket may skip `matched` or `confirmed`, and then stays in the phase that it was in. Either one
   after the cancel adds nothing to its phase.
 - A line is invalid if it gives a ticket a second, different version of one event, or puts one before
-  `queued`, or `confirmed` before `matched`. The same players in another order are a different
-  version. With `--skip-invalid`, the line that was read first wins.
+  `queued`, or `confirmed` before `matched`. The same players in another order are an ordinary
+  repeat. With `--skip-invalid`, the line that was read first wins.
 - The median search per ticket runs from `queued` to `matched`, or else to `confirmed`, and counts each
   ticket that found a match once, even if the match came after its cancel.

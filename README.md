@@ -75,7 +75,7 @@ so the logs of the matchmaker and the game servers need no merging.
 
 | `event` | Fields | Meaning |
 |-|-|-|
-| `queued` | `ticket`, `region`, `players` | A party of one or more got a ticket. **Searching** begins. |
+| `queued` | `ticket`, `region`, `players` | A party of one or more, named in any order, got a ticket. **Searching** begins. |
 | `matched` | `ticket` | A match was found. **Confirming** begins. |
 | `confirmed` | `ticket` | Everyone accepted. Server **startup** begins. |
 | `canceled` | `ticket`, `reason` | The ticket was withdrawn. Time until the next one is searching, and `reason`, in your own words, is the cause of that restart. |
@@ -133,9 +133,9 @@ hold for any events and any limits.
   by less than a second. That's proved for means up to 30,000 years, and a log can span about 10,000.
 
 **Gathering the events**
-- An event that's accepted is kept, cut to the millisecond, and no other is lost or changed. The waits
-  are built from all the entries and queued tickets that were kept, and the log ends at the latest
-  event that was kept.
+- An event that's accepted is kept, cut to the millisecond and with its players sorted, and no other is
+  lost or changed. The waits are built from all the entries and queued tickets that were kept, and the
+  log ends at the latest event that was kept.
 - An event that's refused for contradicting another changes nothing. Which events are refused is only
   tested.
 

@@ -90,9 +90,11 @@ pub spec fn Builder.holds(self, event: Event) -> Bool {
   }
 }
 
-spec fn cut_to_millisecond(event: Event) -> Event {
+// The event as it's kept: cut to the millisecond, and with its players in order.
+spec fn as_kept(event: Event) -> Event {
   match event {
-    :queued(queued) => :queued(Queued { ..queued, at: queued.at.round_down(1ms) })
+    :queued(queued) =>
+      :queued(Queued { ..queued, at: queued.at.round_down(1ms), players: queued.players.sorted() })
     :matched(matched) => :matched(Progress { ..matched, at: matched.at.round_down(1ms) })
     :confirmed(confirmed) => :confirmed(Progress { ..confirmed, at: confirmed.at.round_down(1ms) })
     :canceled(canceled) => :canceled(Canceled { ..canceled, at: canceled.at.round_down(1ms) })
@@ -104,13 +106,13 @@ pub fn Builder.add(edit self, event: Event) {
   // The event is kept, no other is lost, and none is made up.
   claim if succeeds {
     every other: Event {
-      @holds(other) == ((old self).holds(other) or other == cut_to_millisecond(event))
+      @holds(other) == ((old self).holds(other) or other == as_kept(event))
     }
   }
 
   // The log ends with its latest event, so nobody is judged by time that it doesn't cover.
   claim if succeeds {
-    added_at = cut_to_millisecond(event).at()
+    added_at = as_kept(event).at()
     @end == if old @end is some(end) and end > added_at { end } else { added_at }
   }
 
@@ -120,11 +122,15 @@ pub fn Builder.add(edit self, event: Event) {
   // The output is in whole milliseconds. Rounding here keeps its sums exact.
   at = event.at().round_down(1ms)
   match event {
-    :queued(queued) => update(
-      edit @drafts,
-      queued.ticket,
-      draft => set_once(edit draft.queued, Frozen.of(Queued { ..queued, at })),
-    )
+    :queued(queued) => update(edit @drafts, queued.ticket, draft => {
+      // A party is the same party in any order.
+      // allow(slow-guard): checking the sorted party again costs no more than reading its line did
+      set_once(edit draft.queued, Frozen.of(Queued {
+        ..queued,
+        at,
+        players: queued.players.sorted(),
+      }))
+    })
     :matched(matched) =>
       update(edit @drafts, matched.ticket, draft => set_once(edit draft.matched_at, at))
     :confirmed(confirmed) =>

@@ -92,6 +92,7 @@ def check_extremes(size):
     log.append(line(size, "entered", player="ann"))
     crowd = [f"p{n}" for n in range(size)]
     log.append(line(size, "queued", ticket="crowd", region="eu", players=crowd))
+    log.append(line(size, "queued", ticket="crowd", region="eu", players=crowd[::-1]))
     overall = json.loads(run(log, "--json"))["overall"]
     assert overall["played"]["restarts"] == size - 1 and overall["unfinished"] == size, overall
 
