@@ -1,21 +1,7 @@
 # Notes
 
 ## Open questions
-SPEC.md leaves these open. Each has the answer that the program gives today.
-
-- **What does the log look like?** No format is given, so README.md defines one, in JSON Lines.
-- **When has a player given up?** When two minutes pass after a cancel with no new ticket and no
-  match (`--give-up-after`). Someone who cancels and queues again sooner is still in the same wait.
-- **Which phase is the time between two tickets?** Searching. The spec has three phases that must add
-  up, and the player has no match then.
-- **Which region and party size does a wait count under, if they changed?** Its last ticket's: those
-  with which the player played or gave up.
-- **Whose is an entry at the same instant as a new ticket?** The new ticket's, as if it was filled at
-  once. If the game queues people for their next match as they enter one, that adds a false restart
-  and hides the next wait. The entry could end the old ticket in that case.
-- **When does the log end?** At its latest event, in any file. So one line dated far ahead, or a file
-  that stops before the others, turns waits that were still going into lost or given up. An option
-  could give the end.
+None.
 
 ## Rules that must always hold
 1. My wait is a success only if I entered a match myself. A match that was found, a server that
@@ -34,6 +20,15 @@ SPEC.md leaves these open. Each has the answer that the program gives today.
 11. A summary never hides that lines were skipped.
 
 ## Other rules
+- The log is JSON Lines, in the format that README.md defines.
+- A player has given up when two minutes pass after a cancel with no new ticket and no entry
+  (`--give-up-after`). Someone who cancels and queues again sooner is still in the same wait.
+- The time between two tickets of a wait is searching.
+- A wait counts under its last ticket's region and party size: those with which the player played or
+  gave up.
+- An entry at the same instant as a new ticket is the new ticket's, as if it was filled at once.
+- The log ends at its latest event, in any file. So one line dated far ahead, or a file that stops
+  before the others, turns waits that were still going into lost or given up.
 - Times are cut to the millisecond as they're read, so events in one millisecond are at the same
   instant. The text summary rounds to the second, in such a way that the phases still add up to the
   mean. Lists are exact.
