@@ -285,6 +285,8 @@ fn causes(restarts: [read Attempt]) -> List<Cause> {
       (costs_by_cause.get(other)?.size else 0) == restarts_for(other, restarts[..done])
     }
 
+    invariant every _, costs in costs_by_cause { costs.all(cost => cost >= 0s) }
+
     name = attempt.restart_cause() else panic("a restart has a cause")
     costs_by_cause.get_or_insert(name, []).push(attempt.phases.total())
   }
