@@ -188,7 +188,6 @@ fn gather(all: [Wait]) -> Members {
     for index, attempt in wait.attempts {
       invariant restarts
         == before + wait.attempts[..index].filter(each => each.ending is :restarted(_))
-      invariant restarts.size == before.size + min(index, wait.attempts.size - 1)
 
       if attempt.ending is :restarted(_) { restarts.push(attempt) }
     }
