@@ -12,12 +12,15 @@ None.
 5. None of my tickets is left out, and none of my time is counted twice.
 6. The time after I gave up isn't waiting.
 7. My first entry during a wait ends it as a success, and that entry ends no other wait.
-8. The summary counts my wait in one group and under one outcome, and a mean's phases add up to it.
+8. A summary whose window has my wait counts it in one group and under one outcome, and a mean's
+   phases add up to it.
 9. A cancel that comes after more than `--lost-after` of silence leaves my waits as they'd be without
    it, in a log that ends at the same time.
-10. Each restart is counted once among the causes, under the region and party size of the ticket that
-    I left.
+10. Each restart in the window is counted once among the causes, under the region and party size of
+    the ticket that I left.
 11. A summary never hides that lines were skipped.
+12. No window or period shortens, splits or changes my wait: it's just as in the full list.
+13. Periods, or windows laid end to end, count each wait and each restart in their span exactly once.
 
 ## Other rules
 - The log is JSON Lines, in the format that README.md defines.
@@ -58,3 +61,12 @@ None.
   repeat. With `--skip-invalid`, the line that was read first wins.
 - The median search per ticket runs from `queued` to `matched`, or else to `confirmed`, and counts each
   ticket that found a match once, even if the match came after its cancel.
+- A wait is in a window or a period if it began there, and a restart is if its new ticket was queued
+  there. So a wait and its restarts may be in different ones.
+- `--from` and `--until` are cut to the millisecond, as the log's times are. Two times in the same
+  millisecond are refused, since `--from` isn't then before `--until`.
+- Periods are counted from `--from`, or else from the start of 1970, and never from `--until`, which
+  may cut the last one short.
+- A period's start is never written as earlier than the year -16298, the earliest that can be. Only an
+  `--every` of over 18,000 years, on a log from before 1970, could start one sooner.
+- With `--every`, the JSON summary has `periods` even if it's empty. Without it, there's no such field.
