@@ -1,10 +1,11 @@
-// Sums up waits by region and party size.
+// Sums up the waits in a window by region and party size.
 import ./attempts { Attempt, Outcome }
 import ./durations
 import ./history { History }
 import ./phases { Phases }
 import ./tickets { Ticket }
 import ./waits { Wait }
+import ./windows { Window }
 
 // Describes some waits that had the same outcome.
 pub data Figures {
@@ -32,6 +33,7 @@ pub data Tally {
 
 pub data Group { region: Text, party_size: Int, tally: Tally }
 
+// The last three counts are of the whole log, whatever the window.
 pub data Summary {
   overall: Tally,
   groups: List<Group>,
@@ -41,19 +43,27 @@ pub data Summary {
   invalid_lines: Int,
 }
 
+// A wait is in a window if it began there, however late it ends.
+spec fn waits_in(all: [Wait], window: Window) -> [Wait] {
+  all.filter(wait => window.has(wait.start))
+}
+
 // A wait counts under its last ticket's region and party size.
 spec fn is_in(wait: Wait, region: Str, party_size: Int) -> Bool {
   last = wait.attempts[wait.attempts.size - 1]
   last.region == region and last.party_size == party_size
 }
 
-spec fn Group.members(self, all: [Wait]) -> [Wait] {
-  all.filter(wait => is_in(wait, @region, @party_size))
+spec fn Group.members(self, chosen: [Wait]) -> [Wait] {
+  chosen.filter(wait => is_in(wait, @region, @party_size))
 }
 
-// The attempts that ended in a restart.
-spec fn restarts_in(all: [Wait]) -> [Attempt] {
-  all.flat_map(wait => wait.attempts.filter(attempt => attempt.ending is :restarted(_)))
+// The attempts that ended in a restart in the window, whenever their waits began. Such an attempt
+// ends as the ticket that replaces it is queued.
+spec fn restarts_in(all: [Wait], window: Window) -> [Attempt] {
+  all.flat_map(wait => {
+    wait.attempts.filter(attempt => attempt.ending is :restarted(_) and window.has(attempt.end))
+  })
 }
 
 // A restart counts under the region and party size of the ticket that was abandoned.
@@ -61,8 +71,8 @@ spec fn is_on(attempt: Attempt, region: Str, party_size: Int) -> Bool {
   attempt.region == region and attempt.party_size == party_size
 }
 
-spec fn Group.restarts(self, all: [Wait]) -> [Attempt] {
-  restarts_in(all).filter(attempt => is_on(attempt, @region, @party_size))
+spec fn Group.restarts(self, restarts: [Attempt]) -> [Attempt] {
+  restarts.filter(attempt => is_on(attempt, @region, @party_size))
 }
 
 // Whether each of the waits is counted once, under its own outcome.
@@ -115,47 +125,59 @@ spec fn Tally.measures(self, members: [Wait]) -> Bool {
     })
 }
 
-pub fn summarize(log: History, all: [Wait], invalid_lines: Int) -> Summary {
-  // Each wait and each restart is in exactly one group, and no group is empty.
-  claim every wait in all {
+// `all` is every wait in the log, since one that began before the window may restart inside it.
+pub fn summarize(
+  log: History,
+  all: [Wait],
+  invalid_lines: Int,
+  window: Window = Window {},
+) -> Summary {
+  spec chosen = waits_in(all, window)
+  spec restarts = restarts_in(all, window)
+
+  // Each wait and each restart in the window is in exactly one group, and no group is empty.
+  claim every wait in chosen {
     any group in result.groups { is_in(wait, group.region, group.party_size) }
   }
 
-  claim every attempt in restarts_in(all) {
+  claim every attempt in restarts {
     any group in result.groups { is_on(attempt, group.region, group.party_size) }
   }
 
   claim result.groups.all_distinct(group => (group.region, group.party_size))
-  claim every group in result.groups { group.tally.waits > 0 or group.restarts(all).size > 0 }
-  claim result.groups.sum(group => group.tally.waits) == all.size
+  claim every group in result.groups { group.tally.waits > 0 or group.restarts(restarts).size > 0 }
+  claim result.groups.sum(group => group.tally.waits) == chosen.size
 
   // The figures of each group, and of everyone, are those of just its own waits.
-  claim result.overall.counts(all) and result.overall.measures(all)
-  claim every group in result.groups { group.tally.counts(group.members(all)) }
-  claim every group in result.groups { group.tally.measures(group.members(all)) }
+  claim result.overall.counts(chosen) and result.overall.measures(chosen)
+  claim every group in result.groups { group.tally.counts(group.members(chosen)) }
+  claim every group in result.groups { group.tally.measures(group.members(chosen)) }
 
   // The causes of each group are those of just the restarts on its own tickets.
-  claim explain(result.overall.causes, restarts_in(all))
-  claim every group in result.groups { explain(group.tally.causes, group.restarts(all)) }
+  claim explain(result.overall.causes, restarts)
+  claim every group in result.groups { explain(group.tally.causes, group.restarts(restarts)) }
 
-  // Every ticket of a wait but its last is counted as a restart.
-  claim result.overall.causes.sum(cause => cause.restarts)
-    == all.sum(wait => wait.attempts.size - 1)
+  // With no window, every wait is counted, and every ticket of a wait but its last is a restart.
+  claim if window == Window {} {
+    chosen == all
+      and result.overall.causes.sum(cause => cause.restarts)
+        == all.sum(wait => wait.attempts.size - 1)
+  }
 
-  everyone = gather(all)
+  everyone = gather(all, window)
   var groups = List<Group>()
   by_group = divide(everyone)
   for (region, party_size), members in by_group {
     invariant groups.sum(group => group.tally.waits)
         + _rest.entry_list().sum(entry => entry.value.waits.size)
-      == all.size
-    invariant every group in groups { group.tally.counts(group.members(all)) }
-    invariant every group in groups { group.tally.measures(group.members(all)) }
-    invariant every group in groups { explain(group.tally.causes, group.restarts(all)) }
-    invariant every group in groups { group.tally.waits > 0 or group.restarts(all).size > 0 }
+      == chosen.size
+    invariant every group in groups { group.tally.counts(group.members(chosen)) }
+    invariant every group in groups { group.tally.measures(group.members(chosen)) }
+    invariant every group in groups { explain(group.tally.causes, group.restarts(restarts)) }
+    invariant every group in groups { group.tally.waits > 0 or group.restarts(restarts).size > 0 }
 
-    prove members.waits == all.filter(wait => is_in(wait, region, party_size))
-    prove members.restarts == restarts_in(all).filter(attempt => is_on(attempt, region, party_size))
+    prove members.waits == chosen.filter(wait => is_in(wait, region, party_size))
+    prove members.restarts == restarts.filter(attempt => is_on(attempt, region, party_size))
     groups.push(Group { region, party_size, tally: tally(members) })
   }
 
@@ -164,7 +186,7 @@ pub fn summarize(log: History, all: [Wait], invalid_lines: Int) -> Summary {
   Summary {
     overall: tally(everyone),
     groups,
-    median_ticket_search: median_search(log.tickets),
+    median_ticket_search: median_search(log.tickets, window),
     tickets_never_queued: log.tickets_never_queued,
     entries_without_wait: entries - all.count(wait => wait.outcome is :played),
     invalid_lines,
@@ -174,22 +196,29 @@ pub fn summarize(log: History, all: [Wait], invalid_lines: Int) -> Summary {
 // What one tally covers. A wait and its restarts may be in different groups.
 data Members { waits: List<read Wait> = [], restarts: List<read Attempt> = [] }
 
-fn gather(all: [Wait]) -> Members {
-  claim result.waits == all and result.restarts == restarts_in(all)
-  claim result.restarts.size == all.sum(wait => wait.attempts.size - 1)
+fn gather(all: [Wait], window: Window) -> Members {
+  claim result.waits == waits_in(all, window) and result.restarts == restarts_in(all, window)
+  claim if window == Window {} {
+    result.waits == all and result.restarts.size == all.sum(wait => wait.attempts.size - 1)
+  }
 
   var waits = List<read Wait>(), restarts = List<read Attempt>()
   for done, wait in all {
-    invariant waits == all[..done] and restarts == restarts_in(all[..done])
-    invariant restarts.size == all[..done].sum(each => each.attempts.size - 1)
+    invariant waits == waits_in(all[..done], window)
+      and restarts == restarts_in(all[..done], window)
+    invariant if window == Window {} {
+      restarts.size == all[..done].sum(each => each.attempts.size - 1)
+    }
 
-    waits.push(wait)
+    if window.has(wait.start) { waits.push(wait) }
     spec before = restarts
     for index, attempt in wait.attempts {
       invariant restarts
-        == before + wait.attempts[..index].filter(each => each.ending is :restarted(_))
+        == before + wait.attempts[..index].filter(
+          each => each.ending is :restarted(_) and window.has(each.end)
+        )
 
-      if attempt.ending is :restarted(_) { restarts.push(attempt) }
+      if attempt.ending is :restarted(_) and window.has(attempt.end) { restarts.push(attempt) }
     }
   }
 
@@ -295,8 +324,10 @@ fn causes(restarts: [read Attempt]) -> List<Cause> {
     .sorted_by(cause => (-cause.restarts, cause.name[..]))
 }
 
-// Counts each ticket that found a match once, whatever happened next.
-fn median_search(all: [Ticket]) -> Duration? {
-  searches = all.filter_map(ticket => ticket.search_time()).sorted()
+// Counts each ticket that was queued in the window and found a match once, whatever happened next.
+fn median_search(all: [Ticket], window: Window) -> Duration? {
+  searches = all
+    .filter_map(ticket => if window.has(ticket.queued_at) { ticket.search_time() } else { none })
+    .sorted()
   if searches.is_empty() { none } else { durations.percentile(searches, 50) }
 }

@@ -1,9 +1,9 @@
 import ./events { Event }
-import ./fixtures { canceled, confirmed, entered, history_of, limits, matched, queued }
+import ./fixtures { at, canceled, confirmed, entered, history_of, limits, matched, queued }
 
-fn summary_of(lines: [Event]) -> Summary {
+fn summary_of(lines: [Event], window: Window = Window {}) -> Summary {
   log = history_of(lines)
-  summarize(log, waits.rebuild(log, limits), invalid_lines: 0)
+  summarize(log, waits.rebuild(log, limits), invalid_lines: 0, window)
 }
 
 test "a wait counts under its last ticket, and a restart's cause under the one that was left" {
@@ -95,4 +95,43 @@ test "a ticket's search ends when it's matched, or else when it's confirmed" {
   start: List<Event> = [queued(0, "a", "ann"), confirmed(40, "a")]
   expect summary_of(start).median_ticket_search == 40s
   expect summary_of(start + [matched(30, "a")]).median_ticket_search == 30s
+}
+
+// Ann's wait begins at 0, restarts at 110 and ends at 160.
+fn moved_region() -> List<Event> {
+  [
+    queued(0, "a", "ann", region: "us"),
+    matched(20, "a"),
+    canceled(100, "a", "server_failed"),
+    queued(110, "b", "ann"),
+    matched(140, "b"),
+    entered(160, "ann"),
+  ]
+}
+
+test "a wait that began in the window is counted whole, with all its own restarts" {
+  summary = summary_of(moved_region(), Window(at(0), at(110)))
+  expect summary.overall == Tally { ..summary_of(moved_region()).overall, causes: [] }
+  expect summary.overall.played?.restarts == 1 and summary.overall.played?.longest == 160s
+  expect summary.groups.map(group => group.region) == ["eu"]
+}
+
+test "a restart is in the window where its new ticket was queued, with its whole cost" {
+  summary = summary_of(moved_region(), Window(at(110), at(111)))
+  expect summary.overall.waits == 0
+  expect summary.overall.causes == [Cause { name: "server_failed", restarts: 1, mean_cost: 110s }]
+  expect summary.groups == [Group { region: "us", party_size: 1, tally: summary.overall }]
+}
+
+test "the median search is of the tickets that were queued in the window" {
+  expect summary_of(moved_region(), Window(none, at(1))).median_ticket_search == 20s
+  expect summary_of(moved_region(), Window(at(1), none)).median_ticket_search == 30s
+  expect summary_of(moved_region(), Window(at(111), none)).median_ticket_search is none
+}
+
+test "what's left out is counted over the whole log, whatever the window" {
+  log = moved_region() + [confirmed(0, "old"), entered(5, "bob")]
+  summary = summary_of(log, Window(at(1000), none))
+  expect summary.groups.is_empty()
+  expect summary.tickets_never_queued == 1 and summary.entries_without_wait == 1
 }
