@@ -6,12 +6,13 @@ import io
 import json
 import system
 import ./attempts { Limit, Limits }
-import ./events
+import ./events { LogTime }
 import ./history { Conflict, History }
 import ./json_report
 import ./summary
 import ./text_report
-import ./waits
+import ./waits { Wait }
+import ./windows { Window }
 
 // Rebuilds players' whole matchmaking waits from logs in JSON Lines, or from standard input.
 data Options {
@@ -19,10 +20,12 @@ data Options {
   list: Bool = false,         // list each wait and its tickets, in place of the summary
   players: List<Text> = [],   // list only this player's waits
   as_json: Bool = false,      // write JSON, with times in milliseconds
+  from: LogTime? = none,      // only the waits that began at this time or later
+  until: LogTime? = none,     // only the waits that began before this time
   give_up_after: Limit = 2m,  // a player with no new ticket this long after a cancel gave up
   lost_after: Limit = 30m,    // a ticket is lost after this much silence, even if canceled later
   skip_invalid: Bool,         // warn about each invalid line, and carry on without it
-}
+} where Window(from, until).is_in_order(), "--from has to be before --until"
 
 Options is cli.Cli {
   files as "FILE", players as "--player NAME", as_json as "--json"
@@ -74,14 +77,23 @@ fn read_history(options: Options) -> (History, Int) {
   (builder.finish(), skipped)
 }
 
+// The waits that began in the window. With no players named, they're everyone's.
+fn listed(take all: List<Wait>, players: [Text], window: Window) -> List<Wait> {
+  all.retain(wait => window.has(wait.start) and (players.is_empty() or players.has(wait.player)))
+  all
+}
+
 fn report(log: History, invalid_lines: Int, options: Options) -> Text {
   limits = Limits { give_up_after: options.give_up_after, lost_after: options.lost_after }
-  var all = waits.rebuild(log, limits)
-  if not options.players.is_empty() { all.retain(wait => options.players.has(wait.player)) }
+  window = Window(options.from, options.until)
+
+  // The waits come from the whole log, so that no window can cut one short.
+  all = waits.rebuild(log, limits)
   if options.list or not options.players.is_empty() {
-    if options.as_json { json_report.of_waits(all) } else { text_report.of_waits(all) }
+    shown = listed(all, options.players, window)
+    if options.as_json { json_report.of_waits(shown) } else { text_report.of_waits(shown) }
   } else {
-    totals = summary.summarize(log, all, invalid_lines)
+    totals = summary.summarize(log, all, invalid_lines, window)
     if options.as_json { json_report.of_summary(totals) } else { text_report.of_summary(totals) }
   }
 }
