@@ -1,11 +1,13 @@
 // Sums up the waits in a window by region and party size.
+part timeline
+
 import ./attempts { Attempt, Outcome }
 import ./durations
 import ./history { History }
 import ./phases { Phases }
 import ./tickets { Ticket }
 import ./waits { Wait }
-import ./windows { Window }
+import ./windows { PeriodLength, Window }
 
 // Describes some waits that had the same outcome.
 pub data Figures {
@@ -37,6 +39,7 @@ pub data Group { region: Text, party_size: Int, tally: Tally }
 pub data Summary {
   overall: Tally,
   groups: List<Group>,
+  periods: List<Period>?,           // if a timeline was asked for
   median_ticket_search: Duration?,  // what a per-ticket dashboard shows
   tickets_never_queued: Int,
   entries_without_wait: Int,
@@ -131,6 +134,7 @@ pub fn summarize(
   all: [Wait],
   invalid_lines: Int,
   window: Window = Window {},
+  period_length: PeriodLength? = none,
 ) -> Summary {
   spec chosen = waits_in(all, window)
   spec restarts = restarts_in(all, window)
@@ -166,7 +170,12 @@ pub fn summarize(
 
   everyone = gather(all, window)
   var groups = List<Group>()
-  by_group = divide(everyone)
+  by_group = divide(
+    everyone,
+    wait => (wait.last_attempt().region, wait.last_attempt().party_size),
+    attempt => (attempt.region, attempt.party_size),
+  )
+
   for (region, party_size), members in by_group {
     invariant groups.sum(group => group.tally.waits)
         + _rest.entry_list().sum(entry => entry.value.waits.size)
@@ -186,6 +195,7 @@ pub fn summarize(
   Summary {
     overall: tally(everyone),
     groups,
+    periods: period_length.map(length => timeline(everyone, window, length)),
     median_ticket_search: median_search(log.tickets, window),
     tickets_never_queued: log.tickets_never_queued,
     entries_without_wait: entries - all.count(wait => wait.outcome is :played),
@@ -225,38 +235,51 @@ fn gather(all: [Wait], window: Window) -> Members {
   Members { waits, restarts }
 }
 
-// Whether each group has just its own waits and restarts, none is left out, and no group is empty.
-spec fn are_divided(by_group: Map<(Text, Int), Members>, all: [Wait], restarts: [Attempt]) -> Bool {
-  by_group.entry_list().sum(entry => entry.value.waits.size) == all.size
-    and every wait in all {
-      by_group.has((wait.last_attempt().region, wait.last_attempt().party_size))
-    }
-    and every attempt in restarts { by_group.has((attempt.region, attempt.party_size)) }
-    and every key, members in by_group {
+// Whether each key has just its own waits and restarts, none is left out, and no key has nothing.
+spec fn are_divided<K: Key>(
+  by_key: Map<K, Members>,
+  all: [Wait],
+  restarts: [Attempt],
+  key_of_wait: fn(Wait) -> K,
+  key_of_restart: fn(Attempt) -> K,
+) -> Bool {
+  by_key.entry_list().sum(entry => entry.value.waits.size) == all.size
+    and every wait in all { by_key.has(key_of_wait(wait)) }
+    and every attempt in restarts { by_key.has(key_of_restart(attempt)) }
+    and every key, members in by_key {
       members.waits.size + members.restarts.size > 0
-        and members.waits == all.filter(wait => is_in(wait, key.0, key.1))
-        and members.restarts == restarts.filter(attempt => is_on(attempt, key.0, key.1))
+        and members.waits == all.filter(wait => key_of_wait(wait) == key)
+        and members.restarts == restarts.filter(attempt => key_of_restart(attempt) == key)
     }
 }
 
-fn divide(everyone: Members) -> Map<(Text, Int), Members> {
-  claim are_divided(result, everyone.waits, everyone.restarts)
+fn divide<K: Key + Copy>(
+  everyone: Members,
+  key_of_wait: fn(Wait) -> K,
+  key_of_restart: fn(Attempt) -> K,
+) -> Map<K, Members> {
+  claim are_divided(result, everyone.waits, everyone.restarts, key_of_wait, key_of_restart)
 
-  var by_group = Map<(Text, Int), Members>()
+  var by_key = Map<K, Members>()
   for done, wait in everyone.waits {
-    invariant are_divided(by_group, everyone.waits[..done], [])
+    invariant are_divided(by_key, everyone.waits[..done], [], key_of_wait, key_of_restart)
 
-    last = wait.last_attempt()
-    by_group.get_or_insert((last.region, last.party_size), Members {}).waits.push(wait)
+    by_key.get_or_insert(key_of_wait(wait), Members {}).waits.push(wait)
   }
 
   for done, attempt in everyone.restarts {
-    invariant are_divided(by_group, everyone.waits, everyone.restarts[..done])
+    invariant are_divided(
+      by_key,
+      everyone.waits,
+      everyone.restarts[..done],
+      key_of_wait,
+      key_of_restart,
+    )
 
-    by_group.get_or_insert((attempt.region, attempt.party_size), Members {}).restarts.push(attempt)
+    by_key.get_or_insert(key_of_restart(attempt), Members {}).restarts.push(attempt)
   }
 
-  by_group
+  by_key
 }
 
 fn tally(members: Members) -> Tally {

@@ -1,9 +1,13 @@
 import ./events { Event }
 import ./fixtures { at, canceled, confirmed, entered, history_of, limits, matched, queued }
 
-fn summary_of(lines: [Event], window: Window = Window {}) -> Summary {
+fn summary_of(
+  lines: [Event],
+  window: Window = Window {},
+  period_length: PeriodLength? = none,
+) -> Summary {
   log = history_of(lines)
-  summarize(log, waits.rebuild(log, limits), invalid_lines: 0, window)
+  summarize(log, waits.rebuild(log, limits), invalid_lines: 0, window, period_length)
 }
 
 test "a wait counts under its last ticket, and a restart's cause under the one that was left" {
@@ -134,4 +138,42 @@ test "what's left out is counted over the whole log, whatever the window" {
   summary = summary_of(log, Window(at(1000), none))
   expect summary.groups.is_empty()
   expect summary.tickets_never_queued == 1 and summary.entries_without_wait == 1
+}
+
+// Each row's region, start, waits and restarts.
+fn timeline_of(lines: [Event], window: Window, length: PeriodLength) -> List<Text> {
+  rows = summary_of(lines, window, length).periods else panic("a timeline was asked for")
+  rows.map(row => {
+    restarts = row.tally.causes.sum(cause => cause.restarts)
+    "{row.region else "all"} {row.start.seconds()} {row.tally.waits} {restarts}"
+  })
+}
+
+test "a wait and its restart each fall in their own region and period" {
+  expect timeline_of(moved_region(), Window {}, 1m)
+    == ["eu 0 1 0", "us 60 0 1", "all 0 1 0", "all 60 0 1"]
+  expect timeline_of(moved_region(), Window {}, 2m) == ["eu 0 1 0", "us 0 0 1", "all 0 1 1"]
+}
+
+test "periods are in order of region and time, with party sizes together and no empty ones" {
+  log = [
+    queued(-1, "a", "ann", region: "us"),
+    queued(600, "b", "bob cy"),
+    queued(659, "c", "dee"),
+    queued(60, "d", "eve"),
+  ]
+
+  expect timeline_of(log, Window {}, 1m)
+    == ["eu 60 1 0", "eu 600 3 0", "us -60 1 0", "all -60 1 0", "all 60 1 0", "all 600 3 0"]
+}
+
+test "a period has only what's inside the window" {
+  expect timeline_of(moved_region(), Window(none, at(110)), 2m) == ["eu 0 1 0", "all 0 1 0"]
+  expect timeline_of(moved_region(), Window(at(1), none), 1m) == ["us 61 0 1", "all 61 0 1"]
+  expect timeline_of(moved_region(), Window(at(111), none), 1m).is_empty()
+}
+
+test "a timeline changes nothing else in the summary" {
+  expect Summary { ..summary_of(moved_region(), Window {}, 1m), periods: none }
+    == summary_of(moved_region())
 }

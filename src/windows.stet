@@ -1,4 +1,4 @@
-// A stretch of time that a report is limited to.
+// A stretch of time that a report is limited to, and the periods that it divides into.
 
 // It includes `from` and excludes `until`. An end that's missing is no limit.
 pub data Window { from: Moment? = none, until: Moment? = none }
@@ -15,4 +15,14 @@ pub fn Window.is_in_order(self) -> Bool {
 pub fn Window.has(self, at: Moment) -> Bool {
   if @from is some(first) and at < first { return false }
   if @until is some(end) { at < end } else { true }
+}
+
+pub type PeriodLength = Duration
+  where it > 0s and it.micros() % 1_000_000 == 0, "has to be a positive whole number of seconds"
+
+// When the period that holds `at` starts. Periods are counted from the window's start if it has
+// one, and otherwise forward and back from 1970.
+pub fn Window.period_start(self, at: Moment, length: PeriodLength) -> Moment {
+  origin = @from else Moment.epoch()
+  origin + (at - origin).round_down(length)
 }
