@@ -12,23 +12,27 @@ import ./json_report
 import ./summary
 import ./text_report
 import ./waits { Wait }
-import ./windows { Window }
+import ./windows { PeriodLength, Window }
 
 // Rebuilds players' whole matchmaking waits from logs in JSON Lines, or from standard input.
 data Options {
   files: List<cli.FileOrDash>,
-  list: Bool = false,         // list each wait and its tickets, in place of the summary
-  players: List<Text> = [],   // list only this player's waits
-  as_json: Bool = false,      // write JSON, with times in milliseconds
-  from: LogTime? = none,      // only the waits that began at this time or later
-  until: LogTime? = none,     // only the waits that began before this time
-  give_up_after: Limit = 2m,  // a player with no new ticket this long after a cancel gave up
-  lost_after: Limit = 30m,    // a ticket is lost after this much silence, even if canceled later
-  skip_invalid: Bool,         // warn about each invalid line, and carry on without it
-} where Window(from, until).is_in_order(), "--from has to be before --until"
+  list: Bool = false,            // list each wait and its tickets, in place of the summary
+  players: List<Text> = [],      // list only this player's waits
+  as_json: Bool = false,         // write JSON, with times in milliseconds
+  from: LogTime? = none,         // only the waits that began at this time or later
+  until: LogTime? = none,        // only the waits that began before this time
+  period: PeriodLength? = none,  // sum up each period of this length, such as 15m or 1h
+  give_up_after: Limit = 2m,     // a player with no new ticket this long after a cancel gave up
+  lost_after: Limit = 30m,       // a ticket is lost after this much silence, even if canceled later
+  skip_invalid: Bool,            // warn about each invalid line, and carry on without it
+}
+  where Window(from, until).is_in_order(), "--from has to be before --until",
+    period is none or (not list and players.is_empty()),
+    "--every can't be used with --list or --player"
 
 Options is cli.Cli {
-  files as "FILE", players as "--player NAME", as_json as "--json"
+  files as "FILE", players as "--player NAME", as_json as "--json", period as "--every LENGTH"
 }
 
 type InvalidLog { message: Text }
@@ -93,7 +97,7 @@ fn report(log: History, invalid_lines: Int, options: Options) -> Text {
     shown = listed(all, options.players, window)
     if options.as_json { json_report.of_waits(shown) } else { text_report.of_waits(shown) }
   } else {
-    totals = summary.summarize(log, all, invalid_lines, window)
+    totals = summary.summarize(log, all, invalid_lines, window, options.period)
     if options.as_json { json_report.of_summary(totals) } else { text_report.of_summary(totals) }
   }
 }

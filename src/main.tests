@@ -805,3 +805,96 @@ test "a --from that isn't before --until is refused" with scenarios {
 
   with_tool(() => expect_refusal("--from 2027-01-05T{from} --until 2027-01-05T{until}", "--from"))
 }
+
+test "a timeline takes the place of the summary's tables" with scenarios {
+  summary = """
+    Waits: 7 (3 played, 2 gave up, 1 unfinished, 1 lost)
+    Median search per ticket:  0:25
+    Median whole wait to play: 1:20
+
+    Waits by period
+    Region   Period                    Waits  Played  Gave up  Unfinished  Lost  Give-up rate  Median   P90  Restarts  Main cause
+    eu-west  2027-01-05T20:00:00.000Z      1       0        0           0     1             -       -     -         0
+    eu-west  2027-01-05T21:00:00.000Z      3       1        2           0     0           67%    0:45  0:45         2  match_declined
+    us-east  2027-01-05T20:00:00.000Z      1       1        0           0     0            0%    3:30  3:30         0
+    us-east  2027-01-05T23:00:00.000Z      2       1        0           1     0            0%    1:20  1:20         0
+    (all)    2027-01-05T20:00:00.000Z      2       1        0           0     1            0%    3:30  3:30         0
+    (all)    2027-01-05T21:00:00.000Z      3       1        2           0     0           67%    0:45  0:45         2  match_declined
+    (all)    2027-01-05T23:00:00.000Z      2       1        0           1     0            0%    1:20  1:20         0
+
+    """
+
+  with_tool(() => {
+    expect run_command("--every 1h", input: three_hours) == CommandResult { stdout: summary }
+  })
+}
+
+test "a timeline is counted from --from, and has only what's in the window" with scenarios {
+  input = [
+    `{"at":"2027-01-05T20:54:00Z","event":"queued","ticket":"t1","region":"eu-west","players":["early"]}`,
+    `{"at":"2027-01-05T20:54:30Z","event":"matched","ticket":"t1"}`,
+    `{"at":"2027-01-05T20:55:30Z","event":"canceled","ticket":"t1","reason":"match_declined"}`,
+    `{"at":"2027-01-05T20:56:00Z","event":"queued","ticket":"t2","region":"us-east","players":["early"]}`,
+    `{"at":"2027-01-05T20:57:00Z","event":"entered","player":"early"}`,
+    `{"at":"2027-01-05T21:02:00Z","event":"queued","ticket":"t3","region":"us-east","players":["p1","p2","p3","p4","p5","p6","p7","p8"]}`,
+    `{"at":"2027-01-05T21:02:40Z","event":"matched","ticket":"t3"}`,
+    `{"at":"2027-01-05T21:02:50Z","event":"confirmed","ticket":"t3"}`,
+    `{"at":"2027-01-05T21:03:05Z","event":"entered","player":"p1"}`,
+    `{"at":"2027-01-05T21:03:10Z","event":"entered","player":"p2"}`,
+    `{"at":"2027-01-05T21:03:15Z","event":"entered","player":"p3"}`,
+    `{"at":"2027-01-05T21:03:20Z","event":"entered","player":"p4"}`,
+    `{"at":"2027-01-05T21:03:25Z","event":"entered","player":"p5"}`,
+    `{"at":"2027-01-05T21:03:30Z","event":"entered","player":"p6"}`,
+    `{"at":"2027-01-05T21:03:35Z","event":"entered","player":"p7"}`,
+    `{"at":"2027-01-05T21:04:00Z","event":"canceled","ticket":"t3","reason":"server_failed"}`,
+    `{"at":"2027-01-05T21:05:00Z","event":"queued","ticket":"t4","region":"us-east","players":["ann"]}`,
+    `{"at":"2027-01-05T21:05:50Z","event":"canceled","ticket":"t4","reason":"party_changed"}`,
+    `{"at":"2027-01-05T21:06:00Z","event":"queued","ticket":"t5","region":"us-east","players":["ann","bob"]}`,
+    `{"at":"2027-01-05T21:06:20Z","event":"matched","ticket":"t5"}`,
+    `{"at":"2027-01-05T21:07:00Z","event":"entered","player":"ann"}`,
+    `{"at":"2027-01-05T21:07:00Z","event":"entered","player":"bob"}`,
+    `{"at":"2027-01-05T21:20:00Z","event":"entered","player":"p1"}`,
+  ].join("\n")
+
+  summary = """
+    Waits: 9 (8 played, 1 gave up, 0 unfinished, 0 lost)
+    Median search per ticket:  0:40
+    Median whole wait to play: 1:20
+
+    Waits by period
+    Region   Period                    Waits  Played  Gave up  Unfinished  Lost  Give-up rate  Median   P90  Restarts  Main cause
+    eu-west  2027-01-05T20:55:00.000Z      0       0        0           0     0             -       -     -         1  match_declined
+    us-east  2027-01-05T20:55:00.000Z      8       7        1           0     0           13%    1:20  1:35         0
+    us-east  2027-01-05T21:05:00.000Z      1       1        0           0     0            0%    2:00  2:00         0
+    (all)    2027-01-05T20:55:00.000Z      8       7        1           0     0           13%    1:20  1:35         1  match_declined
+    (all)    2027-01-05T21:05:00.000Z      1       1        0           0     0            0%    2:00  2:00         0
+
+    Left out: 1 match entry with no wait in progress
+
+    """
+
+  window = "--from 2027-01-05T20:55:00Z --until 2027-01-05T21:06:00Z"
+  with_tool(() => {
+    expect run_command("--every 10m {window}", input: input) == CommandResult { stdout: summary }
+  })
+}
+
+test "a timeline with no rows has no table" with scenarios {
+  with_tool(() => {
+    expect run_command("evening --every 1h --from 2028-01-01T00:00:00Z")
+      == CommandResult { stdout: "Waits: 0 (0 played, 0 gave up, 0 unfinished, 0 lost)\n" }
+  })
+}
+
+test "a period has to be a positive whole number of seconds" with scenarios {
+  length = each("0s", "-1h", "500ms", "1500ms", "1.000001s", "1.0000001s", "60", "hourly")
+  with_tool(() => {
+    expect_refusal("--every={length}", "--every")
+    expect run_command("evening --every 1000ms").exit_code == 0
+  })
+}
+
+test "a list can't have a timeline" with scenarios {
+  list = each("--list", "--player ann")
+  with_tool(() => expect_refusal("--every 1h {list}", "--every"))
+}

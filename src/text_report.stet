@@ -3,7 +3,7 @@ import unicode { Align }
 import ./attempts { Attempt }
 import ./durations { clock }
 import ./phases { Phases }
-import ./summary { Figures, Summary, Tally }
+import ./summary { Figures, Period, Summary, Tally }
 import ./waits { Wait }
 
 const phase_headings: List<Text> = ["Searching", "Confirming", "Startup"]
@@ -12,8 +12,13 @@ const figure_headings: List<Text> =
   ["Waits", "Restarts", "Median", "P90", "Longest", "Mean"] + phase_headings
 
 pub fn of_summary(totals: Summary) -> Text {
-  sections = [
-    headline(totals),
+  tables = if totals.periods is some(periods) { [by_period(periods)] } else { group_tables(totals) }
+  sections = [headline(totals)] + tables + [omissions(totals)]
+  sections.filter(section => not section.is_empty()).join("\n")
+}
+
+fn group_tables(totals: Summary) -> List<Text> {
+  [
     by_group(
       "Waits that ended in a match",
       totals,
@@ -29,10 +34,7 @@ pub fn of_summary(totals: Summary) -> Text {
       tally => figure_rows(tally.gave_up),
     ),
     by_group("Causes of restarts", totals, ["Cause"], ["Restarts", "Mean cost"], cause_rows),
-    omissions(totals),
   ]
-
-  sections.filter(section => not section.is_empty()).join("\n")
 }
 
 fn headline(totals: Summary) -> Text {
@@ -80,6 +82,52 @@ fn figure_rows(found: Figures?) -> List<List<Text>> {
 
 fn cause_rows(tally: Tally) -> List<List<Text>> {
   tally.causes.map(cause => [cause.name, "{cause.restarts}", rounded_clock(cause.mean_cost)])
+}
+
+// A table with a row for each period, or nothing if there are none.
+fn by_period(periods: [Period]) -> Text {
+  if periods.is_empty() { return "" }
+  labels: List<Text> = ["Region", "Period"]
+  counts: List<Text> = ["Waits", "Played", "Gave up", "Unfinished", "Lost"]
+  numbers = counts + ["Give-up rate", "Median", "P90", "Restarts"]
+  rows = [labels + numbers + ["Main cause"]] + periods.map(period_row)
+  "Waits by period\n{line_up(rows, labels.map(_ => Align.left) + numbers.map(_ => Align.right))}"
+}
+
+fn period_row(period: Period) -> List<Text> {
+  tally = period.tally
+  played = tally.played?.waits else 0
+  gave_up = tally.gave_up?.waits else 0
+  [
+    period.region else "(all)",
+    "{period.start}",
+    "{tally.waits}",
+    "{played}",
+    "{gave_up}",
+    "{tally.unfinished}",
+    "{tally.lost}",
+    give_up_percent(played, gave_up).map(percent => "{percent}%") else "-",
+    tally.played.map(figures => rounded_clock(figures.median)) else "-",
+    tally.played.map(figures => rounded_clock(figures.p90)) else "-",
+    "{tally.causes.sum(cause => cause.restarts)}",
+    tally.causes.first()?.name else "",
+  ]
+}
+
+// Those who gave up, out of those who played or gave up, to the nearest percent. A half goes up.
+fn give_up_percent(played: Int, gave_up: Int) -> Int? {
+  ended = played + gave_up
+  if ended == 0 { none } else { (200 * gave_up + ended) / (2 * ended) }
+}
+
+test give_up_percent {
+  0, 0   => none
+  1, 0   => 0
+  0, 1   => 100
+  2, 1   => 33
+  7, 1   => 13
+  199, 1 => 1
+  200, 1 => 0
 }
 
 fn omissions(totals: Summary) -> Text {

@@ -1,10 +1,18 @@
 import ./events { Event }
 import ./fixtures { canceled, confirmed, entered, history_of, limits, matched, queued }
 import ./waits
+import ./windows { PeriodLength }
 
-fn report(lines: [Event]) -> Text {
+fn report(lines: [Event], period_length: PeriodLength? = none) -> Text {
   log = history_of(lines)
-  of_summary(summary.summarize(log, waits.rebuild(log, limits), invalid_lines: 0))
+  of_summary(
+    summary.summarize(
+      log,
+      waits.rebuild(log, limits),
+      invalid_lines: 0,
+      period_length: period_length,
+    )
+  )
 }
 
 test "a report has only the sections that have something to say" {
@@ -93,4 +101,14 @@ test "a long name is printed whole and in its place, and costs only its own rows
     expect words_of(text) == words_of(expected)
     expect text.size <= expected.size + 400 * usual.lines().size
   }
+}
+
+test "no name in a timeline can send codes to the terminal, or pad the other rows" {
+  name = "\u{1b}[2J\n" + "x".repeat(10_000)
+  text = report(log_with(["t", "ann", name, name], 30), 1s)
+  usual = report(log_with(["t", "ann", "a", "a"], 30), 1s)
+  expect text.contains("[2J") and not text.contains("\u{1b}")
+  expect text.lines().size == usual.lines().size
+  expect text.lines().filter(row => row.starts_with("r"))
+    == usual.lines().filter(row => row.starts_with("r"))
 }
