@@ -4,7 +4,7 @@ import json { Json }
 import time { Milliseconds }
 import ./attempts { Attempt }
 import ./phases { Phases }
-import ./summary { Figures, Summary, Tally }
+import ./summary { Figures, Period, Summary, Tally }
 import ./waits { Wait }
 
 data PhasesJson is Json {
@@ -54,10 +54,14 @@ data TallyJson {
 
 data GroupJson is Json { region: Text, party_size: Int, tally: TallyJson }
 
+// `region` is null for all the regions together.
+data PeriodJson { region: Text?, start: Moment, tally: TallyJson }
+
 data SummaryJson {
   median_ticket_search_ms: Milliseconds?,
   overall: TallyJson,
   groups: List<GroupJson>,
+  periods: List<PeriodJson>??,  // with two ?s it's left out, and not null, if there's no timeline
   tickets_never_queued: Int,
   entries_without_wait: Int,
   invalid_lines: Int,
@@ -65,6 +69,7 @@ data SummaryJson {
 
 TicketJson is Json { writes_null = true }
 TallyJson is Json { writes_null = true }
+PeriodJson is Json { writes_null = true }
 SummaryJson is Json { writes_null = true }
 
 pub fn of_summary(totals: Summary) -> Text {
@@ -76,6 +81,7 @@ pub fn of_summary(totals: Summary) -> Text {
       party_size: group.party_size,
       tally: tally_json(group.tally),
     }),
+    periods: totals.periods.map(periods => some(periods.map(period_json))),
     tickets_never_queued: totals.tickets_never_queued,
     entries_without_wait: totals.entries_without_wait,
     invalid_lines: totals.invalid_lines,
@@ -111,6 +117,10 @@ fn ticket_json(attempt: Attempt) -> TicketJson {
     time: phases_json(attempt.phases),
     restart_cause: attempt.restart_cause(),
   }
+}
+
+fn period_json(period: Period) -> PeriodJson {
+  PeriodJson { region: period.region, start: period.start, tally: tally_json(period.tally) }
 }
 
 fn tally_json(tally: Tally) -> TallyJson {

@@ -898,3 +898,44 @@ test "a list can't have a timeline" with scenarios {
   list = each("--list", "--player ann")
   with_tool(() => expect_refusal("--every 1h {list}", "--every"))
 }
+
+test "the JSON has each period's tally, right after the groups" with scenarios {
+  input = [
+    `{"at":"2027-01-05T20:59:00Z","event":"queued","ticket":"t1","region":"eu-west","players":["ann"]}`,
+    `{"at":"2027-01-05T20:59:20Z","event":"matched","ticket":"t1"}`,
+    `{"at":"2027-01-05T20:59:30Z","event":"confirmed","ticket":"t1"}`,
+    `{"at":"2027-01-05T20:59:55Z","event":"canceled","ticket":"t1","reason":"server_failed"}`,
+    `{"at":"2027-01-05T21:00:00Z","event":"queued","ticket":"t2","region":"eu-west","players":["ann"]}`,
+    `{"at":"2027-01-05T21:00:30Z","event":"matched","ticket":"t2"}`,
+    `{"at":"2027-01-05T21:00:40Z","event":"confirmed","ticket":"t2"}`,
+    `{"at":"2027-01-05T21:01:00Z","event":"entered","player":"ann"}`,
+  ].join("\n")
+
+  played = `"waits":1,"played":{"waits":1,"restarts":1,"median_ms":120000,"p90_ms":120000,`
+    + `"longest_ms":120000,"mean":{"total_ms":120000,"searching_ms":55000,"confirming_ms":20000,`
+    + `"startup_ms":45000}},"gave_up":null,"unfinished":0,"lost":0,`
+  nobody = `"waits":0,"played":null,"gave_up":null,"unfinished":0,"lost":0,`
+  causes = `"causes":[{"cause":"server_failed","restarts":1,"mean_cost_ms":60000}]`
+  outline = `{"median_ticket_search_ms":20000,"overall":{PLAYED CAUSES},`
+    + `"groups":[{"region":"eu-west","party_size":1,"tally":{PLAYED CAUSES}}],"periods":[`
+    + `{"region":"eu-west","start":"2027-01-05T20:00:00.000Z","tally":{PLAYED "causes":[]}},`
+    + `{"region":"eu-west","start":"2027-01-05T21:00:00.000Z","tally":{NOBODY CAUSES}},`
+    + `{"region":null,"start":"2027-01-05T20:00:00.000Z","tally":{PLAYED "causes":[]}},`
+    + `{"region":null,"start":"2027-01-05T21:00:00.000Z","tally":{NOBODY CAUSES}}],`
+    + `"tickets_never_queued":0,"entries_without_wait":0,"invalid_lines":0}`
+  summary = outline.replace("PLAYED ", played).replace("NOBODY ", nobody).replace("CAUSES", causes)
+
+  with_tool(() => {
+    expect run_command("--every 1h --json", input: input)
+      == CommandResult { stdout: "{json.pretty(summary)}\n" }
+  })
+}
+
+test "the JSON has periods only with --every, and then even if there are none" with scenarios {
+  with_tool(() => {
+    timeline = run_command("--every 1h --json", input: "").stdout
+    expect timeline.contains(`"median_ticket_search_ms": null`)
+    expect timeline.cut_text("  \"periods\": [],\n") is (before, some(after))
+      and run_command("--json", input: "").stdout == before + after
+  })
+}
