@@ -1,7 +1,7 @@
 // These tests run the real main on a simulated machine.
 import server/scenarios { CommandResult, run_command, start_command, write_file }
 import ./attempts { Outcome }
-import ./known_waits { Known, KnownGroup, Parties, percentile, read_clock }
+import ./known_waits { Edge, Known, KnownGroup, Parties, Span, percentile, read_clock }
 
 const evening: Str = embed "../sample/evening.jsonl"
 const evening_report: Str = embed "../test/evening.out"
@@ -128,10 +128,26 @@ test "a reader that goes away ends the tool with 141" with scenarios {
 }
 
 // These tests read the figures back from what's printed, which is past the end of the claims.
-fn printed(log: Str, list: Bool = false, as_json: Bool = false) -> Text {
+fn printed(
+  log: Str,
+  list: Bool = false,
+  as_json: Bool = false,
+  span: Span = Span {},
+  period: PeriodLength? = none,
+) -> Text {
   var builder = history.Builder()
   for line in log.lines() { expect add_line(edit builder, line) is none }
-  report(builder.finish(), 0, Options { files: [], list, as_json, skip_invalid: false })
+  from = span.from.map(ms => Moment.from_ms(ms))
+  until = span.until.map(ms => Moment.from_ms(ms))
+  report(builder.finish(), 0, Options {
+    files: [],
+    list,
+    as_json,
+    from,
+    until,
+    period,
+    skip_invalid: false,
+  })
 }
 
 fn to_second(ms: Int) -> Int { (ms + 500) / 1000 * 1000 }
@@ -938,4 +954,89 @@ test "the JSON has periods only with --every, and then even if there are none" w
     expect timeline.cut_text("  \"periods\": [],\n") is (before, some(after))
       and run_command("--json", input: "").stdout == before + after
   })
+}
+
+// A generated wait lasts up to about 800 seconds.
+type PeriodSeconds = Int where 1 <= it <= 1000
+
+test "the JSON has the figures of just the window's waits, by group and by period" (
+  parties: Parties,
+  edges: [Edge?; 2],
+  seconds: PeriodSeconds,
+) {
+  (log, known) = known_waits.play_out(parties)
+  span = known_waits.span_of(edges, known)
+  inside = known_waits.overall(known).inside(span)
+  summary = json.parse(printed(log, as_json: true, span: span, period: seconds * 1s))
+  expect_tally(summary.at("overall"), inside)
+
+  groups = summary.at("groups").items().list()
+  periods = summary.at("periods").items().list()
+  expected = inside.groups() + inside.periods(span.from else 0, seconds * 1000)
+  expect groups.map(group => json_group(group))
+      + periods.map(row => "{row.at("region").opt_text() else "(all)"} {row.at("start").text()}")
+    == expected.map(row => row.label)
+  for index, row in groups + periods { expect_tally(row.at("tally"), expected[index]) }
+
+  searches = known_waits.searches(known, span)
+  expect summary.at("median_ticket_search_ms").opt_int()
+    == if searches.is_empty() { none } else { percentile(searches, 50) }
+  expect summary.at("entries_without_wait").int() == 1
+}
+
+test "each row of the text timeline has its own period's figures" (
+  parties: Parties,
+  edges: [Edge?; 2],
+  seconds: PeriodSeconds,
+) {
+  (log, known) = known_waits.play_out(parties)
+  span = known_waits.span_of(edges, known)
+  periods = known_waits.overall(known).inside(span).periods(span.from else 0, seconds * 1000)
+  rows = rows_under("Waits by period", printed(log, span: span, period: seconds * 1s))
+  expect rows.size == periods.size
+  for index, period in periods {
+    cells = cells_after(period.label, rows[index])
+    counts = Outcome.all.map(outcome => period.waits.count(wait => wait.party.outcome == outcome))
+    expect cells[..5] == ["{period.waits.size}"] + counts.map(count => "{count}")
+
+    ended = counts[0] + counts[1]
+    expect cells[5]
+      == if ended == 0 { "-" } else { "{(F64(100 * counts[1]) / F64(ended)).round()}%" }
+
+    played = period.waits.filter(wait => wait.party.outcome is :played).map(wait => wait.length())
+    if played.is_empty() {
+      expect cells[6..8] == ["-", "-"]
+    } else {
+      expect cells[6..8].map(cell => read_clock(cell))
+        == [50, 90].map(percent => to_second(percentile(played, percent)))
+    }
+
+    expect cells[8] == "{period.abandoned.size}"
+    expect cells[9..] == known_waits.causes(period.abandoned).first_items(1).map(cause => cause.0)
+  }
+}
+
+// This law doesn't use the rule for which window a wait or a restart falls in.
+test "windows laid end to end list each wait unchanged, and count each wait and restart once" (
+  parties: Parties,
+  edges: [Edge; 3],
+) {
+  (log, known) = known_waits.play_out(parties)
+  cuts = Set.of(edges.map(edge => edge.time(known))).keys().sorted()
+  var lines = "", counted = 0, restarts = 0
+  for index in 0..=cuts.size {
+    span = Span { from: cuts.get(index - 1), until: cuts.get(index) }
+    lines.add(printed(log, list: true, as_json: true, span: span))
+    summary = json.parse(printed(log, as_json: true, span: span))
+    counted += summary.at("overall").at("waits").int()
+    restarts += summary
+      .at("overall")
+      .at("causes")
+      .items()
+      .list()
+      .sum(cause => cause.at("restarts").int())
+  }
+
+  expect lines == printed(log, list: true, as_json: true)
+  expect counted == known.size and restarts == known.sum(wait => wait.tickets.size - 1)
 }
