@@ -83,6 +83,11 @@ fn read_history(options: Options) -> (History, Int) {
 
 // The waits that began in the window. With no players named, they're everyone's.
 fn listed(take all: List<Wait>, players: [Text], window: Window) -> List<Wait> {
+  // A window only chooses among the waits. It changes none of them, and keeps them in order.
+  claim result == (old all).filter(wait => {
+    window.has(wait.start) and (players.is_empty() or players.has(wait.player))
+  })
+
   all.retain(wait => window.has(wait.start) and (players.is_empty() or players.has(wait.player)))
   all
 }

@@ -203,6 +203,24 @@ pub fn summarize(
   }
 }
 
+// Two windows that meet at `cut` count each wait and each restart of their span exactly once.
+pub proof fn windows_add_up(all: [Wait], whole: Window, cut: Moment) {
+  require whole.has(cut)
+
+  spec early = Window { ..whole, until: cut }
+  spec late = Window { ..whole, from: cut }
+  claim every at: Moment { Int(early.has(at)) + Int(late.has(at)) == Int(whole.has(at)) }
+  claim waits_in(all, early).size + waits_in(all, late).size == waits_in(all, whole).size
+  claim restarts_in(all, early).size + restarts_in(all, late).size == restarts_in(all, whole).size
+
+  if all.last() is some(wait) {
+    windows_add_up(all[..all.size - 1], whole, cut)
+    prove all == all[..all.size - 1] + [wait]
+    prove restarts_in([wait], early).size + restarts_in([wait], late).size
+      == restarts_in([wait], whole).size
+  }
+}
+
 // What one tally covers. A wait and its restarts may be in different groups.
 data Members { waits: List<read Wait> = [], restarts: List<read Attempt> = [] }
 

@@ -13,6 +13,8 @@ pub fn Window.is_in_order(self) -> Bool {
 }
 
 pub fn Window.has(self, at: Moment) -> Bool {
+  claim result == ((@from else at) <= at and (@until is none or (@until else at) > at))
+
   if @from is some(first) and at < first { return false }
   if @until is some(end) { at < end } else { true }
 }
