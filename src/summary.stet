@@ -161,6 +161,12 @@ pub fn summarize(
   claim explain(result.overall.causes, restarts)
   claim every group in result.groups { explain(group.tally.causes, group.restarts(restarts)) }
 
+  // A timeline divides the same waits and restarts.
+  claim (result.periods is none) == (period_length is none)
+  claim if period_length is some(length) and result.periods is some(rows) {
+    is_timeline(rows, chosen, restarts, window, length)
+  }
+
   // With no window, every wait is counted, and every ticket of a wait but its last is a restart.
   claim if window == Window {} {
     chosen == all
@@ -277,10 +283,12 @@ fn divide<K: Key + Copy>(
   key_of_restart: fn(Attempt) -> K,
 ) -> Map<K, Members> {
   claim are_divided(result, everyone.waits, everyone.restarts, key_of_wait, key_of_restart)
+  claim result.entry_list().sum(entry => entry.value.restarts.size) == everyone.restarts.size
 
   var by_key = Map<K, Members>()
   for done, wait in everyone.waits {
     invariant are_divided(by_key, everyone.waits[..done], [], key_of_wait, key_of_restart)
+    invariant by_key.entry_list().sum(entry => entry.value.restarts.size) == 0
 
     by_key.get_or_insert(key_of_wait(wait), Members {}).waits.push(wait)
   }
@@ -294,6 +302,13 @@ fn divide<K: Key + Copy>(
       key_of_restart,
     )
 
+    invariant by_key.entry_list().sum(entry => entry.value.restarts.size) == done
+
+    prove everyone.restarts[..done + 1] == everyone.restarts[..done] + [attempt]
+    prove by_key.has(key_of_restart(attempt))
+      or everyone.restarts[..done].filter(
+        each => key_of_restart(each) == key_of_restart(attempt)
+      ).size == 0
     by_key.get_or_insert(key_of_restart(attempt), Members {}).restarts.push(attempt)
   }
 
@@ -303,6 +318,7 @@ fn divide<K: Key + Copy>(
 fn tally(members: Members) -> Tally {
   claim result.counts(members.waits) and result.measures(members.waits)
   claim explain(result.causes, members.restarts)
+  claim result.causes.sum(cause => cause.restarts) == members.restarts.size
 
   Tally {
     waits: members.waits.size,

@@ -25,6 +25,12 @@ pub type PeriodLength = Duration
 // When the period that holds `at` starts. Periods are counted from the window's start if it has
 // one, and otherwise forward and back from 1970.
 pub fn Window.period_start(self, at: Moment, length: PeriodLength) -> Moment {
+  claim result <= at and at.micros() < result.micros() + length.micros()
+
+  // The exception is for a period of over 18,000 years, which may start before any Moment.
+  claim (result.micros() - (@from?.micros() else 0)) % length.micros() == 0
+    or result.micros() == -(1 << 59)
+
   origin = @from else Moment.epoch()
   origin + (at - origin).round_down(length)
 }
