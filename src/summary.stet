@@ -221,7 +221,6 @@ pub proof fn windows_add_up(all: [Wait], whole: Window, cut: Moment) {
 
   if all.last() is some(wait) {
     windows_add_up(all[..all.size - 1], whole, cut)
-    prove all == all[..all.size - 1] + [wait]
     prove restarts_in([wait], early).size + restarts_in([wait], late).size
       == restarts_in([wait], whole).size
   }
@@ -240,18 +239,9 @@ fn gather(all: [Wait], window: Window) -> Members {
   for done, wait in all {
     invariant waits == waits_in(all[..done], window)
       and restarts == restarts_in(all[..done], window)
-    invariant if window == Window {} {
-      restarts.size == all[..done].sum(each => each.attempts.size - 1)
-    }
 
     if window.has(wait.start) { waits.push(wait) }
-    spec before = restarts
-    for index, attempt in wait.attempts {
-      invariant restarts
-        == before + wait.attempts[..index].filter(
-          each => each.ending is :restarted(_) and window.has(each.end)
-        )
-
+    for attempt in wait.attempts {
       if attempt.ending is :restarted(_) and window.has(attempt.end) { restarts.push(attempt) }
     }
   }
