@@ -69,7 +69,8 @@ def check_a_day():
             groups.setdefault((region, len(members), outcome), []).append(sum(phases.values()))
     random.shuffle(log)
 
-    for wait in map(json.loads, run(log, "--list", "--json").splitlines()):
+    waits = [json.loads(row) for row in run(log, "--list", "--json").splitlines()]
+    for wait in waits:
         phases = [wait["time"][f"{phase}_ms"] for phase in PHASES]
         assert (wait["outcome"], phases) == truth.pop(wait["player"]), wait
     assert not truth, f"{len(truth)} waits are missing"
@@ -84,6 +85,34 @@ def check_a_day():
                 assert figures["longest_ms"] == lengths[-1], group
                 assert figures["mean"]["total_ms"] == sum(lengths) // len(lengths), group
     assert not groups, f"{len(groups)} groups are missing"
+    check_periods(log, waits)
+
+
+def check_periods(log, waits):
+    """A window and its minutes have just the waits and restarts that the full list puts there."""
+    first, end = "1970-01-01T06:00:00.000Z", "1970-01-01T18:00:30.000Z"
+    window = ("--from", first, "--until", end)
+    listed = [json.loads(row) for row in run(log, "--list", "--json", *window).splitlines()]
+    assert listed == [wait for wait in waits if first <= wait["start"] < end]
+
+    expected = collections.defaultdict(lambda: [0, 0])
+
+    def count(column, region, at):
+        if first <= at < end:
+            for row in (region, None):
+                expected[row, f"{at[:16]}:00.000Z"][column] += 1
+
+    for wait in waits:
+        tickets = wait["tickets"]
+        count(0, tickets[-1]["region"], wait["start"])
+        for old, new in zip(tickets, tickets[1:]):
+            count(1, old["region"], new["start"])
+
+    for period in json.loads(run(log, "--json", "--every", "1m", *window))["periods"]:
+        tally = period["tally"]
+        counts = [tally["waits"], sum(cause["restarts"] for cause in tally["causes"])]
+        assert counts == expected.pop((period["region"], period["start"])), period
+    assert not expected, f"{len(expected)} periods are missing"
 
 
 def check_extremes(size):
@@ -95,6 +124,9 @@ def check_extremes(size):
     log.append(line(size, "queued", ticket="crowd", region="eu", players=crowd[::-1]))
     overall = json.loads(run(log, "--json"))["overall"]
     assert overall["played"]["restarts"] == size - 1 and overall["unfinished"] == size, overall
+
+    # Each second has a restart or the crowd, and so a row for its region and one for everyone.
+    assert run(log, "--every", "1s").count(b" 1970-") == 2 * (size + 1)
 
 
 def check_repeats(size):
