@@ -56,6 +56,8 @@ ann              2027-01-05T20:00:00.000Z                  10:00       3:42     
 |-|-|
 | `--list` | List every wait and its tickets, in place of the summary. |
 | `--player NAME` | List only this player's waits. It may be repeated. |
+| `--from TIME`, `--until TIME` | Report only on this window, which includes `--from` and excludes `--until`. They're RFC 3339 times, as in the log, and either may be given alone. |
+| `--every LENGTH` | Sum up each period of this length, such as `15m` or `1h`. It has to be a positive whole number of seconds, and can't be used with `--list` or `--player`. |
 | `--json` | Write JSON, in milliseconds: [one document](test/evening.json) for the summary, or a line for each wait in a list. |
 | `--give-up-after 2m` | How long after a cancel a new ticket or an entry still belongs to the same wait. |
 | `--lost-after 30m` | How long a silent ticket still counts as waiting. A cancel that comes later is ignored. Set it above the longest real search. |
@@ -66,6 +68,55 @@ also 1, with "no valid lines" and no report, if lines were skipped and no file h
 lines count as neither, so an empty log succeeds. The code is 2 for a wrong option or a file that can't
 be read. It's 101 if the report couldn't be written in full, or 141 if that's because a pipe was closed,
 as by `| head`.
+
+## Finding a bad period
+One bad hour hardly shows in a day's summary. Don't cut the log to find it, since that cuts waits too.
+Ask for a timeline, and look for a high give-up rate, a long median or many restarts:
+
+```
+$ whole-wait sample/evening.jsonl --every 5m
+Waits: 4 (3 played, 1 gave up, 0 unfinished, 0 lost)
+Median search per ticket:  0:30
+Median whole wait to play: 7:34
+
+Waits by period
+Region   Period                    Waits  Played  Gave up  Unfinished  Lost  Give-up rate  Median    P90  Restarts  Main cause
+eu-west  2027-01-05T20:00:00.000Z      2       2        0           0     0            0%    7:34  10:00         2  match_declined
+eu-west  2027-01-05T20:05:00.000Z      0       0        0           0     0             -       -      -         4  server_failed
+us-east  2027-01-05T20:00:00.000Z      2       1        1           0     0           50%    0:45   0:45         1  match_declined
+(all)    2027-01-05T20:00:00.000Z      4       3        1           0     0           25%    7:34  10:00         3  match_declined
+(all)    2027-01-05T20:05:00.000Z      0       0        0           0     0             -       -      -         4  server_failed
+```
+
+Then look inside that period with a window:
+
+```
+$ whole-wait sample/evening.jsonl --from 2027-01-05T20:05:00Z --until 2027-01-05T20:10:00Z
+Waits: 0 (0 played, 0 gave up, 0 unfinished, 0 lost)
+Median search per ticket:  0:28
+
+Causes of restarts
+Region   Party  Cause          Restarts  Mean cost
+eu-west      2  server_failed         4       3:09
+(all)           server_failed         4       3:09
+```
+
+The players whom those servers failed had begun waiting earlier. To see them ticket by ticket, list
+the period before, with `--list --from 2027-01-05T20:00:00Z --until 2027-01-05T20:05:00Z`.
+
+The whole log is still read and checked, and the "Left out" counts still cover all of it.
+- A wait is in the window or period where it began. It's shown and counted whole, even if it ends
+  later, and the Restarts beside a group's waits are all of their own restarts.
+- Among the causes and in the timeline, a restart is where the ticket that replaced the old one was
+  queued, whenever its wait began. It keeps its whole cost, and the abandoned ticket's region.
+- The median search per ticket covers the tickets that were queued in the window.
+
+Periods are counted from `--from`, or else forward and back from 1970-01-01T00:00:00Z, and hold only
+what's in the window. There's a row for each region and period that has a wait or a restart, with all
+party sizes together. The give-up rate is out of those who played or gave up, to the nearest percent.
+Median and P90 are of the waits that ended in a match. The main cause is the commonest, or of several,
+the first by name. With `--every`, the JSON summary has `periods` after `groups`, with each row's
+`region` (null for "(all)"), its `start`, and a `tally` like a group's.
 
 ## The log
 Give it any number of files, or standard input. Each line is a JSON object, as in
@@ -124,13 +175,25 @@ hold for any events and any limits.
   That a whole log has the same waits without its late cancels is only tested.
 
 **The summary**
-- Each wait is counted in exactly one group, its last ticket's, and under exactly one outcome.
-- Each restart is counted once among the causes, under its own cause, in the group of the ticket that
-  was abandoned. It's counted once in the overall causes too.
+- Each wait that began in the window, and no other, is counted in exactly one group, its last ticket's,
+  and under exactly one outcome. With no window, that's every wait.
+- Each restart in the window, and no other, is counted once among the causes, under its own cause, in
+  the group of the ticket that was abandoned. It's counted once in the overall causes too.
 - Each median, 90th percentile, longest and mean wait is that of just the waits that it describes.
 - The mean's phases are never negative, and add up exactly to the mean wait, which is rounded down to
   the millisecond. Rounding them to seconds keeps them adding up to the rounded mean, and moves each
   by less than a second. That's proved for means up to 30,000 years, and a log can span about 10,000.
+
+**Windows and periods**
+- A window includes its start and excludes its end. A list has just the waits that began in it, each
+  unchanged and in the same order.
+- Two windows laid end to end count each wait and each restart in their span exactly once.
+- The regions' rows of a timeline count each wait and each restart in the window exactly once, and so
+  do the "(all)" rows. No row is repeated or empty.
+- A row's counts, wait times and causes are those of just the whole waits and the restarts in its
+  region and period.
+- A time's period starts no later than it, less than one length before it, and a whole number of lengths
+  from `--from` or from 1970. The last doesn't cover a period that would start before the year -16298.
 
 **Gathering the events**
 - An event that's accepted is kept, cut to the millisecond and with its players sorted, and no other is
@@ -141,10 +204,11 @@ hold for any events and any limits.
 
 **Only tested** are reading the lines and the options, passing the results from one stage to the next,
 the text and JSON that are printed, and the order of their rows. So are which of two tickets queued
-at the same instant is the earlier, the mean cost of a restart, the median search per ticket, and the
-counts of what's left out, skipped lines included. The tests compare waits with a second-by-second stopwatch on generated
-logs, and check that renaming the tickets changes nobody's times. They also read the printed figures
-back, and compare them with generated waits whose times are known, and with a simulated day.
+at the same instant is the earlier, the mean cost of a restart, the median search per ticket, a
+period's give-up rate and main cause, and the counts of what's left out, skipped lines included. The
+tests compare waits with a second-by-second stopwatch on generated logs, and check that renaming the
+tickets changes nobody's times. They also read the printed figures back, with and without windows and
+periods, and compare them with generated waits whose times are known, and with a simulated day.
 
 **Checked as the log is read** are that a ticket's times are in order, that a party names nobody twice,
 and that each time is in the years 0000 to 9999. It isn't proved that the program never crashes.
