@@ -61,12 +61,9 @@ None.
   repeat. With `--skip-invalid`, the line that was read first wins.
 - The median search per ticket runs from `queued` to `matched`, or else to `confirmed`, and counts each
   ticket that found a match once, even if the match came after its cancel.
-- A wait is in a window or a period if it began there, and a restart is if its new ticket was queued
-  there. So a wait and its restarts may be in different ones.
 - `--from` and `--until` are cut to the millisecond, as the log's times are. Two times in the same
   millisecond are refused, since `--from` isn't then before `--until`.
-- Periods are counted from `--from`, or else from the start of 1970, and never from `--until`, which
-  may cut the last one short.
+- `--until` may cut the last period short, and its row doesn't say so.
 - A period's start is never written as earlier than the year -16298, the earliest that can be. Only an
   `--every` of over 18,000 years, on a log from before 1970, could start one sooner.
 - With `--every`, the JSON summary has `periods` even if it's empty. Without it, there's no such field.
