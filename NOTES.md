@@ -1,7 +1,13 @@
 # Notes
 
 ## Open questions
-None.
+- **What should `--region` do with a wait that moves between regions?** It was asked to leave other
+  regions' tickets out. But taking a ticket out of a wait would reset that player's clock, or show
+  someone who played elsewhere as having given up, against rules 4, 5 and 7. So such a wait is kept
+  whole, other regions' tickets included, and belongs to its last ticket's region, as it does in the
+  full summary. One result is that `--list --region eu-west` doesn't show a player who left eu-west
+  for another region, though that restart is among eu-west's causes. Should it list them too? The list
+  would then have more waits than the headline counts.
 
 ## Rules that must always hold
 1. My wait is a success only if I entered a match myself. A match that was found, a server that
@@ -12,15 +18,17 @@ None.
 5. None of my tickets is left out, and none of my time is counted twice.
 6. The time after I gave up isn't waiting.
 7. My first entry during a wait ends it as a success, and that entry ends no other wait.
-8. A summary whose window has my wait counts it in one group and under one outcome, and a mean's
-   phases add up to it.
+8. A summary whose window and regions have my wait counts it in one group and under one outcome, and
+   a mean's phases add up to it.
 9. A cancel that comes after more than `--lost-after` of silence leaves my waits as they'd be without
    it, in a log that ends at the same time.
-10. Each restart in the window is counted once among the causes, under the region and party size of
-    the ticket that I left.
+10. Each restart in the window and regions is counted once among the causes, under the region and
+    party size of the ticket that I left.
 11. A summary never hides that lines were skipped.
-12. No window or period shortens, splits or changes my wait: it's just as in the full list.
+12. No window, period or choice of regions shortens, splits or changes my wait: it's just as in the
+    full list.
 13. Periods, or windows laid end to end, count each wait and each restart in their span exactly once.
+14. Naming every region in the log gives the same report as naming none.
 
 ## Other rules
 - The log is JSON Lines, in the format that README.md defines.
@@ -67,3 +75,6 @@ None.
 - A period's start is never written as earlier than the year -16298, the earliest that can be. Only an
   `--every` of over 18,000 years, on a log from before 1970, could start one sooner.
 - With `--every`, the JSON summary has `periods` even if it's empty. Without it, there's no such field.
+- `--region` chooses a wait by its last ticket's region, a restart by the abandoned ticket's, and a
+  ticket's search by its own. Names are compared exactly, and one that the log lacks chooses nothing.
+- With `--region`, every line is still checked, and the "Left out" counts still cover the whole log.
