@@ -102,7 +102,7 @@ fn report(log: History, invalid_lines: Int, options: Options) -> Text {
     shown = listed(all, options.players, window)
     if options.as_json { json_report.of_waits(shown) } else { text_report.of_waits(shown) }
   } else {
-    totals = summary.summarize(log, all, invalid_lines, window, options.period)
+    totals = summary.summarize(log, all, invalid_lines, window, period_length: options.period)
     if options.as_json { json_report.of_summary(totals) } else { text_report.of_summary(totals) }
   }
 }

@@ -1,10 +1,11 @@
-// Sums up the waits in a window by region and party size.
+// Sums up the waits in a window and some regions, by region and party size.
 part timeline
 
 import ./attempts { Attempt, Outcome }
 import ./durations
 import ./history { History }
 import ./phases { Phases }
+import ./regions { Regions }
 import ./tickets { Ticket }
 import ./waits { Wait }
 import ./windows { PeriodLength, Window }
@@ -35,7 +36,7 @@ pub data Tally {
 
 pub data Group { region: Text, party_size: Int, tally: Tally }
 
-// The last three counts are of the whole log, whatever the window.
+// The last three counts are of the whole log, whatever the window and the regions.
 pub data Summary {
   overall: Tally,
   groups: List<Group>,
@@ -46,9 +47,12 @@ pub data Summary {
   invalid_lines: Int,
 }
 
-// A wait is in a window if it began there, however late it ends.
-spec fn waits_in(all: [Wait], window: Window) -> [Wait] {
-  all.filter(wait => window.has(wait.start))
+// A wait is in a window if it began there, however late it ends. It's in its last ticket's region,
+// wherever its other tickets were.
+spec fn waits_in(all: [Wait], window: Window, regions: Regions) -> [Wait] {
+  all.filter(
+    wait => window.has(wait.start) and regions.has(wait.attempts[wait.attempts.size - 1].region)
+  )
 }
 
 // A wait counts under its last ticket's region and party size.
@@ -61,11 +65,15 @@ spec fn Group.members(self, chosen: [Wait]) -> [Wait] {
   chosen.filter(wait => is_in(wait, @region, @party_size))
 }
 
-// The attempts that ended in a restart in the window, whenever their waits began. Such an attempt
-// ends as the ticket that replaces it is queued.
-spec fn restarts_in(all: [Wait], window: Window) -> [Attempt] {
+// The attempts in the regions that ended in a restart in the window, whenever their waits began and
+// wherever they ended. Such an attempt ends as the ticket that replaces it is queued.
+spec fn restarts_in(all: [Wait], window: Window, regions: Regions) -> [Attempt] {
   all.flat_map(wait => {
-    wait.attempts.filter(attempt => attempt.ending is :restarted(_) and window.has(attempt.end))
+    wait.attempts.filter(
+      attempt => attempt.ending is :restarted(_)
+        and window.has(attempt.end)
+        and regions.has(attempt.region)
+    )
   })
 }
 
@@ -128,18 +136,20 @@ spec fn Tally.measures(self, members: [Wait]) -> Bool {
     })
 }
 
-// `all` is every wait in the log, since one that began before the window may restart inside it.
+// `all` is every wait in the log, since one that began before the window may restart inside it, and
+// one that ended in another region may have restarted in these.
 pub fn summarize(
   log: History,
   all: [Wait],
   invalid_lines: Int,
   window: Window = Window {},
+  regions: Regions = Regions {},
   period_length: PeriodLength? = none,
 ) -> Summary {
-  spec chosen = waits_in(all, window)
-  spec restarts = restarts_in(all, window)
+  spec chosen = waits_in(all, window, regions)
+  spec restarts = restarts_in(all, window, regions)
 
-  // Each wait and each restart in the window is in exactly one group, and no group is empty.
+  // Each wait and each restart that's chosen is in exactly one group, and no group is empty.
   claim every wait in chosen {
     any group in result.groups { is_in(wait, group.region, group.party_size) }
   }
@@ -167,14 +177,15 @@ pub fn summarize(
     is_timeline(rows, chosen, restarts, window, length)
   }
 
-  // With no window, every wait is counted, and every ticket of a wait but its last is a restart.
-  claim if window == Window {} {
+  // With no window or regions, every wait is counted, and every ticket of a wait but its last is a
+  // restart.
+  claim if window == Window {} and regions.names.is_empty() {
     chosen == all
       and result.overall.causes.sum(cause => cause.restarts)
         == all.sum(wait => wait.attempts.size - 1)
   }
 
-  everyone = gather(all, window)
+  everyone = gather(all, window, regions)
   var groups = List<Group>()
   by_group = divide(
     everyone,
@@ -202,7 +213,7 @@ pub fn summarize(
     overall: tally(everyone),
     groups,
     periods: period_length.map(length => timeline(everyone, window, length)),
-    median_ticket_search: median_search(log.tickets, window),
+    median_ticket_search: median_search(log.tickets, window, regions),
     tickets_never_queued: log.tickets_never_queued,
     entries_without_wait: entries - all.count(wait => wait.outcome is :played),
     invalid_lines,
@@ -210,39 +221,46 @@ pub fn summarize(
 }
 
 // Two windows that meet at `cut` count each wait and each restart of their span exactly once.
-pub proof fn windows_add_up(all: [Wait], whole: Window, cut: Moment) {
+pub proof fn windows_add_up(all: [Wait], whole: Window, cut: Moment, regions: Regions) {
   require whole.has(cut)
 
   spec early = Window { ..whole, until: cut }
   spec late = Window { ..whole, from: cut }
   claim every at: Moment { Int(early.has(at)) + Int(late.has(at)) == Int(whole.has(at)) }
-  claim waits_in(all, early).size + waits_in(all, late).size == waits_in(all, whole).size
-  claim restarts_in(all, early).size + restarts_in(all, late).size == restarts_in(all, whole).size
+  claim waits_in(all, early, regions).size + waits_in(all, late, regions).size
+    == waits_in(all, whole, regions).size
+  claim restarts_in(all, early, regions).size + restarts_in(all, late, regions).size
+    == restarts_in(all, whole, regions).size
 
   if all.last() is some(wait) {
-    windows_add_up(all[..all.size - 1], whole, cut)
-    prove restarts_in([wait], early).size + restarts_in([wait], late).size
-      == restarts_in([wait], whole).size
+    windows_add_up(all[..all.size - 1], whole, cut, regions)
+    prove restarts_in([wait], early, regions).size + restarts_in([wait], late, regions).size
+      == restarts_in([wait], whole, regions).size
   }
 }
 
 // What one tally covers. A wait and its restarts may be in different groups.
 data Members { waits: List<read Wait> = [], restarts: List<read Attempt> = [] }
 
-fn gather(all: [Wait], window: Window) -> Members {
-  claim result.waits == waits_in(all, window) and result.restarts == restarts_in(all, window)
-  claim if window == Window {} {
+fn gather(all: [Wait], window: Window, regions: Regions) -> Members {
+  claim result.waits == waits_in(all, window, regions)
+    and result.restarts == restarts_in(all, window, regions)
+  claim if window == Window {} and regions.names.is_empty() {
     result.waits == all and result.restarts.size == all.sum(wait => wait.attempts.size - 1)
   }
 
   var waits = List<read Wait>(), restarts = List<read Attempt>()
   for done, wait in all {
-    invariant waits == waits_in(all[..done], window)
-      and restarts == restarts_in(all[..done], window)
+    invariant waits == waits_in(all[..done], window, regions)
+      and restarts == restarts_in(all[..done], window, regions)
 
-    if window.has(wait.start) { waits.push(wait) }
+    if window.has(wait.start) and regions.has(wait.last_attempt().region) { waits.push(wait) }
     for attempt in wait.attempts {
-      if attempt.ending is :restarted(_) and window.has(attempt.end) { restarts.push(attempt) }
+      if attempt.ending is :restarted(_)
+          and window.has(attempt.end)
+          and regions.has(attempt.region) {
+        restarts.push(attempt)
+      }
     }
   }
 
@@ -371,10 +389,14 @@ fn causes(restarts: [read Attempt]) -> List<Cause> {
     .sorted_by(cause => (-cause.restarts, cause.name[..]))
 }
 
-// Counts each ticket that was queued in the window and found a match once, whatever happened next.
-fn median_search(all: [Ticket], window: Window) -> Duration? {
+// Counts each ticket that was queued in the window and the regions and found a match once, whatever
+// happened next.
+fn median_search(all: [Ticket], window: Window, regions: Regions) -> Duration? {
   searches = all
-    .filter_map(ticket => if window.has(ticket.queued_at) { ticket.search_time() } else { none })
+    .filter_map(ticket => {
+      is_chosen = window.has(ticket.queued_at) and regions.has(ticket.region)
+      if is_chosen { ticket.search_time() } else { none }
+    })
     .sorted()
   if searches.is_empty() { none } else { durations.percentile(searches, 50) }
 }

@@ -5,9 +5,17 @@ fn summary_of(
   lines: [Event],
   window: Window = Window {},
   period_length: PeriodLength? = none,
+  regions: List<Text> = [],
 ) -> Summary {
   log = history_of(lines)
-  summarize(log, waits.rebuild(log, limits), invalid_lines: 0, window, period_length)
+  summarize(
+    log,
+    waits.rebuild(log, limits),
+    invalid_lines: 0,
+    window,
+    Regions(regions),
+    period_length,
+  )
 }
 
 test "a wait counts under its last ticket, and a restart's cause under the one that was left" {
@@ -176,4 +184,36 @@ test "a period has only what's inside the window" {
 test "a timeline changes nothing else in the summary" {
   expect Summary { ..summary_of(moved_region(), Window {}, 1m), periods: none }
     == summary_of(moved_region())
+}
+
+test "a wait that moved is counted whole in the region where it ended" {
+  summary = summary_of(moved_region(), regions: ["eu"])
+  expect summary.overall == Tally { ..summary_of(moved_region()).overall, causes: [] }
+  expect summary.overall.played?.restarts == 1 and summary.overall.played?.longest == 160s
+  expect summary.groups == [Group { region: "eu", party_size: 1, tally: summary.overall }]
+}
+
+test "the region that a player left has their restart, and doesn't count them as giving up" {
+  summary = summary_of(moved_region() + [entered(9000, "stray")], regions: ["us"])
+  expect summary.overall.waits == 0
+  expect summary.overall.causes == [Cause { name: "server_failed", restarts: 1, mean_cost: 110s }]
+  expect summary.groups == [Group { region: "us", party_size: 1, tally: summary.overall }]
+}
+
+test "the median search is of the tickets that were queued in the regions" {
+  expect summary_of(moved_region(), regions: ["us"]).median_ticket_search == 20s
+  expect summary_of(moved_region(), regions: ["eu"]).median_ticket_search == 30s
+  expect summary_of(moved_region(), Window(at(1), none), regions: ["us"]).median_ticket_search
+    is none
+}
+
+test "another region's events still say when the log ends" {
+  log = [queued(0, "a", "ann"), canceled(10, "a", "left"), queued(500, "b", "bob", region: "us")]
+  expect summary_of(log, regions: ["eu"]).overall.gave_up?.waits == 1
+}
+
+test "what's left out is counted over the whole log, whatever the regions" {
+  log = moved_region() + [confirmed(0, "old"), entered(5, "bob")]
+  summary = summary_of(log, regions: [each("eu", "us", "asia")])
+  expect summary.tickets_never_queued == 1 and summary.entries_without_wait == 1
 }
