@@ -9,6 +9,7 @@ import ./attempts { Limit, Limits }
 import ./events { LogTime }
 import ./history { Conflict, History }
 import ./json_report
+import ./regions { Regions }
 import ./summary
 import ./text_report
 import ./waits { Wait }
@@ -19,6 +20,7 @@ data Options {
   files: List<cli.FileOrDash>,
   list: Bool = false,            // list each wait and its tickets, in place of the summary
   players: List<Text> = [],      // list only this player's waits
+  regions: List<Text> = [],      // only the waits whose last ticket was queued in this region
   as_json: Bool = false,         // write JSON, with times in milliseconds
   from: LogTime? = none,         // only the waits that began at this time or later
   until: LogTime? = none,        // only the waits that began before this time
@@ -32,7 +34,11 @@ data Options {
     "--every can't be used with --list or --player"
 
 Options is cli.Cli {
-  files as "FILE", players as "--player NAME", as_json as "--json", period as "--every LENGTH"
+  files as "FILE",
+  players as "--player NAME",
+  regions as "--region NAME",
+  as_json as "--json",
+  period as "--every LENGTH"
 }
 
 type InvalidLog { message: Text }
@@ -81,28 +87,37 @@ fn read_history(options: Options) -> (History, Int) {
   (builder.finish(), skipped)
 }
 
-// The waits that began in the window. With no players named, they're everyone's.
-fn listed(take all: List<Wait>, players: [Text], window: Window) -> List<Wait> {
-  // A window only chooses among the waits. It changes none of them, and keeps them in order.
+// The waits that began in the window and ended in the regions. With no players named, they're
+// everyone's.
+fn listed(take all: List<Wait>, players: [Text], window: Window, regions: Regions) -> List<Wait> {
+  // The options only choose among the waits. They change none of them, and keep them in order.
   claim result == (old all).filter(wait => {
-    window.has(wait.start) and (players.is_empty() or players.has(wait.player))
+    window.has(wait.start)
+      and regions.has(wait.attempts[wait.attempts.size - 1].region)
+      and (players.is_empty() or players.has(wait.player))
   })
 
-  all.retain(wait => window.has(wait.start) and (players.is_empty() or players.has(wait.player)))
+  all.retain(wait => {
+    window.has(wait.start)
+      and regions.has(wait.last_attempt().region)
+      and (players.is_empty() or players.has(wait.player))
+  })
+
   all
 }
 
 fn report(log: History, invalid_lines: Int, options: Options) -> Text {
   limits = Limits { give_up_after: options.give_up_after, lost_after: options.lost_after }
   window = Window(options.from, options.until)
+  regions = Regions(options.regions)
 
-  // The waits come from the whole log, so that no window can cut one short.
+  // The waits come from the whole log, so that no window or region can cut one short.
   all = waits.rebuild(log, limits)
   if options.list or not options.players.is_empty() {
-    shown = listed(all, options.players, window)
+    shown = listed(all, options.players, window, regions)
     if options.as_json { json_report.of_waits(shown) } else { text_report.of_waits(shown) }
   } else {
-    totals = summary.summarize(log, all, invalid_lines, window, period_length: options.period)
+    totals = summary.summarize(log, all, invalid_lines, window, regions, options.period)
     if options.as_json { json_report.of_summary(totals) } else { text_report.of_summary(totals) }
   }
 }
