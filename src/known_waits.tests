@@ -112,11 +112,13 @@ pub fn span_of(edges: [Edge?; 2], known: [Known]) -> Span {
   }
 }
 
-// How long each ticket that was queued in the span took to find a match. A pair's counts once.
-pub fn searches(known: [Known], span: Span = Span {}) -> List<Int> {
+// How long each ticket that was queued in the span, and in the region if there is one, took to find
+// a match. A pair's counts once.
+pub fn searches(known: [Known], span: Span = Span {}, region: Region? = none) -> List<Int> {
   known
     .filter(wait => wait.player.ends_with("-0"))
     .flat_map(wait => wait.tickets.filter(ticket => span.has(ticket.start)))
+    .filter(ticket => ticket.group.starts_with(region?.name else ""))
     .map(ticket => ticket.phases[0])
 }
 
@@ -156,6 +158,11 @@ fn KnownGroup.under(self, label: Str) -> KnownGroup {
     waits: @waits.filter(wait => wait.tickets[wait.tickets.size - 1].group.starts_with(label)),
     abandoned: @abandoned.filter(ticket => ticket.group.starts_with(label)),
   }
+}
+
+// What a report on one region covers, which it still calls "(all)".
+pub fn KnownGroup.in_region(self, region: Region) -> KnownGroup {
+  KnownGroup { ..@under(region.name), label: @label }
 }
 
 // Each group that has any waits or restarts, in the report's order.

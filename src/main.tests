@@ -1,7 +1,7 @@
 // These tests run the real main on a simulated machine.
 import server/scenarios { CommandResult, run_command, start_command, write_file }
 import ./attempts { Outcome }
-import ./known_waits { Edge, Known, KnownGroup, Parties, Span, percentile, read_clock }
+import ./known_waits { Edge, Known, KnownGroup, Parties, Region, Span, percentile, read_clock }
 
 const evening: Str = embed "../sample/evening.jsonl"
 const evening_report: Str = embed "../test/evening.out"
@@ -134,6 +134,7 @@ fn printed(
   as_json: Bool = false,
   span: Span = Span {},
   period: PeriodLength? = none,
+  regions: List<Text> = [],
 ) -> Text {
   var builder = history.Builder()
   for line in log.lines() { expect add_line(edit builder, line) is none }
@@ -142,6 +143,7 @@ fn printed(
   report(builder.finish(), 0, Options {
     files: [],
     list,
+    regions,
     as_json,
     from,
     until,
@@ -959,15 +961,19 @@ test "the JSON has periods only with --every, and then even if there are none" w
 // A generated wait lasts up to about 800 seconds.
 type PeriodSeconds = Int where 1 <= it <= 1000
 
-test "the JSON has the figures of just the window's waits, by group and by period" (
+test "the JSON has the figures of just the window's and region's waits, by group and by period" (
   parties: Parties,
   edges: [Edge?; 2],
   seconds: PeriodSeconds,
 ) {
   (log, known) = known_waits.play_out(parties)
   span = known_waits.span_of(edges, known)
-  inside = known_waits.overall(known).inside(span)
-  summary = json.parse(printed(log, as_json: true, span: span, period: seconds * 1s))
+  region: Region? = each(none, :eu, :us)
+  everywhere = known_waits.overall(known).inside(span)
+  inside = region.map(one => everywhere.in_region(one)) else everywhere
+  regions: List<Text> = if region is some(one) { [one.name] } else { [] }
+  summary =
+    json.parse(printed(log, as_json: true, span: span, period: seconds * 1s, regions: regions))
   expect_tally(summary.at("overall"), inside)
 
   groups = summary.at("groups").items().list()
@@ -978,7 +984,7 @@ test "the JSON has the figures of just the window's waits, by group and by perio
     == expected.map(row => row.label)
   for index, row in groups + periods { expect_tally(row.at("tally"), expected[index]) }
 
-  searches = known_waits.searches(known, span)
+  searches = known_waits.searches(known, span, region)
   expect summary.at("median_ticket_search_ms").opt_int()
     == if searches.is_empty() { none } else { percentile(searches, 50) }
   expect summary.at("entries_without_wait").int() == 1
@@ -1222,4 +1228,52 @@ test "a wait that moved between regions is listed whole, and only where it ended
     expect run_command("--player ann --region us-east", input: three_hours).stdout == shown
     expect run_command("--player ann --region eu-west", input: three_hours).stdout == "No waits\n"
   })
+}
+
+test "a region lists the waits that ended there, just as the full list has them" (
+  parties: Parties,
+  edges: [Edge?; 2],
+  region: Region,
+) {
+  (log, known) = known_waits.play_out(parties)
+  span = known_waits.span_of(edges, known)
+  players = known_waits.overall(known).inside(span).in_region(region).waits.map(wait => wait.player)
+  everyone = printed(log, list: true, as_json: true).lines()
+  expect printed(log, list: true, as_json: true, span: span, regions: [region.name]).lines()
+    == everyone.filter(line => players.has(json.parse(line).at("player").text()))
+}
+
+// These laws don't use the rule for which region a wait or a restart falls in.
+test "naming every region gives the same report as naming none" (
+  parties: Parties,
+  edges: [Edge?; 2],
+  seconds: PeriodSeconds?,
+  list: Bool,
+  as_json: Bool,
+) {
+  (log, known) = known_waits.play_out(parties)
+  span = known_waits.span_of(edges, known)
+  period: PeriodLength? = if seconds is some(count) and not list { count * 1s } else { none }
+  regions: List<Text> = parties.flat_map(party => party.legs.map(leg => "{leg.region}"))
+  expect printed(log, list, as_json, span, period, regions)
+    == printed(log, list, as_json, span, period)
+}
+
+test "the regions' reports share out the full one's waits and groups, and change none" (
+  parties: Parties,
+) {
+  (log, _) = known_waits.play_out(parties)
+  var lines = List<Text>(), groups = List<Text>()
+  for region in Region.all {
+    shown = printed(log, list: true, as_json: true, regions: [region.name]).lines()
+    summary = json.parse(printed(log, as_json: true, regions: [region.name]))
+    expect summary.at("overall").at("waits").int() == shown.size
+    lines.append(shown.map(line => "{line}"))
+    groups.append(summary.at("groups").items().map(group => "{group.json()}"))
+  }
+
+  expect lines.sorted().join("\n")
+    == printed(log, list: true, as_json: true).lines().sorted().join("\n")
+  expect groups
+    == json.parse(printed(log, as_json: true)).at("groups").items().map(group => "{group.json()}")
 }
