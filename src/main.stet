@@ -106,6 +106,24 @@ fn listed(take all: List<Wait>, players: [Text], window: Window, regions: Region
   all
 }
 
+// Naming every region in the log lists the same waits as naming none.
+pub proof fn every_region_lists_all(
+  log: History,
+  limits: Limits,
+  players: [Text],
+  window: Window,
+  names: [Text],
+) {
+  require every ticket in log.tickets { names.has(ticket.region) }
+
+  spec all = waits.rebuild(log, limits)
+  claim listed(all, players, window, Regions(names)) == listed(all, players, window, Regions([]))
+
+  prove every wait in all {
+    every attempt in wait.attempts { Regions(names).has(attempt.region) }
+  }
+}
+
 fn report(log: History, invalid_lines: Int, options: Options) -> Text {
   limits = Limits { give_up_after: options.give_up_after, lost_after: options.lost_after }
   window = Window(options.from, options.until)

@@ -1,7 +1,7 @@
 // Sums up the waits in a window and some regions, by region and party size.
 part timeline
 
-import ./attempts { Attempt, Outcome }
+import ./attempts { Attempt, Limits, Outcome }
 import ./durations
 import ./history { History }
 import ./phases { Phases }
@@ -236,6 +236,53 @@ pub proof fn windows_add_up(all: [Wait], whole: Window, cut: Moment, regions: Re
     windows_add_up(all[..all.size - 1], whole, cut, regions)
     prove restarts_in([wait], early, regions).size + restarts_in([wait], late, regions).size
       == restarts_in([wait], whole, regions).size
+  }
+}
+
+// Regions that are reported apart count each wait and each restart once, even if a player moved
+// from one to the other.
+pub proof fn regions_add_up(all: [Wait], window: Window, a: Regions, b: Regions, both: Regions) {
+  require every region: Text {
+    Int(a.has(region)) + Int(b.has(region)) == Int(both.has(region))
+  }
+
+  claim waits_in(all, window, a).size + waits_in(all, window, b).size
+    == waits_in(all, window, both).size
+  claim restarts_in(all, window, a).size + restarts_in(all, window, b).size
+    == restarts_in(all, window, both).size
+
+  if all.last() is some(wait) {
+    regions_add_up(all[..all.size - 1], window, a, b, both)
+    prove restarts_in([wait], window, a).size + restarts_in([wait], window, b).size
+      == restarts_in([wait], window, both).size
+  }
+}
+
+// Naming every region in the log chooses the same waits and restarts as naming none.
+pub proof fn every_region_sums_up_all(log: History, limits: Limits, window: Window, names: [Text]) {
+  require every ticket in log.tickets { names.has(ticket.region) }
+
+  spec all = waits.rebuild(log, limits)
+  claim waits_in(all, window, Regions(names)) == waits_in(all, window, Regions([]))
+  claim restarts_in(all, window, Regions(names)) == restarts_in(all, window, Regions([]))
+
+  prove every wait in all {
+    every attempt in wait.attempts { Regions(names).has(attempt.region) }
+  }
+
+  same_restarts(all, window, Regions(names), Regions([]))
+}
+
+proof fn same_restarts(all: [Wait], window: Window, a: Regions, b: Regions) {
+  require every wait in all {
+    every attempt in wait.attempts { a.has(attempt.region) == b.has(attempt.region) }
+  }
+
+  claim restarts_in(all, window, a) == restarts_in(all, window, b)
+
+  if all.last() is some(wait) {
+    same_restarts(all[..all.size - 1], window, a, b)
+    prove restarts_in([wait], window, a) == restarts_in([wait], window, b)
   }
 }
 
