@@ -270,19 +270,30 @@ pub proof fn every_region_sums_up_all(log: History, limits: Limits, window: Wind
     every attempt in wait.attempts { Regions(names).has(attempt.region) }
   }
 
-  same_restarts(all, window, Regions(names), Regions([]))
+  choose_alike(all, window, Regions(names), Regions([]))
 }
 
-proof fn same_restarts(all: [Wait], window: Window, a: Regions, b: Regions) {
+proof fn choose_alike(all: [Wait], window: Window, a: Regions, b: Regions) {
   require every wait in all {
     every attempt in wait.attempts { a.has(attempt.region) == b.has(attempt.region) }
   }
 
+  claim waits_in(all, window, a) == waits_in(all, window, b)
   claim restarts_in(all, window, a) == restarts_in(all, window, b)
 
   if all.last() is some(wait) {
-    same_restarts(all[..all.size - 1], window, a, b)
-    prove restarts_in([wait], window, a) == restarts_in([wait], window, b)
+    choose_alike(all[..all.size - 1], window, a, b)
+
+    // The wait has the same restarts in both. The prover doesn't always see that by itself.
+    filter_same(
+      wait.attempts,
+      attempt => attempt.ending is :restarted(_)
+        and window.has(attempt.end)
+        and a.has(attempt.region),
+      attempt => attempt.ending is :restarted(_)
+        and window.has(attempt.end)
+        and b.has(attempt.region),
+    )
   }
 }
 
