@@ -266,10 +266,6 @@ pub proof fn every_region_sums_up_all(log: History, limits: Limits, window: Wind
   claim waits_in(all, window, Regions(names)) == waits_in(all, window, Regions([]))
   claim restarts_in(all, window, Regions(names)) == restarts_in(all, window, Regions([]))
 
-  prove every wait in all {
-    every attempt in wait.attempts { Regions(names).has(attempt.region) }
-  }
-
   choose_alike(all, window, Regions(names), Regions([]))
 }
 
