@@ -10,6 +10,7 @@ import time
 
 PARTIES = int(sys.argv[1]) if len(sys.argv) > 1 else 30_000
 PHASES = ("searching", "confirming", "startup")
+REGIONS = ("eu", "us", "asia")
 DAY = 86_400
 
 
@@ -27,8 +28,8 @@ def run(log, *options):
 
 
 def simulate_party(name, log):
-    """Logs one party's tickets, and returns its outcome, its region and each member's phases."""
-    now, region = random.randrange(DAY), random.choice(["eu", "us", "asia"])
+    """Logs one party's tickets, and returns its outcome, last region and members' phases."""
+    now, region = random.randrange(DAY), random.choice(REGIONS)
     members = {f"{name}-0": collections.Counter()}
 
     def spend(phase, most):
@@ -56,6 +57,8 @@ def simulate_party(name, log):
         if random.random() < 0.1:
             return "gave_up", region, members
         spend("searching", 10)
+        if random.random() < 0.1:
+            region = random.choice(REGIONS)
         if reason == "party_changed":
             members[f"{name}-{len(members)}"] = collections.Counter()
 
@@ -86,6 +89,7 @@ def check_a_day():
                 assert figures["mean"]["total_ms"] == sum(lengths) // len(lengths), group
     assert not groups, f"{len(groups)} groups are missing"
     check_periods(log, waits)
+    check_regions(log, waits)
 
 
 def check_periods(log, waits):
@@ -113,6 +117,19 @@ def check_periods(log, waits):
         counts = [tally["waits"], sum(cause["restarts"] for cause in tally["causes"])]
         assert counts == expected.pop((period["region"], period["start"])), period
     assert not expected, f"{len(expected)} periods are missing"
+
+
+def check_regions(log, waits):
+    """A region has just its own part of the full report, and all of them together have it all."""
+    listed = [json.loads(row) for row in run(log, "--list", "--json", "--region=eu").splitlines()]
+    assert listed == [wait for wait in waits if wait["tickets"][-1]["region"] == "eu"]
+
+    timeline = ("--json", "--every", "1h")
+    whole, own = (json.loads(run(log, *timeline, *options)) for options in ([], ["--region=eu"]))
+    assert own["groups"] == [group for group in whole["groups"] if group["region"] == "eu"]
+    periods = [period for period in whole["periods"] if period["region"] == "eu"]
+    assert own["periods"] == periods + [{**period, "region": None} for period in periods]
+    assert json.loads(run(log, *timeline, *(f"--region={name}" for name in REGIONS))) == whole
 
 
 def check_extremes(size):
