@@ -75,6 +75,3 @@
 - A period's start is never written as earlier than the year -16298, the earliest that can be. Only an
   `--every` of over 18,000 years, on a log from before 1970, could start one sooner.
 - With `--every`, the JSON summary has `periods` even if it's empty. Without it, there's no such field.
-- `--region` chooses a wait by its last ticket's region, a restart by the abandoned ticket's, and a
-  ticket's search by its own. Names are compared exactly, and one that the log lacks chooses nothing.
-- With `--region`, every line is still checked, and the "Left out" counts still cover the whole log.

@@ -56,6 +56,7 @@ ann              2027-01-05T20:00:00.000Z                  10:00       3:42     
 |-|-|
 | `--list` | List every wait and its tickets, in place of the summary. |
 | `--player NAME` | List only this player's waits. It may be repeated. |
+| `--region NAME` | Report only on this region. It may be repeated, and goes with every other option. Names are compared exactly, and one that the log doesn't have chooses nothing. |
 | `--from TIME`, `--until TIME` | Report only on this window, which includes `--from` and excludes `--until`. They're RFC 3339 times, as in the log, and either may be given alone. |
 | `--every LENGTH` | Sum up each period of this length, such as `15m` or `1h`. It has to be a positive whole number of seconds, and can't be used with `--list` or `--player`. |
 | `--json` | Write JSON, in milliseconds: [one document](test/evening.json) for the summary, or a line for each wait in a list. |
@@ -88,10 +89,10 @@ us-east  2027-01-05T20:00:00.000Z      2       1        1           0     0     
 (all)    2027-01-05T20:05:00.000Z      0       0        0           0     0             -       -      -         4  server_failed
 ```
 
-Then look inside that period with a window:
+Then look inside that period with its region and a window:
 
 ```
-$ whole-wait sample/evening.jsonl --from 2027-01-05T20:05:00Z --until 2027-01-05T20:10:00Z
+$ whole-wait sample/evening.jsonl --region eu-west --from 2027-01-05T20:05:00Z --until 2027-01-05T20:10:00Z
 Waits: 0 (0 played, 0 gave up, 0 unfinished, 0 lost)
 Median search per ticket:  0:28
 
@@ -102,14 +103,20 @@ eu-west      2  server_failed         4       3:09
 ```
 
 The players whom those servers failed had begun waiting earlier. To see them ticket by ticket, list
-the period before, with `--list --from 2027-01-05T20:00:00Z --until 2027-01-05T20:05:00Z`.
+the period before, with
+`--list --region eu-west --from 2027-01-05T20:00:00Z --until 2027-01-05T20:05:00Z`. Leave out
+`--region` to see those who went on to another region as well.
 
 The whole log is still read and checked, and the "Left out" counts still cover all of it.
 - A wait is in the window or period where it began. It's shown and counted whole, even if it ends
   later, and the Restarts beside a group's waits are all of their own restarts.
 - Among the causes and in the timeline, a restart is where the ticket that replaced the old one was
   queued, whenever its wait began. It keeps its whole cost, and the abandoned ticket's region.
-- The median search per ticket covers the tickets that were queued in the window.
+- A wait is in its last ticket's region. If the player moved there from another, it's still shown and
+  counted whole, with the other region's tickets. The region that they left has the restart among its
+  causes, but doesn't count or list the wait.
+- The median search per ticket covers the tickets that were queued in the window and the regions.
+- The headline, the "(all)" rows and the JSON's `overall` cover only the regions named.
 
 Periods are counted from `--from`, or else forward and back from 1970-01-01T00:00:00Z, and hold only
 what's in the window. There's a row for each region and period that has a wait or a restart, with all
@@ -174,7 +181,7 @@ hold for any events and any limits.
   at the same instant. No wait runs past its ticket's last event by more than the two limits together.
   That a whole log has the same waits without its late cancels is only tested.
 
-**The summary**
+**The summary**, of the waits and restarts in the regions named, or of them all if none is
 - Each wait that began in the window, and no other, is counted in exactly one group, its last ticket's,
   and under exactly one outcome. With no window, that's every wait.
 - Each restart in the window, and no other, is counted once among the causes, under its own cause, in
@@ -184,12 +191,17 @@ hold for any events and any limits.
   the millisecond. Rounding them to seconds keeps them adding up to the rounded mean, and moves each
   by less than a second. That's proved for means up to 30,000 years, and a log can span about 10,000.
 
-**Windows and periods**
-- A window includes its start and excludes its end. A list has just the waits that began in it, each
-  unchanged and in the same order.
+**Windows, periods and regions**
+- A window includes its start and excludes its end. A list has just the waits that began in it and
+  whose last ticket is in the regions named, each unchanged and in the same order.
+- The regions chosen are exactly those named, or all if none is. Order and repeats don't matter.
+- Naming every region in the log chooses the same waits and restarts as naming none. That the printed
+  reports are then the same is only tested.
+- Two sets of regions that share none count, between them, as many waits and restarts as they do when
+  they're named together, even if players moved from one to the other.
 - Two windows laid end to end count each wait and each restart in their span exactly once.
-- The regions' rows of a timeline count each wait and each restart in the window exactly once, and so
-  do the "(all)" rows. No row is repeated or empty.
+- The regions' rows of a timeline count each wait and each restart in the window and the regions named
+  exactly once, and so do the "(all)" rows. No row is repeated or empty.
 - A row's counts, wait times and causes are those of just the whole waits and the restarts in its
   region and period.
 - A time's period starts no later than it, less than one length before it, and a whole number of lengths
@@ -207,8 +219,9 @@ the text and JSON that are printed, and the order of their rows. So are which of
 at the same instant is the earlier, the mean cost of a restart, the median search per ticket, a
 period's give-up rate and main cause, and the counts of what's left out, skipped lines included. The
 tests compare waits with a second-by-second stopwatch on generated logs, and check that renaming the
-tickets changes nobody's times. They also read the printed figures back, with and without windows and
-periods, and compare them with generated waits whose times are known, and with a simulated day.
+tickets changes nobody's times. They also read the printed figures back, with and without windows,
+periods and regions, and compare them with generated waits whose times are known, and with a simulated
+day.
 
 **Checked as the log is read** are that a ticket's times are in order, that a party names nobody twice,
 and that each time is in the years 0000 to 9999. It isn't proved that the program never crashes.
