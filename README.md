@@ -160,7 +160,7 @@ all as text took 2.2 GB.
 
 ## What's proved, and what's tested
 The proofs begin once a line has been read as an event, and end before anything is printed. They
-hold for any events and any limits.
+hold for any events, and any `--give-up-after` and `--lost-after`.
 
 **Each player's waits**
 - A wait counts as played only if it ends at the moment when that same player entered a match. Their
@@ -168,60 +168,75 @@ hold for any events and any limits.
 - A wait begins when a ticket that names that player was queued, so joining a party never gives
   someone the others' earlier time.
 - The three phases of a wait are never negative, and add up exactly to the whole wait. Confirming and
-  startup are just the time that its tickets spent in those phases.
-- A fresh ticket doesn't reset the clock. If it comes within the limit, it's part of the same wait,
-  whether or not the ticket before it was canceled.
-- Each restart has one cause: the reason for the old ticket's cancel, or `unexplained` if there's no
-  cancel in time.
+  startup are just the time that the player spent in those phases of their tickets.
+- A fresh ticket doesn't reset the clock, if it comes *in time*: within `--give-up-after` of the old
+  ticket's cancel or, if that's missing or late, within `--lost-after` of its last event.
+- A wait ends as given up or lost only once the log shows that no ticket or entry came in time. It's
+  unfinished only if the log ends too soon to tell. Someone who gave up stops waiting at their cancel.
+- Each restart has one cause, which is the reason for the old ticket's cancel. It's `unexplained` if
+  that cancel is missing, late, or more than `--give-up-after` after the restart.
 - A player's waits hold each ticket that names them exactly once, and no other ticket. Their waits
   never overlap.
-- Someone who gave up stops waiting at their cancel, and no wait runs on past a limit. A wait is
-  given up or lost only if the log goes on past that limit, and is unfinished only if it doesn't.
-- A late cancel changes nothing about a player's time on that ticket, or its place among tickets queued
-  at the same instant. No wait runs past its ticket's last event by more than the two limits together.
-  That a whole log has the same waits without its late cancels is only tested.
+- A late cancel changes nothing about a player's time on that ticket. That it breaks no tie between
+  tickets, and that a whole log has the same waits without its late cancels, is only tested.
+- No wait runs past its ticket's last event by more than `--lost-after` plus `--give-up-after`.
 
-**The summary**, of the waits and restarts in the regions named, or of them all if none is
-- Each wait that began in the window, and no other, is counted in exactly one group, its last ticket's,
-  and under exactly one outcome. With no window, that's every wait.
-- Each restart in the window, and no other, is counted once among the causes, under its own cause, in
-  the group of the ticket that was abandoned. It's counted once in the overall causes too.
-- Each median, 90th percentile, longest and mean wait is that of just the waits that it describes.
+A silent ticket should count as waiting for no longer than `--lost-after`. That's proved only of the
+silence after its *last event*, which is its latest `queued`, `matched` or `confirmed` in the whole
+log. **Silence before that event has no limit.** So a forgotten ticket that's matched ten hours later
+can make a wait of ten hours, even if its player has queued again and played in between.
+
+**The summary**
+
+These rules are about the waits and restarts in the window and the regions that you chose, or all of
+them if you chose none. A *group* is one region and party size.
+- Each of those waits, and no other, is counted once: in its last ticket's group, under one outcome.
+- Each of those restarts, and no other, is counted under its own cause: once in the abandoned ticket's
+  group, and once in "(all)".
+- The median, 90th percentile, longest and mean wait in a row are those of just that row's waits.
 - The mean's phases are never negative, and add up exactly to the mean wait, which is rounded down to
-  the millisecond. Rounding them to seconds keeps them adding up to the rounded mean, and moves each
-  by less than a second. That's proved for means up to 30,000 years, and a log can span about 10,000.
+  the millisecond. Rounded to seconds, they still add up, and each moves by less than a second.
 
 **Windows, periods and regions**
-- A window includes its start and excludes its end. A list has just the waits that began in it and
-  whose last ticket is in the regions named, each unchanged and in the same order.
+
+These choose whole waits, by when they began and by their last ticket's region. So a region's wait
+times include any time that those players spent in other regions first.
+- A window includes its start and excludes its end.
 - The regions chosen are exactly those named, or all if none is. Order and repeats don't matter.
+- A list has just the waits in the window and the regions, of the players named if any are. Each is
+  unchanged, and they're in the same order as in the full list.
 - Naming every region in the log chooses the same waits and restarts as naming none. That the printed
   reports are then the same is only tested.
-- Two sets of regions that share none count, between them, as many waits and restarts as they do when
-  they're named together, even if players moved from one to the other.
-- Two windows laid end to end count each wait and each restart in their span exactly once.
-- The regions' rows of a timeline count each wait and each restart in the window and the regions named
-  exactly once, and so do the "(all)" rows. No row is repeated or empty.
-- A row's counts, wait times and causes are those of just the whole waits and the restarts in its
-  region and period.
-- A time's period starts no later than it, less than one length before it, and a whole number of lengths
-  from `--from` or from 1970. The last doesn't cover a period that would start before the year -16298.
+- The counts of waits and restarts for separate regions add up to the counts for those regions
+  together, even if players moved between them. So do the counts for two windows laid end to end.
+- A timeline counts each chosen wait and restart once in its regions' rows, and once in its "(all)"
+  rows. No row is repeated or empty.
+- A timeline row's counts, wait times and causes are those of just the waits and restarts in its region
+  and period.
+- Periods have the length that you asked for, and are counted from `--from`, or else from 1970. The
+  exception is one that would start before the year -16298.
 
 **Gathering the events**
-- An event that's accepted is kept, cut to the millisecond and with its players sorted, and no other is
-  lost or changed. The waits are built from all the entries and queued tickets that were kept, and the
-  log ends at the latest event that was kept.
-- An event that's refused for contradicting another changes nothing. Which events are refused is only
-  tested.
+- Each event that's accepted is kept, cut to the millisecond and with its players sorted. It doesn't
+  remove or change any other.
+- The waits are built from all the entries and queued tickets that were kept, and the log ends at the
+  latest event that was kept.
+- An event that's refused for contradicting another changes nothing.
 
-**Only tested** are reading the lines and the options, passing the results from one stage to the next,
-the text and JSON that are printed, and the order of their rows. So are which of two tickets queued
-at the same instant is the earlier, the mean cost of a restart, the median search per ticket, a
-period's give-up rate and main cause, and the counts of what's left out, skipped lines included. The
-tests compare waits with a second-by-second stopwatch on generated logs, and check that renaming the
-tickets changes nobody's times. They also read the printed figures back, with and without windows,
+**Only tested**
+- Reading the lines and the options, and which events are refused.
+- Passing the results from one stage to the next, such as from the waits to the summary.
+- Which of two tickets queued at the same instant a player stays on.
+- The mean cost of a restart, the median search per ticket, a period's give-up rate and main cause,
+  and the "Left out" counts.
+- The text and JSON that are printed, and the order of their rows.
+
+The tests compare waits with a second-by-second stopwatch on generated logs, and check that renaming
+the tickets changes nobody's times. They also read the printed figures back, with and without windows,
 periods and regions, and compare them with generated waits whose times are known, and with a simulated
 day.
 
-**Checked as the log is read** are that a ticket's times are in order, that a party names nobody twice,
-and that each time is in the years 0000 to 9999. It isn't proved that the program never crashes.
+**Checked as the log is read:** a ticket's times are in order, a party names nobody twice, and each time
+is in the years 0000 to 9999.
+
+It isn't proved that the program never crashes.
