@@ -67,3 +67,60 @@ Each of these follows README.md or NOTES.md, but could mislead. Times are from t
 
 These named gaps behave as they're described, and the owner has settled them: a search that's canceled
 after `--lost-after`, tied tickets, an entry at the instant of a new ticket, and a line dated far ahead.
+
+## 2027-01-08, of a9f2211
+The code is as it was in the review above, so its bugs and questions stand, and the numbers go on.
+
+### What I tried
+- A release built as README.md says, reading from named pipes, `<(zcat …)`, a socket, a terminal,
+  non-blocking pipes and oddly named files, and with standard streams closed, full or read slowly.
+- 3,000 generated logs with times at the half second. The text list and the text summary agreed with
+  the JSON. Later events changed no wait that had ended, except for a restart's cause (question 4).
+  These logs had no tied tickets, and no silence of over ten minutes within a ticket.
+- 1,500 logs whose names held quotes, line separators and wide characters, some of over 200 bytes. No
+  row was lost or moved, and the JSON gave each name back.
+- Many ways to write a length or a time, fields of the wrong type, and one event nested in another.
+- Half a million causes, regions, tied tickets or waits of one player, also with `--every 1s`. Each
+  report took under 4 seconds. A 5 GB log and a 5 GB list came through whole.
+- The rule for late cancels against the rule for repeats, and ties against later events.
+
+Nothing panicked. I found one bug.
+
+### Bug 3: a cleanup cancel of a ticket that's already canceled stops the run, or changes the wait
+```
+{"at":"2027-01-06T06:00:00Z","event":"canceled","ticket":"t1","reason":"cleanup"}
+{"at":"2027-01-05T20:00:00Z","event":"queued","ticket":"t1","region":"eu","players":["ann"]}
+{"at":"2027-01-05T20:05:00Z","event":"canceled","ticket":"t1","reason":"left"}
+```
+**Right answer:** ann gave up after 5:00, in any order of the lines. The cleanup is a late cancel.
+README.md says that one is "still a valid line", and rule 9 in NOTES.md, which the owner gave as a
+must, says that it leaves her waits as they'd be without it.
+
+**What it did:** no report, exit code 1, and "another line gives this ticket the same event, with
+different details". With `--skip-invalid`, it warns about the real cancel and skips it, so she's
+**lost after 0:00**. With the cleanup line last, it skips that one, and she's unfinished at 5:00. A
+dead ticket that's cleaned up on two nights stops the run too.
+
+NOTES.md does say that a second version of an event is invalid, and that the first one read wins. So
+two written rules disagree here, and I went by the one that must always hold.
+
+### For the owner to decide
+Each of these follows the rules as they're written, but could mislead. Times are from the first ticket.
+
+7. **Should a tie go to a ticket that was dropped at once?** The rule for ties is settled, but it can
+   reset a clock. Ann's own ticket and her party's are queued in the same second. Her own is matched
+   at 0:01 and canceled at 0:02. The party's is canceled at 5:00 and replaced at 5:02, and they play at
+   6:00. Bob waited 6:00, but ann "gave up" at 0:02 and then played in 0:58, with no warning.
+8. **Should a tie be decided by what happens after the player got in?** Ann is queued in eu and us at
+   the same instant. The eu ticket is matched at 0:10 and confirmed at 0:20, and she enters at 0:45. If
+   the us ticket is confirmed at 5:10, her wait moves to us and becomes 0:45 of searching, and
+   `--region eu` has no waits. It takes no long silence, so mending bug 1 may not mend this.
+9. **Is an entry a success while the ticket is still searching?** Ann queues, and an `entered` from a
+   reconnect to her last match comes at 0:05. Her ticket is matched at 8:00, and she enters at 9:00. She
+   "played" after 0:05, and her real entry is the one that's left out.
+10. **Should a cancel need a reason?** One that's empty, null or missing stops the run, and README.md
+    doesn't say that blank text is refused. With `--skip-invalid`, the cancel is dropped with a warning,
+    so someone who gave up after 5:00 is lost, and leaves the give-up rate.
+11. **What if ticket ids are used again,** as after the matchmaker restarts? The run stops. With
+    `--skip-invalid`, only the lines that clash are skipped, and the rest join the older ticket. Bob's
+    30-second search, on an id that ann canceled ten hours before, gave a median search of 10:00:30.
