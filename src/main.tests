@@ -464,6 +464,103 @@ test "a cancel counts up to --lost-after from its ticket's last event, and no la
   })
 }
 
+test "a dead ticket's match doesn't join an evening's wait to the next morning's" with scenarios {
+  input = [
+    `{"at":"2027-01-05T20:00:00Z","event":"queued","ticket":"t1","region":"eu-west","players":["ann"]}`,
+    `{"at":"2027-01-06T06:00:00Z","event":"queued","ticket":"t2","region":"eu-west","players":["ann"]}`,
+    `{"at":"2027-01-06T06:00:45Z","event":"entered","player":"ann"}`,
+    `{"at":"2027-01-06T07:00:00Z","event":"matched","ticket":"t1"}`,
+    `{"at":"2027-01-05T20:01:00Z","event":"queued","ticket":"t3","region":"eu-west","players":["bob"]}`,
+    `{"at":"2027-01-05T20:01:20Z","event":"matched","ticket":"t3"}`,
+    `{"at":"2027-01-06T06:01:00Z","event":"queued","ticket":"t4","region":"eu-west","players":["bob"]}`,
+    `{"at":"2027-01-06T06:01:30Z","event":"entered","player":"bob"}`,
+    `{"at":"2027-01-06T07:01:00Z","event":"confirmed","ticket":"t3"}`,
+    `{"at":"2027-01-05T20:02:00Z","event":"queued","ticket":"t5","region":"eu-west","players":["cy"]}`,
+    `{"at":"2027-01-06T06:02:00Z","event":"queued","ticket":"t6","region":"eu-west","players":["cy"]}`,
+    `{"at":"2027-01-06T06:02:10Z","event":"matched","ticket":"t5"}`,
+    `{"at":"2027-01-06T06:02:30Z","event":"canceled","ticket":"t5","reason":"match_declined"}`,
+    `{"at":"2027-01-06T06:02:50Z","event":"entered","player":"cy"}`,
+    `{"at":"2027-01-05T20:03:00Z","event":"queued","ticket":"t7","region":"eu-west","players":["di"]}`,
+    `{"at":"2027-01-06T06:03:00Z","event":"entered","player":"di"}`,
+    `{"at":"2027-01-06T07:03:00Z","event":"matched","ticket":"t7"}`,
+  ].join("\n")
+
+  listed = """
+    Player / ticket  Began                     Region   Party  Wait  Searching  Confirming  Startup  Ending
+    ann              2027-01-05T20:00:00.000Z                  0:00       0:00        0:00     0:00  lost
+      t1             2027-01-05T20:00:00.000Z  eu-west      1  0:00       0:00        0:00     0:00
+    bob              2027-01-05T20:01:00.000Z                  0:20       0:20        0:00     0:00  lost
+      t3             2027-01-05T20:01:00.000Z  eu-west      1  0:20       0:20        0:00     0:00
+    cy               2027-01-05T20:02:00.000Z                  0:00       0:00        0:00     0:00  lost
+      t5             2027-01-05T20:02:00.000Z  eu-west      1  0:00       0:00        0:00     0:00
+    di               2027-01-05T20:03:00.000Z                  0:00       0:00        0:00     0:00  lost
+      t7             2027-01-05T20:03:00.000Z  eu-west      1  0:00       0:00        0:00     0:00
+    ann              2027-01-06T06:00:00.000Z                  0:45       0:45        0:00     0:00  played
+      t2             2027-01-06T06:00:00.000Z  eu-west      1  0:45       0:45        0:00     0:00
+    bob              2027-01-06T06:01:00.000Z                  0:30       0:30        0:00     0:00  played
+      t4             2027-01-06T06:01:00.000Z  eu-west      1  0:30       0:30        0:00     0:00
+    cy               2027-01-06T06:02:00.000Z                  0:50       0:50        0:00     0:00  played
+      t6             2027-01-06T06:02:00.000Z  eu-west      1  0:50       0:50        0:00     0:00
+
+    """
+
+  summed_up = """
+    Waits: 7 (3 played, 0 gave up, 0 unfinished, 4 lost)
+    Median search per ticket:  10:00:10
+    Median whole wait to play: 0:45
+
+    Waits that ended in a match
+    Region   Party  Waits  Restarts  Median   P90  Longest  Mean  Searching  Confirming  Startup
+    eu-west      1      3         0    0:45  0:50     0:50  0:42       0:42        0:00     0:00
+    (all)               3         0    0:45  0:50     0:50  0:42       0:42        0:00     0:00
+
+    Left out: 1 match entry with no wait in progress
+
+    """
+
+  with_tool(() => {
+    expect run_command("--list", input: input) == CommandResult { stdout: listed }
+    expect run_command("", input: input) == CommandResult { stdout: summed_up }
+  })
+}
+
+test "a match counts for those who stayed on the ticket, and not for those who left"
+    with scenarios {
+  input = [
+    `{"at":"2027-01-05T20:00:00Z","event":"queued","ticket":"t1","region":"eu-west","players":["ann","bob","cy"]}`,
+    `{"at":"2027-01-05T20:30:00Z","event":"queued","ticket":"t2","region":"eu-west","players":["ann"]}`,
+    `{"at":"2027-01-05T20:30:40Z","event":"entered","player":"ann"}`,
+    `{"at":"2027-01-05T20:30:00.001Z","event":"queued","ticket":"t3","region":"eu-west","players":["bob"]}`,
+    `{"at":"2027-01-05T20:30:40Z","event":"entered","player":"bob"}`,
+    `{"at":"2027-01-05T20:40:00Z","event":"matched","ticket":"t1"}`,
+    `{"at":"2027-01-05T20:40:10Z","event":"confirmed","ticket":"t1"}`,
+    `{"at":"2027-01-05T20:40:30Z","event":"entered","player":"cy"}`,
+    `{"at":"2027-01-05T20:01:00Z","event":"queued","ticket":"t4","region":"us-east","players":["di"]}`,
+    `{"at":"2027-01-05T20:41:00Z","event":"matched","ticket":"t4"}`,
+    `{"at":"2027-01-05T20:41:00Z","event":"entered","player":"di"}`,
+  ].join("\n")
+
+  listed = """
+    Player / ticket  Began                     Region   Party      Wait  Searching  Confirming  Startup  Ending
+    ann              2027-01-05T20:00:00.000Z                     30:40      30:40        0:00     0:00  played
+      t1             2027-01-05T20:00:00.000Z  eu-west      3     30:00      30:00        0:00     0:00  restart: unexplained
+      t2             2027-01-05T20:30:00.000Z  eu-west      1      0:40       0:40        0:00     0:00
+    bob              2027-01-05T20:00:00.000Z                      0:00       0:00        0:00     0:00  lost
+      t1             2027-01-05T20:00:00.000Z  eu-west      3      0:00       0:00        0:00     0:00
+    cy               2027-01-05T20:00:00.000Z                     40:30      40:00        0:10     0:20  played
+      t1             2027-01-05T20:00:00.000Z  eu-west      3     40:30      40:00        0:10     0:20
+    di               2027-01-05T20:01:00.000Z                     40:00      40:00        0:00     0:00  played
+      t4             2027-01-05T20:01:00.000Z  us-east      1     40:00      40:00        0:00     0:00
+    bob              2027-01-05T20:30:00.001Z                  0:39.999   0:39.999        0:00     0:00  played
+      t3             2027-01-05T20:30:00.001Z  eu-west      1  0:39.999   0:39.999        0:00     0:00
+
+    """
+
+  with_tool(() => {
+    expect run_command("--list", input: input) == CommandResult { stdout: listed }
+  })
+}
+
 test "a failed server is listed under the region where it failed" with scenarios {
   input = [
     `{"at":"2027-01-05T20:00:00Z","event":"queued","ticket":"t1","region":"us-east","players":["ann","bob"]}`,
