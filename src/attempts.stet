@@ -36,59 +36,65 @@ pub type Attempt {
 }
   claim @phases.cover(@start, @end)
 
-spec fn last_event(ticket: Ticket) -> Moment {
+// The latest of the ticket's `queued`, `matched` and `confirmed` that isn't after `until`.
+spec fn last_event(ticket: Ticket, until: Moment) -> Moment {
+  matched = ticket.matched_at else ticket.queued_at
+  confirmed = ticket.confirmed_at else ticket.queued_at
   max(
-    ticket.queued_at,
-    max(ticket.matched_at else ticket.queued_at, ticket.confirmed_at else ticket.queued_at),
+    if matched <= until { matched } else { ticket.queued_at },
+    if confirmed <= until { confirmed } else { ticket.queued_at },
   )
 }
 
-// Whether the ticket was canceled after so long a silence that it may have been a cleanup.
-pub spec fn has_late_cancel(ticket: Ticket, limits: Limits) -> Bool {
-  ticket.cancel is some(cancel) and cancel.at - last_event(ticket) > limits.lost_after
+// Whether the ticket was canceled after so long a silence that it may have been a cleanup, for a
+// player who was on it up to `until`.
+pub spec fn has_late_cancel(ticket: Ticket, until: Moment, limits: Limits) -> Bool {
+  ticket.cancel is some(cancel) and cancel.at - last_event(ticket, until) > limits.lost_after
 }
 
 // Whether a player on this ticket is still waiting at `at`, if nothing has happened to them before.
 pub spec fn is_in_time(ticket: Ticket, at: Moment, limits: Limits) -> Bool {
-  if ticket.cancel is some(cancel) and not has_late_cancel(ticket, limits) {
+  if ticket.cancel is some(cancel) and not has_late_cancel(ticket, at, limits) {
     at - cancel.at <= limits.give_up_after
   } else {
-    at - last_event(ticket) <= limits.lost_after
+    at - last_event(ticket, at) <= limits.lost_after
   }
 }
 
 // However a ticket ends, it can't keep a player waiting through a longer silence than this.
-spec fn is_within_both_limits(ticket: Ticket, at: Moment, limits: Limits) -> Bool {
-  (at - last_event(ticket)).micros() <= limits.lost_after.micros() + limits.give_up_after.micros()
+spec fn is_within_both_limits(silence: Duration, limits: Limits) -> Bool {
+  silence.micros() <= limits.lost_after.micros() + limits.give_up_after.micros()
 }
 
-// Whether the attempt tells the truth about this ticket, as far as the ticket alone can show.
-pub spec fn Attempt.is_on(self, ticket: Ticket, limits: Limits) -> Bool {
+// Whether the attempt tells the truth about this ticket, for a player whose next ticket or entry
+// came at `until`. If they have none, that's the end of the log.
+pub spec fn Attempt.is_on(self, ticket: Ticket, until: Moment, limits: Limits) -> Bool {
+  is_late = has_late_cancel(ticket, until, limits)
   @ticket == ticket.id
     and @region == ticket.region
     and @party_size == ticket.players.size
     and @start == ticket.queued_at
+    and @end <= until
     and @phases.follow(ticket, @end)
-    and is_in_time(ticket, @end, limits)
-    and is_within_both_limits(ticket, @end, limits)
+    and is_in_time(ticket, until, limits) == (@ending is not :over(:gave_up | :lost))
+    and is_within_both_limits(@end - last_event(ticket, until), limits)
     and match @ending {
       :restarted(cause) => if ticket.cancel is some(cancel)
-          and not has_late_cancel(ticket, limits)
+          and not is_late
           and cancel.at - @end <= limits.give_up_after {
         cause == cancel.reason
       } else {
         cause == "unexplained"
       }
       :over(:played | :unfinished) => true
-      :over(:gave_up) => ticket.cancel?.at == @end and not has_late_cancel(ticket, limits)
-      :over(:lost) =>
-        (ticket.cancel is none or has_late_cancel(ticket, limits)) and @end == last_event(ticket)
+      :over(:gave_up) => ticket.cancel?.at == @end and not is_late
+      :over(:lost) => (ticket.cancel is none or is_late) and @end == last_event(ticket, until)
     }
 }
 
 pub fn Attempt.new(ticket: Ticket, next: Next, limits: Limits) -> Attempt {
   require ticket.queued_at <= next.at
-  claim result.is_on(ticket, limits) and result.end <= next.at
+  claim result.is_on(ticket, next.at, limits)
   claim if result.ending is :over(:played) { next.kind is :entry and result.end == next.at }
   claim if result.ending is :restarted(_) { next.kind is :ticket and result.end == next.at }
 
@@ -123,8 +129,22 @@ pub fn Attempt.new(ticket: Ticket, next: Next, limits: Limits) -> Attempt {
 
 // A late cancel changes neither when nor how a player's time on the ticket ends, nor its phases.
 pub proof fn late_cancel_changes_no_attempt(ticket: Ticket, next: Next, limits: Limits) {
-  require ticket.queued_at <= next.at and has_late_cancel(ticket, limits)
+  require ticket.queued_at <= next.at and has_late_cancel(ticket, next.at, limits)
   claim Attempt(ticket, next, limits) == Attempt(Ticket { ..ticket, cancel: none }, next, limits)
+}
+
+// Nor does a match that's found or confirmed after the player's next ticket or entry.
+pub proof fn later_match_changes_no_attempt(ticket: Ticket, next: Next, limits: Limits) {
+  require ticket.queued_at <= next.at
+
+  spec attempt = Attempt(ticket, next, limits)
+  claim if ticket.matched_at is some(at) and at > next.at {
+    attempt == Attempt(Ticket { ..ticket, matched_at: none }, next, limits)
+  }
+
+  claim if ticket.confirmed_at is some(at) and at > next.at {
+    attempt == Attempt(Ticket { ..ticket, confirmed_at: none }, next, limits)
+  }
 }
 
 pub fn Attempt.restart_cause(self) -> Str? {

@@ -27,15 +27,31 @@ fn Plan.confirmed(self) -> Int? { (@matched() else @queued) + (try @to_confirm) 
 fn Plan.canceled(self) -> Int? { @queued + (try @to_cancel) }
 fn Plan.last_heard(self) -> Int { @confirmed() else @matched() else @queued }
 
-fn World.without_late_cancels(self) -> World {
-  var world = copy self
-  for edit plan in world.plans {
-    if plan.canceled() is some(second) and second > plan.last_heard() + @lost {
-      plan.to_cancel = none
+fn Plan.names(self, player: Player) -> Bool { @leader == player or @friend == player }
+
+fn Plan.without_late_cancel(self, lost: Int) -> Plan {
+  is_late = @canceled() is some(second) and second > @last_heard() + lost
+  if is_late { Plan { ..self, to_cancel: none } } else { self }
+}
+
+fn Plan.without_match_after(self, last: Int) -> Plan {
+  Plan {
+    ..self,
+    to_match: if has_come(@matched(), last) { @to_match } else { none },
+    to_confirm: if has_come(@confirmed(), last) { @to_confirm } else { none },
+  }
+}
+
+// The second of the next ticket or entry of a player who stays on a ticket from `since`.
+fn World.moves_on(self, player: Player, since: Int, log_end: Int) -> Int {
+  for now in since..log_end {
+    if @entries.any(((who, second)) => who == player and second == now)
+        or (now > since and @plans.any(plan => plan.names(player) and plan.queued == now)) {
+      return now
     }
   }
 
-  world
+  log_end
 }
 
 // The tickets' ids sort in the order of the plans.
@@ -104,8 +120,10 @@ fn World.expected(self, player: Player, log_end: Int) -> List<Text> {
       }
     }
 
-    joined = @plans.filter(plan => plan.queued == now and [plan.leader, plan.friend].has(player))
-    for plan in joined.sorted_by(each => each.rank()) {
+    joined = @plans.filter(plan => plan.queued == now and plan.names(player))
+    for index, whole in joined.sorted_by(each => each.without_late_cancel(@lost).rank()) {
+      last = if index == joined.size - 1 { @moves_on(player, now, log_end) } else { now }
+      plan = whole.without_match_after(last).without_late_cancel(@lost)
       if edit running is some(watch) {
         is_explained = has_come(watch.ticket.canceled(), now + @give_up)
         watch.causes.push(if is_explained { watch.ticket.reason.name } else { "unexplained" })
@@ -147,15 +165,33 @@ test "the waits match a stopwatch, whatever the order of the log" (
   expect rebuilt.map(wait => wait.start).is_sorted()
   for player in Player.all {
     expect rebuilt.filter(wait => wait.player == player.name).map(reading_of)
-      == world.without_late_cancels().expected(player, log_end)
+      == world.expected(player, log_end)
   }
 }
 
 test "late cancels leave every wait as it is without them, if the log ends as late" (world: World) {
   log = world.log()
   log_end = log.map(event => event.at().seconds()).max() else 0
-  without = world.without_late_cancels().log() + [entered(log_end, "stray")]
+  plans = world.plans.map(plan => plan.without_late_cancel(world.lost))
+  without = World { ..world, plans }.log() + [entered(log_end, "stray")]
   expect world.rebuild(log) == world.rebuild(without)
+}
+
+// A tied ticket keeps its match, which may decide the tie. The stopwatch covers those.
+test "matches after I move on leave my waits as they are without them" (world: World) {
+  log = world.log()
+  log_end = log.map(event => event.at().seconds()).max() else 0
+  for player in Player.all {
+    plans = world.plans.map(plan => {
+      is_tied = world.plans.count(other => other.names(player) and other.queued == plan.queued) > 1
+      last = world.moves_on(player, plan.queued, log_end)
+      if is_tied { plan } else { plan.without_match_after(last) }
+    })
+
+    without = World { ..world, plans }.log() + [entered(log_end, "stray")]
+    expect world.rebuild(log).filter(wait => wait.player == player.name)
+      == world.rebuild(without).filter(wait => wait.player == player.name)
+  }
 }
 
 // These laws don't use the rule for ties, which the stopwatch shares with the code.

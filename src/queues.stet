@@ -88,8 +88,11 @@ fn queue_order(ticket: Ticket, limits: Limits) -> (Moment, Bool, Rank, Rank, Ran
   (start, ticket.held_a_match(), canceled, confirmed, matched, ticket.id)
 }
 
-// A late cancel doesn't decide which of two tied tickets a player stayed on.
-pub proof fn late_cancel_changes_no_order(ticket: Ticket, limits: Limits) {
-  require attempts.has_late_cancel(ticket, limits)
+// A cancel that's late by the whole log doesn't decide which of two tied tickets a player stayed
+// on.
+pub proof fn late_cancel_changes_no_order(ticket: Ticket, log_end: Moment, limits: Limits) {
+  require (ticket.matched_at else log_end) <= log_end
+  require (ticket.confirmed_at else log_end) <= log_end
+  require attempts.has_late_cancel(ticket, log_end, limits)
   claim queue_order(ticket, limits) == queue_order(Ticket { ..ticket, cancel: none }, limits)
 }

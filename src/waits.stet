@@ -51,11 +51,34 @@ spec fn Wait.takes_in(self, all: [Ticket], limits: Limits) -> Bool {
   }
 }
 
-// Whether each attempt is a true account of a ticket that names the player.
-spec fn Wait.is_spent_on(self, all: [Ticket], limits: Limits) -> Bool {
+// When a player who stayed on a ticket from `since` has their next ticket or entry, or else when
+// the log ends.
+spec fn next_move(
+  player: Str,
+  since: Moment,
+  all: [Ticket],
+  entries: [Moment],
+  log_end: Moment,
+) -> Moment {
+  later = all.filter(ticket => ticket.players.has(player) and ticket.queued_at > since)
+  requeued = later.map(ticket => ticket.queued_at).min() else log_end
+  min(requeued, entries.filter(at => at >= since).min() else log_end)
+}
+
+// Whether each attempt is a true account of a ticket that names the player, going by the matches
+// that it had before they moved on.
+spec fn Wait.is_spent_on(
+  self,
+  all: [Ticket],
+  entries: [Moment],
+  log_end: Moment,
+  limits: Limits,
+) -> Bool {
+  moved_on = next_move(@player, @attempts[@attempts.size - 1].start, all, entries, log_end)
   every attempt in @attempts {
+    until = if attempt.ending is :restarted(_) { attempt.end } else { moved_on }
     any ticket in all {
-      ticket.players.has(@player) and attempt.is_on(ticket, limits)
+      ticket.players.has(@player) and attempt.is_on(ticket, until, limits)
     }
   }
 }
@@ -146,7 +169,9 @@ pub fn rebuild(log: History, limits: Limits) -> List<Wait> {
   claim every wait in result { wait.takes_in(log.tickets, limits) }
 
   // Every part of a wait is on a ticket of that player's, and none is after they gave up.
-  claim every wait in result { wait.is_spent_on(log.tickets, limits) }
+  claim every wait in result {
+    wait.is_spent_on(log.tickets, log.entries_of(wait.player), log.end, limits)
+  }
 
   // Nobody has given up or is lost until the log has gone on for long enough to tell.
   claim every wait in result { wait.is_judged_in_time(log.tickets, log.end, limits) }
@@ -191,7 +216,10 @@ pub fn rebuild(log: History, limits: Limits) -> List<Wait> {
     }
 
     invariant every wait in waits { wait.takes_in(log.tickets, limits) }
-    invariant every wait in waits { wait.is_spent_on(log.tickets, limits) }
+    invariant every wait in waits {
+      wait.is_spent_on(log.tickets, log.entries_of(wait.player), log.end, limits)
+    }
+
     invariant every wait in waits { wait.is_judged_in_time(log.tickets, log.end, limits) }
 
     held = queues.in_queue_order(log.tickets, positions, limits)
@@ -202,7 +230,7 @@ pub fn rebuild(log: History, limits: Limits) -> List<Wait> {
     own = follow(player, held, log.entries_of(player), log.end, limits)
     prove every wait in own {
       wait.takes_in(log.tickets, limits)
-        and wait.is_spent_on(log.tickets, limits)
+        and wait.is_spent_on(log.tickets, log.entries_of(wait.player), log.end, limits)
         and wait.is_judged_in_time(log.tickets, log.end, limits)
     } by {
       other_tickets_are_irrelevant(log, wait, held, limits)
@@ -255,7 +283,7 @@ fn follow(
   }
 
   claim every wait in result { wait.takes_in(held, limits) }
-  claim every wait in result { wait.is_spent_on(held, limits) }
+  claim every wait in result { wait.is_spent_on(held, entries, log_end, limits) }
   claim every wait in result { wait.is_judged_in_time(held, log_end, limits) }
 
   // No ticket is left out, and no time is counted twice.
@@ -299,13 +327,16 @@ fn follow(
       every i in 0..j { waits[i].is_over_before(waits[j], limits) }
     }
 
-    invariant every i, attempt in chain { attempt.is_on(held[index - chain.size + i], limits) }
+    invariant every i, attempt in chain {
+      attempt.is_on(held[index - chain.size + i], attempt.end, limits)
+    }
+
     invariant if 0 < index - chain.size < held.size {
       held[index - chain.size - 1].queued_at < held[index - chain.size].queued_at
     }
 
     invariant every wait in waits { wait.takes_in(held, limits) }
-    invariant every wait in waits { wait.is_spent_on(held, limits) }
+    invariant every wait in waits { wait.is_spent_on(held, entries, log_end, limits) }
     invariant every wait in waits { wait.is_judged_in_time(held, log_end, limits) }
 
     next = what_follows(ticket.queued_at, held.get(index + 1)?.queued_at, entries, log_end)

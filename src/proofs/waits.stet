@@ -16,10 +16,10 @@ proof fn holds_each_ticket_once(log: History, player: Str, held: [Ticket]) {
 
 proof fn other_tickets_are_irrelevant(log: History, wait: Wait, held: [Ticket], limits: Limits) {
   require are_tickets_of(log, wait.player, held)
-  require wait.takes_in(held, limits) and wait.is_spent_on(held, limits)
-  require wait.is_judged_in_time(held, log.end, limits)
-  claim wait.takes_in(log.tickets, limits) and wait.is_spent_on(log.tickets, limits)
-  claim wait.is_judged_in_time(log.tickets, log.end, limits)
+  require wait.takes_in(held, limits) and wait.is_judged_in_time(held, log.end, limits)
+  require wait.is_spent_on(held, log.entries_of(wait.player), log.end, limits)
+  claim wait.takes_in(log.tickets, limits) and wait.is_judged_in_time(log.tickets, log.end, limits)
+  claim wait.is_spent_on(log.tickets, log.entries_of(wait.player), log.end, limits)
 }
 
 proof fn adds_only_own_tickets(waits: [Wait], own: [Wait], player: Str) {
