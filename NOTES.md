@@ -29,6 +29,9 @@
     full list.
 13. Periods, or windows laid end to end, count each wait and each restart in their span exactly once.
 14. Naming every region in the log gives the same report as naming none.
+15. Apart from which tied ticket I stay on, a match that's found or confirmed for my old ticket after
+    my next ticket or entry leaves my waits as they'd be without it, in a log that ends at the same
+    time.
 
 ## Other rules
 - The log is JSON Lines, in the format that README.md defines.
@@ -59,16 +62,18 @@
 - Of two tickets queued at the same instant, a player stays on the one that found a match before any
   cancel. If both or neither did, it's the one that's canceled last or never, and then the one that's
   confirmed or matched last. Only if all their times are equal does the id that sorts last decide.
-- A cancel's lateness is measured from its ticket's latest `queued`, `matched` or `confirmed` in the
-  whole log. So it's never late if the ticket is matched or confirmed after it. A late cancel is no
-  cancel in any of these rules: it explains no restart, and breaks no tie.
+  This choice goes by the whole log, even after the player moved on, and ignores only a cancel that's
+  late by the whole log.
+- One cancel can be late for a player who left the ticket, and not for one who stayed. It's never late
+  for a player if the ticket is matched or confirmed after it, and they're still on it then. A late
+  cancel explains no restart.
 - A ticket may skip `matched` or `confirmed`, and then stays in the phase that it was in. Either one
   after the cancel adds nothing to its phase.
 - A line is invalid if it gives a ticket a second, different version of one event, or puts one before
   `queued`, or `confirmed` before `matched`. The same players in another order are an ordinary
   repeat. With `--skip-invalid`, the line that was read first wins.
 - The median search per ticket runs from `queued` to `matched`, or else to `confirmed`, and counts each
-  ticket that found a match once, even if the match came after its cancel.
+  ticket that found a match once, even if the match came after its cancel or after its players left.
 - `--from` and `--until` are cut to the millisecond, as the log's times are. Two times in the same
   millisecond are refused, since `--from` isn't then before `--until`.
 - `--until` may cut the last period short, and its row doesn't say so.

@@ -148,9 +148,12 @@ A wait has one of four outcomes. The last two are counted, but kept out of the s
 | lost | No cancel, new ticket or entry came within `--lost-after` of the ticket's last event. | that event |
 | unfinished | The log ends too soon to tell. | the cancel, or else the log's last event |
 
-A cancel that comes more than `--lost-after` after its ticket's latest `queued`, `matched` or
-`confirmed` is *late*, and counts as if the ticket was never canceled. It's still a valid line, and can
-be the log's last event. The log can't tell a cleanup of a dead ticket from a very long search that was
+For each player, a ticket's *last event* is its latest `queued`, `matched` or `confirmed`, up to and
+including the instant of their next ticket or entry. A match that's found or confirmed after that counts
+only for those who stayed on the ticket.
+
+A cancel that comes more than `--lost-after` after its ticket's last event is *late*, and counts as if
+the ticket was never canceled. It's still a valid line, and can be the log's last event. The log can't tell a cleanup of a dead ticket from a very long search that was
 canceled, so such a search shows as lost. `--lost-after` should be above the longest real search.
 
 A wait that began before the log did is only seen from its first `queued` line, so begin the log at a
@@ -177,14 +180,11 @@ hold for any events, and any `--give-up-after` and `--lost-after`.
   that cancel is missing, late, or more than `--give-up-after` after the restart.
 - A player's waits hold each ticket that names them exactly once, and no other ticket. Their waits
   never overlap.
-- A late cancel changes nothing about a player's time on that ticket. That it breaks no tie between
-  tickets, and that a whole log has the same waits without its late cancels, is only tested.
-- No wait runs past its ticket's last event by more than `--lost-after` plus `--give-up-after`.
-
-A silent ticket should count as waiting for no longer than `--lost-after`. That's proved only of the
-silence after its *last event*, which is its latest `queued`, `matched` or `confirmed` in the whole
-log. **Silence before that event has no limit.** So a forgotten ticket that's matched ten hours later
-can make a wait of ten hours, even if its player has queued again and played in between.
+- A late cancel changes nothing about a player's time on that ticket. Nor does a match that's found or
+  confirmed after their next ticket or entry. That a whole log gives them the same waits without those
+  lines is only tested.
+- No wait runs past its ticket's last event by more than `--lost-after` plus `--give-up-after`. Silence
+  before that event has no limit.
 
 **The summary**
 

@@ -1,6 +1,6 @@
 // One player's time on one ticket, and how it ended.
 import ./phases { Phases }
-import ./tickets { Ticket }
+import ./tickets { Cancel, Ticket }
 
 pub type Limit = Duration where it >= 0s, "can't be negative"
 
@@ -152,15 +152,17 @@ pub fn Attempt.restart_cause(self) -> Str? {
 }
 
 fn conclude(ticket: Ticket, next: Next, limits: Limits) -> (Moment, Ending) {
-  if ticket.timely_cancel(limits.lost_after) is some(cancel) {
+  // A match that comes after the player has moved on is only for those who stayed on the ticket.
+  last_heard = ticket.last_heard_by(next.at)
+  timely_cancel = ticket.timely_cancel(last_heard, limits.lost_after)
+  if timely_cancel is some(cancel) {
     if next.at - cancel.at > limits.give_up_after { return (cancel.at, :over(:gave_up)) }
-  } else {
-    last_heard = ticket.last_heard()
-    if next.at - last_heard > limits.lost_after { return (last_heard, :over(:lost)) }
+  } else if next.at - last_heard > limits.lost_after {
+    return (last_heard, :over(:lost))
   }
 
   match next.kind {
-    :ticket => (next.at, :restarted(explain_restart(ticket, next.at, limits)))
+    :ticket => (next.at, :restarted(explain_restart(timely_cancel, next.at, limits)))
     :entry => (next.at, :over(:played))
     :end_of_log => (ticket.open_until(next.at), :over(:unfinished))
   }
@@ -168,9 +170,8 @@ fn conclude(ticket: Ticket, next: Next, limits: Limits) -> (Moment, Ending) {
 
 // A cancel may be logged a little after the ticket that replaces it. One that comes much later is
 // about those who stayed on the ticket, and doesn't say why this player left.
-fn explain_restart(ticket: Ticket, restarted_at: Moment, limits: Limits) -> Text {
-  if ticket.timely_cancel(limits.lost_after) is some(cancel)
-      and cancel.at - restarted_at <= limits.give_up_after {
+fn explain_restart(timely_cancel: read Cancel?, restarted_at: Moment, limits: Limits) -> Text {
+  if timely_cancel is some(cancel) and cancel.at - restarted_at <= limits.give_up_after {
     cancel.reason
   } else {
     unexplained

@@ -78,10 +78,10 @@ type Rank = (Bool, Moment)
 
 // Of tickets that were queued at the same instant, the player stayed on one that held a match, then
 // on the one that lasted longest, then on the one that got furthest. The id only decides between
-// tickets whose times are all equal.
+// tickets whose times are all equal. This goes by the whole log, even after the player moved on.
 fn queue_order(ticket: Ticket, limits: Limits) -> (Moment, Bool, Rank, Rank, Rank, Str) {
   start = ticket.queued_at
-  canceled_at = ticket.timely_cancel(limits.lost_after)?.at
+  canceled_at = ticket.timely_cancel(ticket.last_heard(), limits.lost_after)?.at
   canceled = (canceled_at is none, canceled_at else start)
   confirmed = (ticket.confirmed_at is not none, ticket.confirmed_at else start)
   matched = (ticket.matched_at is not none, ticket.matched_at else start)

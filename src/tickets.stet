@@ -33,10 +33,17 @@ pub fn is_in_order(
 // The time of the ticket's latest event, other than a cancel.
 pub fn Ticket.last_heard(self) -> Moment { @confirmed_at else @matched_at else @queued_at }
 
-// The ticket's cancel, unless it came after more than `lost_after` of silence. One that late may be
-// a cleanup of a dead ticket, so it says nothing about the players.
-pub fn Ticket.timely_cancel(self, lost_after: Duration) -> read Cancel? {
-  if @cancel is some(cancel) and cancel.at - @last_heard() <= lost_after { cancel } else { none }
+// The same, for a player who was only on the ticket up to `until`.
+pub fn Ticket.last_heard_by(self, until: Moment) -> Moment {
+  if @confirmed_at is some(at) and at <= until { return at }
+  if @matched_at is some(at) and at <= until { return at }
+  @queued_at
+}
+
+// The ticket's cancel, unless it came more than `lost_after` after the ticket was last heard of.
+// One that late may be a cleanup of a dead ticket, so it says nothing about the players.
+pub fn Ticket.timely_cancel(self, last_heard: Moment, lost_after: Duration) -> read Cancel? {
+  if @cancel is some(cancel) and cancel.at - last_heard <= lost_after { cancel } else { none }
 }
 
 // When the ticket was canceled, or `limit` if it was still open then.

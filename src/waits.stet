@@ -342,6 +342,10 @@ fn follow(
     next = what_follows(ticket.queued_at, held.get(index + 1)?.queued_at, entries, log_end)
     attempt = Attempt(ticket, next, limits)
     ending = attempt.ending
+    prove if ending is :over(_) {
+      next.at == next_move(player, ticket.queued_at, held, entries, log_end)
+    }
+
     chain.push(attempt)
     if ending is :over(outcome) { waits.push(Wait(player, replace(edit chain, []), outcome)) }
   }
