@@ -561,6 +561,106 @@ test "a match counts for those who stayed on the ticket, and not for those who l
   })
 }
 
+test "a cleanup may cancel a ticket again, even if its line is read first" with scenarios {
+  input = [
+    `{"at":"2027-01-06T06:00:00Z","event":"canceled","ticket":"t1","reason":"cleanup"}`,
+    `{"at":"2027-01-05T20:00:00Z","event":"queued","ticket":"t1","region":"eu-west","players":["ann"]}`,
+    `{"at":"2027-01-05T20:05:00Z","event":"canceled","ticket":"t1","reason":"left"}`,
+    `{"at":"2027-01-05T20:01:00Z","event":"queued","ticket":"t2","region":"eu-west","players":["bob"]}`,
+    `{"at":"2027-01-05T20:01:30Z","event":"matched","ticket":"t2"}`,
+    `{"at":"2027-01-06T06:00:00Z","event":"canceled","ticket":"t2","reason":"cleanup"}`,
+    `{"at":"2027-01-07T06:00:00Z","event":"canceled","ticket":"t2","reason":"cleanup"}`,
+    `{"at":"2027-01-05T20:02:00Z","event":"queued","ticket":"t3","region":"eu-west","players":["cy"]}`,
+    `{"at":"2027-01-05T20:03:00Z","event":"canceled","ticket":"t3","reason":"left"}`,
+    `{"at":"2027-01-06T06:00:00Z","event":"canceled","ticket":"t3","reason":"cleanup"}`,
+  ].join("\n")
+
+  listed = """
+    Player / ticket  Began                     Region   Party  Wait  Searching  Confirming  Startup  Ending
+    ann              2027-01-05T20:00:00.000Z                  5:00       5:00        0:00     0:00  gave_up
+      t1             2027-01-05T20:00:00.000Z  eu-west      1  5:00       5:00        0:00     0:00
+    bob              2027-01-05T20:01:00.000Z                  0:30       0:30        0:00     0:00  lost
+      t2             2027-01-05T20:01:00.000Z  eu-west      1  0:30       0:30        0:00     0:00
+    cy               2027-01-05T20:02:00.000Z                  1:00       1:00        0:00     0:00  gave_up
+      t3             2027-01-05T20:02:00.000Z  eu-west      1  1:00       1:00        0:00     0:00
+
+    """
+
+  with_tool(() => {
+    expect run_command("--list", input: input) == CommandResult { stdout: listed }
+  })
+}
+
+test "the earliest cancel counts, and of several at that instant, the first by reason"
+    with scenarios {
+  input = [
+    `{"at":"2027-01-05T20:00:00Z","event":"queued","ticket":"t1","region":"eu-west","players":["ann"]}`,
+    `{"at":"2027-01-05T20:01:05Z","event":"canceled","ticket":"t1","reason":"abandoned"}`,
+    `{"at":"2027-01-05T20:01:00Z","event":"canceled","ticket":"t1","reason":"timeout"}`,
+    `{"at":"2027-01-05T20:01:10Z","event":"queued","ticket":"t2","region":"eu-west","players":["ann"]}`,
+    `{"at":"2027-01-05T20:02:00Z","event":"canceled","ticket":"t2","reason":"server_failed"}`,
+    `{"at":"2027-01-05T20:02:00Z","event":"canceled","ticket":"t2","reason":"party_changed"}`,
+    `{"at":"2027-01-05T20:02:00Z","event":"canceled","ticket":"t2","reason":"timeout"}`,
+    `{"at":"2027-01-05T20:02:05Z","event":"queued","ticket":"t3","region":"eu-west","players":["ann"]}`,
+    `{"at":"2027-01-05T20:03:00Z","event":"entered","player":"ann"}`,
+    `{"at":"2027-01-05T20:00:30Z","event":"queued","ticket":"t4","region":"eu-west","players":["bob"]}`,
+    `{"at":"2027-01-05T20:01:30Z","event":"canceled","ticket":"t4","reason":"left"}`,
+    `{"at":"2027-01-05T20:03:00Z","event":"canceled","ticket":"t4","reason":"left"}`,
+    `{"at":"2027-01-05T20:04:00Z","event":"queued","ticket":"t5","region":"eu-west","players":["bob"]}`,
+    `{"at":"2027-01-05T20:04:20Z","event":"entered","player":"bob"}`,
+  ].join("\n")
+
+  listed = """
+    Player / ticket  Began                     Region   Party  Wait  Searching  Confirming  Startup  Ending
+    ann              2027-01-05T20:00:00.000Z                  3:00       3:00        0:00     0:00  played
+      t1             2027-01-05T20:00:00.000Z  eu-west      1  1:10       1:10        0:00     0:00  restart: timeout
+      t2             2027-01-05T20:01:10.000Z  eu-west      1  0:55       0:55        0:00     0:00  restart: party_changed
+      t3             2027-01-05T20:02:05.000Z  eu-west      1  0:55       0:55        0:00     0:00
+    bob              2027-01-05T20:00:30.000Z                  1:00       1:00        0:00     0:00  gave_up
+      t4             2027-01-05T20:00:30.000Z  eu-west      1  1:00       1:00        0:00     0:00
+    bob              2027-01-05T20:04:00.000Z                  0:20       0:20        0:00     0:00  played
+      t5             2027-01-05T20:04:00.000Z  eu-west      1  0:20       0:20        0:00     0:00
+
+    """
+
+  with_tool(() => {
+    expect run_command("--list", input: input) == CommandResult { stdout: listed }
+  })
+}
+
+test "a second cancel is valid, but not one before queued, nor a second version of another event"
+    with scenarios {
+  input = [
+    `{"at":"2027-01-05T20:00:00Z","event":"queued","ticket":"t1","region":"eu-west","players":["ann"]}`,
+    `{"at":"2027-01-05T20:00:20Z","event":"matched","ticket":"t1"}`,
+    `{"at":"2027-01-05T20:01:00Z","event":"canceled","ticket":"t1","reason":"left"}`,
+    `{"at":"2027-01-06T06:00:00Z","event":"canceled","ticket":"t1","reason":"cleanup"}`,
+    `{"at":"2027-01-05T20:00:40Z","event":"canceled","ticket":"t1","reason":7}`,
+    `{"at":"2027-01-05T19:59:59Z","event":"canceled","ticket":"t1","reason":"left"}`,
+    `{"at":"2027-01-05T20:00:30Z","event":"matched","ticket":"t1"}`,
+    `{"at":"2027-01-05T20:00:10Z","event":"queued","ticket":"t1","region":"eu-west","players":["bob"]}`,
+  ].join("\n")
+
+  summed_up = """
+    Waits: 1 (0 played, 1 gave up, 0 unfinished, 0 lost)
+    Median search per ticket:  0:20
+
+    Waits that ended in giving up
+    Region   Party  Waits  Restarts  Median   P90  Longest  Mean  Searching  Confirming  Startup
+    eu-west      1      1         0    1:00  1:00     1:00  1:00       0:20        0:40     0:00
+    (all)               1         0    1:00  1:00     1:00  1:00       0:20        0:40     0:00
+
+    Left out: 4 invalid lines
+
+    """
+
+  with_tool(() => {
+    result = run_command("--skip-invalid", input: input)
+    expect result.exit_code == 0 and result.stdout == summed_up
+    expect result.stderr.lines().map(line => line.split(':').get(2) else "") == ["5", "6", "7", "8"]
+  })
+}
+
 test "a failed server is listed under the region where it failed" with scenarios {
   input = [
     `{"at":"2027-01-05T20:00:00Z","event":"queued","ticket":"t1","region":"us-east","players":["ann","bob"]}`,
