@@ -78,14 +78,28 @@ pub fn Builder.new() -> Builder {
 // Whether no event has been accepted.
 pub fn Builder.is_empty(self) -> Bool { @end is none }
 
-// Whether the builder has been given this event.
+// Whether `cancel` leaves nothing for `other` to add, if they're of the same ticket.
+spec fn settles(cancel: Cancel, other: Canceled) -> Bool {
+  cancel.at < other.at or (cancel.at == other.at and cancel.reason <= other.reason)
+}
+
+// Whether `event` is `other`, or is a cancel that counts in its place.
+spec fn stands_for(event: Event, other: Event) -> Bool {
+  if event is :canceled(first) and other is :canceled(second) {
+    first.ticket == second.ticket and settles(Cancel { at: first.at, reason: first.reason }, second)
+  } else {
+    event == other
+  }
+}
+
+// Whether the builder has been given this event, or one that stands for it.
 pub spec fn Builder.holds(self, event: Event) -> Bool {
   match event {
     :queued(queued) => @drafts.get(queued.ticket)?.queued?.value == queued
     :matched(matched) => @drafts.get(matched.ticket)?.matched_at == matched.at
     :confirmed(confirmed) => @drafts.get(confirmed.ticket)?.confirmed_at == confirmed.at
-    :canceled(canceled) => @drafts.get(canceled.ticket)?.cancel?.value
-      == Cancel { at: canceled.at, reason: canceled.reason }
+    :canceled(canceled) =>
+      @drafts.get(canceled.ticket)?.cancel?.value is some(cancel) and settles(cancel, canceled)
     :entered(entered) => @entries.get(entered.player) is some(times) and times.has(entered.at)
   }
 }
@@ -103,10 +117,11 @@ spec fn as_kept(event: Event) -> Event {
 }
 
 pub fn Builder.add(edit self, event: Event) {
-  // The event is kept, no other is lost, and none is made up.
+  // The event is kept, no other is lost, and none is made up. So whatever the order, a ticket ends
+  // up with its earliest cancel.
   claim if succeeds {
     every other: Event {
-      @holds(other) == ((old self).holds(other) or other == as_kept(event))
+      @holds(other) == ((old self).holds(other) or stands_for(as_kept(event), other))
     }
   }
 
@@ -114,6 +129,12 @@ pub fn Builder.add(edit self, event: Event) {
   claim if succeeds {
     added_at = as_kept(event).at()
     @end == if old @end is some(end) and end > added_at { end } else { added_at }
+  }
+
+  // A cancel is refused only if it's dated before its ticket was queued.
+  claim if as_kept(event) is :canceled(canceled) {
+    fails
+      == ((old @drafts).get(canceled.ticket)?.queued is some(queued) and canceled.at < queued.at)
   }
 
   // A line that's refused leaves no trace, so it's safe to skip.

@@ -38,7 +38,6 @@ test "two versions of one event conflict" {
   expect history_of([queued(1, "t", "ann"), queued(1, "t", "ann bob")]) fails :repeated
   expect history_of([matched(1, "t"), matched(2, "t")]) fails :repeated
   expect history_of([confirmed(1, "t"), confirmed(2, "t")]) fails :repeated
-  expect history_of([canceled(1, "t", "a"), canceled(1, "t", "b")]) fails :repeated
 }
 
 test "times that can't be true conflict, whichever line comes first" {
@@ -77,7 +76,7 @@ fn Line.event(self) -> Event {
 fn Line.contradicts(self, other: Line) -> Bool {
   if @kind is :entered or other.kind is :entered { return false }
   if @is_second_ticket != other.is_second_ticket { return false }
-  if @kind == other.kind { return @event() != other.event() }
+  if @kind == other.kind { return @kind is not :canceled and @event() != other.event() }
   must_be_first = @kind is :queued or (@kind is :matched and other.kind is :confirmed)
   must_be_first and @second > other.second
 }

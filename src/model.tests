@@ -1,4 +1,5 @@
 // Compares the rebuilt waits with a stopwatch that follows each player one second at a time.
+import random
 import ./attempts { Limits }
 import ./events { Event }
 import ./fixtures { canceled, confirmed, entered, history_of, matched, queued }
@@ -10,28 +11,37 @@ type Reason = party_changed | server_failed
 type Second = Int where 0 <= it <= 15
 type Delay = Int where 0 <= it <= 5
 
+data Cancel { after: Second, reason: Reason }
+type Cancels = List<Cancel> where it.size <= 3
+
 data Plan {
   leader: Player,
   friend: Player,
   queued: Second,
   to_match: Delay?,
   to_confirm: Delay?,
-  to_cancel: Second?,
-  reason: Reason,
+  cancels: Cancels,
 }
 
 data World { plans: List<Plan>, entries: List<(Player, Second)>, give_up: Delay, lost: Second }
 
 fn Plan.matched(self) -> Int? { @queued + (try @to_match) }
 fn Plan.confirmed(self) -> Int? { (@matched() else @queued) + (try @to_confirm) }
-fn Plan.canceled(self) -> Int? { @queued + (try @to_cancel) }
+
+fn Plan.cancel(self) -> Cancel? {
+  @cancels.min_by(cancel => (cancel.after, cancel.reason.name))
+}
+
+fn Plan.canceled(self) -> Int? { @queued + (try @cancel()).after }
 fn Plan.last_heard(self) -> Int { @confirmed() else @matched() else @queued }
 
 fn Plan.names(self, player: Player) -> Bool { @leader == player or @friend == player }
 
-fn Plan.without_late_cancel(self, lost: Int) -> Plan {
-  is_late = @canceled() is some(second) and second > @last_heard() + lost
-  if is_late { Plan { ..self, to_cancel: none } } else { self }
+fn Plan.without_late_cancels(self, lost: Int) -> Plan {
+  Plan {
+    ..self,
+    cancels: @cancels.filter(cancel => @queued + cancel.after <= @last_heard() + lost),
+  }
 }
 
 fn Plan.without_match_after(self, last: Int) -> Plan {
@@ -63,11 +73,15 @@ fn World.log(self) -> List<Event> {
     log.push(queued(plan.queued, id, party))
     if plan.matched() is some(second) { log.push(matched(second, id)) }
     if plan.confirmed() is some(second) { log.push(confirmed(second, id)) }
-    if plan.canceled() is some(second) { log.push(canceled(second, id, plan.reason.name)) }
+    for cancel in plan.cancels {
+      log.push(canceled(plan.queued + cancel.after, id, cancel.reason.name))
+    }
   }
 
   log
 }
+
+fn end_of(log: [Event]) -> Int { log.map(event => event.at().seconds()).max() else 0 }
 
 fn World.rebuild(self, log: [Event]) -> List<Wait> {
   waits.rebuild(history_of(log), Limits { give_up_after: @give_up * 1s, lost_after: @lost * 1s })
@@ -121,12 +135,13 @@ fn World.expected(self, player: Player, log_end: Int) -> List<Text> {
     }
 
     joined = @plans.filter(plan => plan.queued == now and plan.names(player))
-    for index, whole in joined.sorted_by(each => each.without_late_cancel(@lost).rank()) {
+    for index, whole in joined.sorted_by(each => each.without_late_cancels(@lost).rank()) {
       last = if index == joined.size - 1 { @moves_on(player, now, log_end) } else { now }
-      plan = whole.without_match_after(last).without_late_cancel(@lost)
+      plan = whole.without_match_after(last).without_late_cancels(@lost)
       if edit running is some(watch) {
         is_explained = has_come(watch.ticket.canceled(), now + @give_up)
-        watch.causes.push(if is_explained { watch.ticket.reason.name } else { "unexplained" })
+        cause = if is_explained { watch.ticket.cancel()?.reason.name } else { none }
+        watch.causes.push(cause else "unexplained")
         watch.ticket = plan
       } else {
         running = Stopwatch { start: now, ticket: plan }
@@ -160,7 +175,7 @@ test "the waits match a stopwatch, whatever the order of the log" (
 ) {
   var log = world.log()
   if is_reversed { log.reverse() }
-  log_end = log.map(event => event.at().seconds()).max() else 0
+  log_end = end_of(log)
   rebuilt = world.rebuild(log)
   expect rebuilt.map(wait => wait.start).is_sorted()
   for player in Player.all {
@@ -171,8 +186,23 @@ test "the waits match a stopwatch, whatever the order of the log" (
 
 test "late cancels leave every wait as it is without them, if the log ends as late" (world: World) {
   log = world.log()
-  log_end = log.map(event => event.at().seconds()).max() else 0
-  plans = world.plans.map(plan => plan.without_late_cancel(world.lost))
+  log_end = end_of(log)
+  plans = world.plans.map(plan => plan.without_late_cancels(world.lost))
+  without = World { ..world, plans }.log() + [entered(log_end, "stray")]
+  expect world.rebuild(log) == world.rebuild(without)
+}
+
+test "only a ticket's earliest cancel affects the waits, whatever the order of the lines" (
+  world: World,
+  seed: u64,
+) {
+  var log = world.log(), rng = random.new(seed)
+  rng.shuffle(edit log)
+  log_end = end_of(log)
+  plans = world.plans.map(plan => {
+    Plan { ..plan, cancels: if plan.cancel() is some(earliest) { [earliest] } else { [] } }
+  })
+
   without = World { ..world, plans }.log() + [entered(log_end, "stray")]
   expect world.rebuild(log) == world.rebuild(without)
 }
@@ -180,7 +210,7 @@ test "late cancels leave every wait as it is without them, if the log ends as la
 // A tied ticket keeps its match, which may decide the tie. The stopwatch covers those.
 test "matches after I move on leave my waits as they are without them" (world: World) {
   log = world.log()
-  log_end = log.map(event => event.at().seconds()).max() else 0
+  log_end = end_of(log)
   for player in Player.all {
     plans = world.plans.map(plan => {
       is_tied = world.plans.count(other => other.names(player) and other.queued == plan.queued) > 1
@@ -208,7 +238,7 @@ test "nobody's times or outcome depend on how the tickets' ids are spelled" (wor
 test "a ticket that's never heard of again takes no time from a match on its twin" (world: World) {
   var with_twins = copy world
   for plan in world.plans.filter(each => each.held_a_match()) {
-    with_twins.plans.push(Plan { ..plan, to_match: none, to_confirm: none, to_cancel: none })
+    with_twins.plans.push(Plan { ..plan, to_match: none, to_confirm: none, cancels: [] })
   }
 
   expect with_twins.times() == world.times()
