@@ -32,6 +32,8 @@
 15. Apart from which tied ticket I stay on, a match that's found or confirmed for my old ticket after
     my next ticket or entry leaves my waits as they'd be without it, in a log that ends at the same
     time.
+16. Only a ticket's earliest cancel affects my waits, whatever the order of the lines, in a log that
+    ends at the same time.
 
 ## Other rules
 - The log is JSON Lines, in the format that README.md defines.
@@ -69,9 +71,9 @@
   cancel explains no restart.
 - A ticket may skip `matched` or `confirmed`, and then stays in the phase that it was in. Either one
   after the cancel adds nothing to its phase.
-- A line is invalid if it gives a ticket a second, different version of one event, or puts one before
-  `queued`, or `confirmed` before `matched`. The same players in another order are an ordinary
-  repeat. With `--skip-invalid`, the line that was read first wins.
+- A line is invalid if it gives a ticket a second, different `queued`, `matched` or `confirmed`, or
+  puts any event before `queued`, or `confirmed` before `matched`. The same players in another order
+  are an ordinary repeat.
 - The median search per ticket runs from `queued` to `matched`, or else to `confirmed`, and counts each
   ticket that found a match once, even if the match came after its cancel or after its players left.
 - `--from` and `--until` are cut to the millisecond, as the log's times are. Two times in the same

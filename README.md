@@ -152,8 +152,12 @@ For each player, a ticket's *last event* is its latest `queued`, `matched` or `c
 including the instant of their next ticket or entry. A match that's found or confirmed after that counts
 only for those who stayed on the ticket.
 
-A cancel that comes more than `--lost-after` after its ticket's last event is *late*, and counts as if
-the ticket was never canceled. It's still a valid line, and can be the log's last event. The log can't tell a cleanup of a dead ticket from a very long search that was
+A ticket may be canceled any number of times, and only its earliest cancel counts. Of several at that
+instant, it's the one whose reason is first by name. If that cancel comes more than `--lost-after` after
+the ticket's last event, it's *late*, and counts as if the ticket was never canceled. A cancel that
+doesn't count is still a valid line, and can be the log's last event.
+
+The log can't tell a cleanup of a dead ticket from a very long search that was
 canceled, so such a search shows as lost. `--lost-after` should be above the longest real search.
 
 A wait that began before the log did is only seen from its first `queued` line, so begin the log at a
@@ -218,13 +222,15 @@ times include any time that those players spent in other regions first.
 
 **Gathering the events**
 - Each event that's accepted is kept, cut to the millisecond and with its players sorted. It doesn't
-  remove or change any other.
+  remove or change any other, except that a ticket keeps only its earliest cancel, whatever the order
+  of the lines. Of several at that instant, it keeps the first by reason.
+- A cancel is refused if its ticket is already known to have been queued later, and never otherwise.
 - The waits are built from all the entries and queued tickets that were kept, and the log ends at the
   latest event that was kept.
 - An event that's refused for contradicting another changes nothing.
 
 **Only tested**
-- Reading the lines and the options, and which events are refused.
+- Reading the lines and the options, and which events other than cancels are refused.
 - Passing the results from one stage to the next, such as from the waits to the summary.
 - Which of two tickets queued at the same instant a player stays on.
 - The mean cost of a restart, the median search per ticket, a period's give-up rate and main cause,

@@ -58,6 +58,16 @@ fn set_once<T: Equal>(edit slot: T?, take value: T) {
   slot = value
 }
 
+// Several services may each cancel a ticket. Of cancels at one instant, the first by reason is
+// kept.
+fn keep_earliest(edit slot: Frozen<Cancel>?, take cancel: Cancel) {
+  if slot is some(known) and (known.at, known.reason[..]) <= (cancel.at, cancel.reason[..]) {
+    return
+  }
+
+  slot = Frozen.of(cancel)
+}
+
 pub type Builder {
   drafts: Map<Text, Draft> = Map(),
   entries: Map<Text, List<Moment>> = Map(),
@@ -157,7 +167,7 @@ pub fn Builder.add(edit self, event: Event) {
     :confirmed(confirmed) =>
       update(edit @drafts, confirmed.ticket, draft => set_once(edit draft.confirmed_at, at))
     :canceled(canceled) => update(edit @drafts, canceled.ticket, draft => {
-      set_once(edit draft.cancel, Frozen.of(Cancel { at, reason: canceled.reason }))
+      keep_earliest(edit draft.cancel, Cancel { at, reason: canceled.reason })
     })
     :entered(entered) => @entries.get_or_insert(entered.player, []).push(at)
   }

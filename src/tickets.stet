@@ -2,7 +2,8 @@
 
 pub data Cancel { at: Moment, reason: Text }
 
-// A match may be found or confirmed after the cancel, since real services race with each other.
+// `cancel` is the earliest, if there were several. A match may be found or confirmed after it,
+// since real services race with each other.
 pub data Ticket {
   id: Text,
   region: Text,

@@ -148,7 +148,7 @@ def check_extremes(size):
 
 def check_repeats(size):
     """No short line, kept or refused, may cost as much as the large ticket that it's about."""
-    long = "x" * 100 * size
+    long = "a" * 100 * size  # As a reason, it's first by name, so it stays on its ticket.
     small = {
         "queued": {"region": "eu", "players": ["ann"]},
         "matched": {},
