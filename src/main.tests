@@ -661,6 +661,49 @@ test "a second cancel is valid, but not one before queued, nor a second version 
   })
 }
 
+test "a cancel with no reason still counts, and its restart is unexplained" with scenarios {
+  input = [
+    `{"at":"2027-01-05T20:00:00Z","event":"queued","ticket":"t1","region":"eu-west","players":["ann"]}`,
+    `{"at":"2027-01-05T20:05:00Z","event":"canceled","ticket":"t1","reason":null}`,
+    `{"at":"2027-01-05T20:00:00Z","event":"queued","ticket":"t2","region":"eu-west","players":["bob"]}`,
+    `{"at":"2027-01-05T20:01:00Z","event":"canceled","ticket":"t2"}`,
+    `{"at":"2027-01-05T20:01:10Z","event":"queued","ticket":"t3","region":"eu-west","players":["bob"]}`,
+    `{"at":"2027-01-05T20:02:00Z","event":"canceled","ticket":"t3","reason":""}`,
+    `{"at":"2027-01-05T20:02:10Z","event":"queued","ticket":"t4","region":"eu-west","players":["bob"]}`,
+    `{"at":"2027-01-05T20:03:00Z","event":"canceled","ticket":"t4","reason":"  "}`,
+    `{"at":"2027-01-05T20:03:10Z","event":"queued","ticket":"t5","region":"eu-west","players":["bob"]}`,
+    `{"at":"2027-01-05T20:07:00Z","event":"matched","ticket":"t5"}`,
+    `{"at":"2027-01-05T20:07:10Z","event":"confirmed","ticket":"t5"}`,
+    `{"at":"2027-01-05T20:07:30Z","event":"entered","player":"bob"}`,
+  ].join("\n")
+
+  summed_up = """
+    Waits: 2 (1 played, 1 gave up, 0 unfinished, 0 lost)
+    Median search per ticket:  3:50
+    Median whole wait to play: 7:30
+
+    Waits that ended in a match
+    Region   Party  Waits  Restarts  Median   P90  Longest  Mean  Searching  Confirming  Startup
+    eu-west      1      1         3    7:30  7:30     7:30  7:30       7:00        0:10     0:20
+    (all)               1         3    7:30  7:30     7:30  7:30       7:00        0:10     0:20
+
+    Waits that ended in giving up
+    Region   Party  Waits  Restarts  Median   P90  Longest  Mean  Searching  Confirming  Startup
+    eu-west      1      1         0    5:00  5:00     5:00  5:00       5:00        0:00     0:00
+    (all)               1         0    5:00  5:00     5:00  5:00       5:00        0:00     0:00
+
+    Causes of restarts
+    Region   Party  Cause        Restarts  Mean cost
+    eu-west      1  unexplained         3       1:03
+    (all)           unexplained         3       1:03
+
+    """
+
+  with_tool(() => {
+    expect run_command("", input: input) == CommandResult { stdout: summed_up }
+  })
+}
+
 test "a failed server is listed under the region where it failed" with scenarios {
   input = [
     `{"at":"2027-01-05T20:00:00Z","event":"queued","ticket":"t1","region":"us-east","players":["ann","bob"]}`,
