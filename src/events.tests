@@ -34,10 +34,17 @@ test "a party has at least one player, and nobody twice" {
   expect complaint(queued_with(`[" "]`)) == `"players[0]": can't be blank`
 }
 
-test "a region or a reason can't be blank" {
+test "a region or an id can't be blank" {
+  start = `{"at":"1970-01-01T00:00:05Z",`
   expect complaint(queued_with(`["ann"]`).replace(`"eu"`, `""`)) == `"region": can't be blank`
-  expect complaint(`{"at":"1970-01-01T00:00:05Z","event":"canceled","ticket":"t","reason":" "}`)
-    == `"reason": can't be blank`
+  expect complaint(start + `"event":"canceled","ticket":" "}`) == `"ticket": can't be blank`
+  expect complaint(start + `"event":"entered","player":""}`) == `"player": can't be blank`
+}
+
+test "a reason that isn't a string or null is refused" {
+  start = `{"at":"1970-01-01T00:00:05Z","event":"canceled","ticket":"t","reason":`
+  reason = each("7", "0", "true", "false", "[]", `["left"]`, `{}`)
+  expect parse(start + reason + "}") fails json.Error { path: "reason", .. }
 }
 
 test "a line that isn't an event says what's wrong with it" {

@@ -704,6 +704,57 @@ test "a cancel with no reason still counts, and its restart is unexplained" with
   })
 }
 
+// The pieces of a reason.
+table Piece  | text: Str  | is_blank: Bool {
+  space      | " "        | true
+  tab        | "\t"       | true
+  line_break | "\n"       | true
+  no_break   | "\u{a0}"   | true
+  zero_width | "\u{200b}" | true
+  early      | "left"     | false
+  late       | "wrecked"  | false
+}
+
+type Pieces = List<Piece> where it.size <= 3
+type Reason = missing | null | written(Pieces)
+
+fn Reason.field(self) -> Text {
+  match self {
+    :missing => ""
+    :null => `,"reason":null`
+    :written(pieces) => `,"reason":` + json.quote(pieces.map(piece => piece.text).join(""))
+  }
+}
+
+fn Reason.cause(self) -> Text {
+  :written(pieces) = self else return "unexplained"
+  if pieces.all(piece => piece.is_blank) { return "unexplained" }
+  pieces.map(piece => piece.text).join("")
+}
+
+type Reasons = List<Reason> where 1 <= it.size <= 3
+
+test "a cancel's reason only names a restart, and never decides whether the cancel counts" (
+  reasons: Reasons,
+) {
+  var log = [
+    `{"at":"2027-01-05T20:00:00Z","event":"queued","ticket":"t1","region":"eu","players":["ann","bob"]}`,
+    `{"at":"2027-01-05T20:05:10Z","event":"queued","ticket":"t2","region":"eu","players":["bob"]}`,
+    `{"at":"2027-01-05T20:09:00Z","event":"entered","player":"bob"}`,
+  ].join("\n")
+
+  for reason in reasons {
+    log.add("\n" + `{"at":"2027-01-05T20:05:00Z","event":"canceled","ticket":"t1"`)
+    log.add(reason.field() + "}")
+  }
+
+  overall = json.parse(printed(log, as_json: true)).at("overall").tree()
+  expect overall.at("gave_up").at("longest_ms").int() == 300_000
+  expect overall.at("played").at("longest_ms").int() == 540_000
+  expect overall.at("causes").item(0).at("cause").text()
+    == reasons.map(reason => reason.cause()).min()
+}
+
 test "a failed server is listed under the region where it failed" with scenarios {
   input = [
     `{"at":"2027-01-05T20:00:00Z","event":"queued","ticket":"t1","region":"us-east","players":["ann","bob"]}`,
