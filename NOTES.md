@@ -52,6 +52,10 @@
   could explain (a day).
 - Ids are compared exactly. A line is invalid if a player's or a ticket's id holds half a character
   (a lone `\ud83d`), or holds U+FFFD while the line has such a half anywhere.
+- Text is blank if it has only Unicode spaces, tabs, line breaks or zero-width characters. Any other
+  reason is kept as it's written, with its spaces.
+- "First by name" is by bytes, so capitals come first. A cancel with no reason is ranked as
+  `unexplained`.
 - A median or a 90th percentile is always a time that somebody waited: the median of two is the
   shorter.
 - A new ticket takes a player off their old one, canceled or not. The restart's cause is `unexplained`

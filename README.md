@@ -128,15 +128,15 @@ the first by name. With `--every`, the JSON summary has `periods` after `groups`
 ## The log
 Give it any number of files, or standard input. Each line is a JSON object, as in
 [the sample](sample/evening.jsonl), with an RFC 3339 time in `at`, an `event`, and these fields. Ids
-and names are strings, and other fields are ignored. Lines may be repeated and may come in any order,
-so the logs of the matchmaker and the game servers need no merging.
+and names are strings, and can't be blank. Other fields are ignored. Lines may be repeated and may come
+in any order, so the logs of the matchmaker and the game servers need no merging.
 
 | `event` | Fields | Meaning |
 |-|-|-|
 | `queued` | `ticket`, `region`, `players` | A party of one or more, named in any order, got a ticket. **Searching** begins. |
 | `matched` | `ticket` | A match was found. **Confirming** begins. |
 | `confirmed` | `ticket` | Everyone accepted. Server **startup** begins. |
-| `canceled` | `ticket`, `reason` | The ticket was withdrawn. Time until the next one is searching, and `reason`, in your own words, is the cause of that restart. |
+| `canceled` | `ticket`, `reason` | The ticket was withdrawn. Time until the next one is searching, and `reason`, in your own words, is the cause of that restart. One that's missing, null or blank is read as `unexplained`, and any other has to be a string. |
 | `entered` | `player` | This player got into a match. |
 
 A wait has one of four outcomes. The last two are counted, but kept out of the summary's wait times.
@@ -230,7 +230,8 @@ times include any time that those players spent in other regions first.
 - An event that's refused for contradicting another changes nothing.
 
 **Only tested**
-- Reading the lines and the options, and which events other than cancels are refused.
+- Reading the lines and the options, including which reasons are read as `unexplained`.
+- Which events other than cancels are refused.
 - Passing the results from one stage to the next, such as from the waits to the summary.
 - Which of two tickets queued at the same instant a player stays on.
 - The mean cost of a restart, the median search per ticket, a period's give-up rate and main cause,

@@ -1,4 +1,5 @@
 // One player's time on one ticket, and how it ended.
+import ./events { unexplained }
 import ./phases { Phases }
 import ./tickets { Cancel, Ticket }
 
@@ -21,9 +22,6 @@ pub type Ending = restarted(cause: Text) | over(Outcome)
 // The first thing that the log shows of a player after they join a ticket.
 pub data Next { kind: NextKind, at: Moment }
 pub type NextKind = ticket | entry | end_of_log
-
-// The cause of a restart that no cancel explains.
-const unexplained = "unexplained"
 
 pub type Attempt {
   pub readonly ticket: Text,

@@ -15,8 +15,15 @@ pub type Party = List<Name>
 
 pub data Queued { at: LogTime, ticket: Name, region: Name, players: Party }
 pub data Progress { at: LogTime, ticket: Name }
-pub data Canceled { at: LogTime, ticket: Name, reason: Name }
+pub data Canceled { at: LogTime, ticket: Name, reason: Text? = none }
 pub data Entered { at: LogTime, player: Name }
+
+// The cause of a restart that no cancel gives a reason for.
+pub const unexplained = "unexplained"
+
+pub fn Canceled.cause(self) -> Str {
+  if @reason is some(reason) and not reason.is_blank() { reason } else { unexplained }
+}
 
 pub type Event =
   | queued(Queued)       // A party got a ticket, and began searching.

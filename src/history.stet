@@ -90,13 +90,14 @@ pub fn Builder.is_empty(self) -> Bool { @end is none }
 
 // Whether `cancel` leaves nothing for `other` to add, if they're of the same ticket.
 spec fn settles(cancel: Cancel, other: Canceled) -> Bool {
-  cancel.at < other.at or (cancel.at == other.at and cancel.reason <= other.reason)
+  cancel.at < other.at or (cancel.at == other.at and cancel.reason <= other.cause())
 }
 
 // Whether `event` is `other`, or is a cancel that counts in its place.
 spec fn stands_for(event: Event, other: Event) -> Bool {
   if event is :canceled(first) and other is :canceled(second) {
-    first.ticket == second.ticket and settles(Cancel { at: first.at, reason: first.reason }, second)
+    first.ticket == second.ticket
+      and settles(Cancel { at: first.at, reason: first.cause() }, second)
   } else {
     event == other
   }
@@ -167,7 +168,7 @@ pub fn Builder.add(edit self, event: Event) {
     :confirmed(confirmed) =>
       update(edit @drafts, confirmed.ticket, draft => set_once(edit draft.confirmed_at, at))
     :canceled(canceled) => update(edit @drafts, canceled.ticket, draft => {
-      keep_earliest(edit draft.cancel, Cancel { at, reason: canceled.reason })
+      keep_earliest(edit draft.cancel, Cancel { at, reason: canceled.cause() })
     })
     :entered(entered) => @entries.get_or_insert(entered.player, []).push(at)
   }
