@@ -45,6 +45,35 @@ test "one player's waits are listed ticket by ticket" with scenarios {
   })
 }
 
+test "only the players named are listed, in the usual order, however often they're named"
+    with scenarios {
+  input = [
+    `{"at":"2027-01-05T20:00:00Z","event":"queued","ticket":"t1","region":"eu-west","players":["cy","Ann"]}`,
+    `{"at":"2027-01-05T20:00:10Z","event":"queued","ticket":"t2","region":"eu-west","players":["bob"]}`,
+    `{"at":"2027-01-05T20:00:20Z","event":"queued","ticket":"t3","region":"eu-west","players":["ann"]}`,
+    `{"at":"2027-01-05T20:00:30Z","event":"queued","ticket":"t4","region":"eu-west","players":["anna"]}`,
+    `{"at":"2027-01-05T20:01:00Z","event":"entered","player":"cy"}`,
+    `{"at":"2027-01-05T20:01:00Z","event":"entered","player":"Ann"}`,
+    `{"at":"2027-01-05T20:01:00Z","event":"entered","player":"bob"}`,
+    `{"at":"2027-01-05T20:01:00Z","event":"entered","player":"ann"}`,
+    `{"at":"2027-01-05T20:01:00Z","event":"entered","player":"anna"}`,
+  ].join("\n")
+
+  listed = """
+    Player / ticket  Began                     Region   Party  Wait  Searching  Confirming  Startup  Ending
+    cy               2027-01-05T20:00:00.000Z                  1:00       1:00        0:00     0:00  played
+      t1             2027-01-05T20:00:00.000Z  eu-west      2  1:00       1:00        0:00     0:00
+    ann              2027-01-05T20:00:20.000Z                  0:40       0:40        0:00     0:00  played
+      t3             2027-01-05T20:00:20.000Z  eu-west      1  0:40       0:40        0:00     0:00
+
+    """
+
+  with_tool(() => {
+    expect run_command("--player ann --player nobody --player cy --player ann", input: input)
+      == CommandResult { stdout: listed }
+  })
+}
+
 test "the summary as JSON" with scenarios {
   with_tool(() => {
     expect run_command("evening --json") == CommandResult { stdout: evening_json }

@@ -4,6 +4,7 @@ import collections
 import json
 import os
 import random
+import resource
 import subprocess
 import sys
 import time
@@ -166,7 +167,29 @@ def check_repeats(size):
         assert waits == len(fields.get("players", ["ann"])), event
 
 
+def timed(log, *options):
+    """Returns the output, and the processor time that it took, which other load hardly changes."""
+    before = resource.getrusage(resource.RUSAGE_CHILDREN)
+    output = run(log, *options)
+    after = resource.getrusage(resource.RUSAGE_CHILDREN)
+    return output, after.ru_utime + after.ru_stime - before.ru_utime - before.ru_stime
+
+
+def check_many_names(size, named):
+    """Naming many players or regions, some not in the log, is about as fast as naming none."""
+    ids = [f"n{n:07}" for n in range(2 * size)]
+    log = [line(0, "queued", ticket=id, region=id, players=[id]) for id in ids[:size]]
+    everyone, usual = timed(log, "--list", "--json")
+    names = set(random.sample(ids, named))
+    chosen = [row for row in everyone.splitlines() if json.loads(row)["player"] in names]
+    for option in ("--region", "--player"):
+        listed, seconds = timed(log, "--list", "--json", *(f"{option}={name}" for name in names))
+        assert listed.splitlines() == chosen, option
+        assert seconds < 2 * usual, f"{option} took {seconds:.1f} s, and everyone {usual:.1f} s"
+
+
 random.seed(1)
 check_extremes(100_000)
 check_repeats(100_000)
 check_a_day()
+check_many_names(200_000, 25_000)
