@@ -97,10 +97,11 @@ fn listed(take all: List<Wait>, players: [Text], window: Window, regions: Region
       and (players.is_empty() or players.has(wait.player))
   })
 
+  named = Set.of(players)
   all.retain(wait => {
     window.has(wait.start)
       and regions.has(wait.last_attempt().region)
-      and (players.is_empty() or players.has(wait.player))
+      and (named.is_empty() or named.has(wait.player))
   })
 
   all
