@@ -1,13 +1,7 @@
 # Notes
 
 ## Open questions
-- **What should `--region` do with a wait that moves between regions?** It was asked to leave other
-  regions' tickets out. But taking a ticket out of a wait would reset that player's clock, or show
-  someone who played elsewhere as having given up, against rules 4, 5 and 7. So such a wait is kept
-  whole, other regions' tickets included, and belongs to its last ticket's region, as it does in the
-  full summary. One result is that `--list --region eu-west` doesn't show a player who left eu-west
-  for another region, though that restart is among eu-west's causes. Should it list them too? The list
-  would then have more waits than the headline counts.
+None.
 
 ## Rules that must always hold
 1. My wait is a success only if I entered a match myself. A match that was found, a server that
@@ -58,8 +52,7 @@
   `unexplained`.
 - A median or a 90th percentile is always a time that somebody waited: the median of two is the
   shorter.
-- A new ticket takes a player off their old one, canceled or not. The restart's cause is `unexplained`
-  if the old one is never canceled, or only more than `--give-up-after` later.
+- A new ticket takes a player off their old one, canceled or not.
 - A name of over 200 bytes is printed whole, but doesn't widen its column, so its row isn't lined up.
 - A restart counts once for each player who carried on. The table of causes covers waits of every
   outcome. A group that has restarts but no waits is in the JSON, with zero counts and null figures.
@@ -68,8 +61,8 @@
 - Of two tickets queued at the same instant, a player stays on the one that found a match before any
   cancel. If both or neither did, it's the one that's canceled last or never, and then the one that's
   confirmed or matched last. Only if all their times are equal does the id that sorts last decide.
-  This choice goes by the whole log, even after the player moved on, and ignores only a cancel that's
-  late by the whole log.
+  This choice goes by the whole log, even after the player moved on. So it ignores a cancel only if
+  that's late by the ticket's last event in the whole log, and not if it's late just for this player.
 - One cancel can be late for a player who left the ticket, and not for one who stayed. It's never late
   for a player if the ticket is matched or confirmed after it, and they're still on it then. A late
   cancel explains no restart.

@@ -157,13 +157,22 @@ instant, it's the one whose reason is first by name. If that cancel comes more t
 the ticket's last event, it's *late*, and counts as if the ticket was never canceled. A cancel that
 doesn't count is still a valid line, and can be the log's last event.
 
-The log can't tell a cleanup of a dead ticket from a very long search that was
-canceled, so such a search shows as lost. `--lost-after` should be above the longest real search.
+The log is held in memory: summing up a million tickets (350 MB) took 12 seconds and 0.8 GB, and
+listing them all as text took 2.2 GB.
 
-A wait that began before the log did is only seen from its first `queued` line, so begin the log at a
-quiet time. End all its files at the same time, or a player whose entry is missing seems lost. The log
-is held in memory: summing up a million tickets (350 MB) took 12 seconds and 0.8 GB, and listing them
-all as text took 2.2 GB.
+## What the log can't tell
+- A player is on one ticket at a time. A duplicate or tied ticket that's dropped can look like giving
+  up, or put the wait in the wrong region. Tickets are *tied* if they're queued at the same instant.
+- Silence before a match has no limit while the player does nothing else, and silence within
+  `--lost-after` is waiting.
+- A very long search that's canceled looks like a cleanup of a dead ticket, and shows as lost. Set
+  `--lost-after` above the longest real search.
+- A cancel soon after a player left, within `--give-up-after`, is taken as their cause.
+- Any entry during a wait ends it, even a reconnect.
+- Ticket ids can't be used again. Of two lines that contradict each other, `--skip-invalid` keeps the
+  one that was read first, and so may drop a ticket or mix two.
+- A wait that began before the log did is only seen from its first `queued` line, so begin the log at a
+  quiet time. End all its files at the same time, or a player whose entry is missing seems lost.
 
 ## What's proved, and what's tested
 The proofs begin once a line has been read as an event, and end before anything is printed. They
@@ -187,8 +196,7 @@ hold for any events, and any `--give-up-after` and `--lost-after`.
 - A late cancel changes nothing about a player's time on that ticket. Nor does a match that's found or
   confirmed after their next ticket or entry. That a whole log gives them the same waits without those
   lines is only tested.
-- No wait runs past its ticket's last event by more than `--lost-after` plus `--give-up-after`. Silence
-  before that event has no limit.
+- No wait runs past its ticket's last event by more than `--lost-after` plus `--give-up-after`.
 
 **The summary**
 

@@ -1,5 +1,9 @@
 # Reviews
 
+Nothing below is open. Bugs 1 to 3 and question 10 are fixed. The owner settled the other questions as
+the program answered them, and README.md gives those answers, most of them under "What the log can't
+tell".
+
 ## 2027-01-08, of 18baab3
 
 ### What I tried
