@@ -1,8 +1,13 @@
-// Short ways to write events in tests. Times are in seconds.
+// Short ways to write events in tests, and to work out what follows from them. Times are in
+// seconds.
 import ./attempts { Limits }
 import ./events { Canceled, Entered, Event, Progress, Queued }
 import ./history { History }
+import ./regions { Regions }
+import ./summary { Summary }
 import ./tickets { Cancel, Ticket }
+import ./waits
+import ./windows { PeriodLength, Window }
 
 pub const limits = Limits { give_up_after: 2m, lost_after: 30m }
 
@@ -29,6 +34,23 @@ pub fn history_of(log: [Event]) -> History {
   var builder = history.Builder()
   for event in log { builder.add(event) }
   builder.finish()
+}
+
+pub fn summary_of(
+  lines: [Event],
+  window: Window = Window {},
+  period_length: PeriodLength? = none,
+  regions: List<Text> = [],
+) -> Summary {
+  log = history_of(lines)
+  summary.summarize(
+    log,
+    waits.rebuild(log, limits),
+    invalid_lines: 0,
+    window,
+    Regions(regions),
+    period_length,
+  )
 }
 
 // A ticket that was queued at time 0.

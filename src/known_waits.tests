@@ -93,6 +93,9 @@ pub data Span { from: Int? = none, until: Int? = none }
 
 fn Span.has(self, ms: Int) -> Bool { (@from else ms) <= ms and ms < (@until else ms + 1) }
 
+// A generated wait lasts up to about 800 seconds.
+pub type PeriodSeconds = Int where 1 <= it <= 1000
+
 // Picks the time when some ticket was queued, or the millisecond on either side of it.
 pub data Edge { ticket: u8, nudge: Nudge }
 pub type Nudge = Int where -1 <= it <= 1
@@ -194,15 +197,4 @@ pub fn percentile(lengths: [Int], percent: Int) -> Int {
   enough =
     lengths.filter(each => 100 * lengths.count(other => other <= each) >= percent * lengths.size)
   enough.min() else panic("there's at least one length")
-}
-
-// Reads a time such as 1:02:03.450, in milliseconds.
-pub fn read_clock(cell: Str) -> Int {
-  (whole, fraction) = cell.cut('.')
-  var seconds = 0
-  for part in whole.split(':') {
-    seconds = seconds * 60 + (part.to_int() else panic("not a time"))
-  }
-
-  seconds * 1000 + ((fraction else "0").to_int() else panic("not a time"))
 }

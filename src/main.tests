@@ -1,14 +1,47 @@
 // These tests run the real main on a simulated machine.
 import server/scenarios { CommandResult, run_command, start_command, write_file }
 import ./attempts { Outcome }
-import ./known_waits { Edge, Known, KnownGroup, Parties, Region, Span, percentile, read_clock }
+import ./end_to_end/read_back {
+  cells_after, expect_tally, json_group, json_phases, read_clock, rows_under, to_second,
+}
+import ./known_waits { Edge, Parties, PeriodSeconds, Region, Span, percentile }
 
-const evening: Str = embed "../sample/evening.jsonl"
+pub const evening: Str = embed "../sample/evening.jsonl"
 const evening_report: Str = embed "../test/evening.out"
 const evening_json: Str = embed "../test/evening.json"
 
-fn with_tool(scene: fn()) {
+// Lets the scene run the real main, on a simulated machine that has the sample in the file
+// "evening".
+pub fn with_tool(scene: fn()) {
   scenarios.run(main, autostart: false, files: [("evening", evening)], scene)
+}
+
+// Expects the options to be refused, with a message that has `named` in it.
+pub fn expect_refusal(options: Str, named: Str) {
+  result = run_command(options, input: evening)
+  expect result.exit_code == 2 and result.stdout == "" and result.stderr.contains(named)
+}
+
+// The report on a log. It needs no simulated machine, so it's quick enough for generated logs.
+pub fn printed(
+  log: [u8],
+  list: Bool = false,
+  as_json: Bool = false,
+  span: Span = Span {},
+  period: PeriodLength? = none,
+  regions: List<Text> = [],
+  skip_invalid: Bool = false,
+) -> Text {
+  var builder = history.Builder(), skipped = 0
+  for line in log.split('\n') {
+    if add_line(edit builder, line) is not none { skipped += 1 }
+  }
+
+  expect skip_invalid or skipped == 0
+  from = span.from.map(ms => Moment.from_ms(ms))
+  until = span.until.map(ms => Moment.from_ms(ms))
+  options = Options { files: [], list, regions, as_json, from, until, period, skip_invalid }
+  report(builder.finish(), skipped, options)
 }
 
 test "the sample's report, from a file or from standard input" with scenarios {
@@ -140,12 +173,10 @@ test "a missing file is never skipped" with scenarios {
 }
 
 test "a log with a damaged byte still gives a report" (position: u16, new_byte: u8?) {
-  var input = copy evening.bytes, builder = history.Builder()
+  var input = copy evening.bytes
   index = Int(position) % input.size
   if new_byte is some(byte) { input[index] = byte } else { input.truncate(index) }
-  for line in input.split('\n') { _ = add_line(edit builder, line) }
-  expect report(builder.finish(), 0, Options { files: [], skip_invalid: true })
-    .starts_with("Waits: ")
+  expect printed(input, skip_invalid: true).starts_with("Waits: ")
 }
 
 test "a reader that goes away ends the tool with 141" with scenarios {
@@ -154,45 +185,6 @@ test "a reader that goes away ends the tool with 141" with scenarios {
     process.close_output()
     expect process.wait_for_exit(1m) == 141
   })
-}
-
-// These tests read the figures back from what's printed, which is past the end of the claims.
-fn printed(
-  log: Str,
-  list: Bool = false,
-  as_json: Bool = false,
-  span: Span = Span {},
-  period: PeriodLength? = none,
-  regions: List<Text> = [],
-) -> Text {
-  var builder = history.Builder()
-  for line in log.lines() { expect add_line(edit builder, line) is none }
-  from = span.from.map(ms => Moment.from_ms(ms))
-  until = span.until.map(ms => Moment.from_ms(ms))
-  report(builder.finish(), 0, Options {
-    files: [],
-    list,
-    regions,
-    as_json,
-    from,
-    until,
-    period,
-    skip_invalid: false,
-  })
-}
-
-fn to_second(ms: Int) -> Int { (ms + 500) / 1000 * 1000 }
-
-// The rows of one table of the text summary, with single spaces between their cells.
-fn rows_under(title: Str, text: Str) -> List<Text> {
-  section = text.split_text("\n\n").first_where(each => each.starts_with(title)) else return []
-  section.lines()[2..].map(row => row.words().list().join(" "))
-}
-
-// The cells that follow the label.
-fn cells_after(label: Str, row: Str) -> List<Text> {
-  expect row.starts_with("{label} ")
-  row[label.size..].words().map(cell => "{cell}")
 }
 
 test "each row of the text summary has its own waits' figures, and adds up" (parties: Parties) {
@@ -275,58 +267,6 @@ test "the text list has each wait's exact phases, and each ticket's" (parties: P
       expect row[8..].join(" ") == if is_last { "" } else { "restart: {ticket.cause}" }
     }
   }
-}
-
-// Reads the phases of a time in the JSON, which have to add up to its total.
-fn json_phases(time: json.Node) -> [Int; 3] {
-  phases = [
-    time.at("searching_ms").int(),
-    time.at("confirming_ms").int(),
-    time.at("startup_ms").int(),
-  ]
-  expect time.at("total_ms").int() == phases.sum()
-  phases
-}
-
-fn expect_figures(figures: json.Node, members: [Known]) {
-  if members.is_empty() {
-    expect figures.json() == "null"
-    return
-  }
-
-  lengths = members.map(wait => wait.length())
-  expect figures.at("waits").int() == members.size
-  expect figures.at("restarts").int() == members.sum(wait => wait.tickets.size - 1)
-  expect figures.at("median_ms").int() == percentile(lengths, 50)
-  expect figures.at("p90_ms").int() == percentile(lengths, 90)
-  expect figures.at("longest_ms").int() == lengths.max()
-  mean = json_phases(figures.at("mean"))
-  expect mean.sum() == lengths.sum() / lengths.size
-  for phase in 0..3 {
-    expect (mean[phase] * members.size - members.sum(wait => wait.phase(phase))).abs()
-      < members.size
-  }
-}
-
-fn json_group(node: json.Node) -> Text {
-  "{node.at("region").text()} {node.at("party_size").int()}"
-}
-
-fn expect_tally(tally: json.Node, group: KnownGroup) {
-  members = group.waits
-  expect tally.at("waits").int() == members.size
-  for outcome in Outcome.all {
-    chosen = members.filter(wait => wait.party.outcome == outcome)
-    match outcome {
-      :played | :gave_up => expect_figures(tally.at(outcome.name), chosen)
-      :unfinished | :lost => { expect tally.at(outcome.name).int() == chosen.size }
-    }
-  }
-
-  expect tally.at("causes")
-      .items()
-      .map(row => (row.at("cause").text(), row.at("restarts").int(), row.at("mean_cost_ms").int()))
-    == known_waits.causes(group.abandoned)
 }
 
 test "the JSON summary has each group's own figures, to the millisecond" (parties: Parties) {
@@ -1123,11 +1063,6 @@ test "a window's times are cut to the millisecond, as the log's are" with scenar
   })
 }
 
-fn expect_refusal(options: Str, named: Str) {
-  result = run_command(options, input: evening)
-  expect result.exit_code == 2 and result.stdout == "" and result.stderr.contains(named)
-}
-
 test "a time that the log couldn't hold is refused" with scenarios {
   option = each("--from", "--until")
   time = each("noon", "2027-01-05", "2027-01-05T21:00:00", "+020000-01-01T00:00:00Z")
@@ -1277,9 +1212,6 @@ test "the JSON has periods only with --every, and then even if there are none" w
       and run_command("--json", input: "").stdout == before + after
   })
 }
-
-// A generated wait lasts up to about 800 seconds.
-type PeriodSeconds = Int where 1 <= it <= 1000
 
 test "the JSON has the figures of just the window's and region's waits, by group and by period" (
   parties: Parties,

@@ -1,22 +1,5 @@
 import ./events { Event }
-import ./fixtures { at, canceled, confirmed, entered, history_of, limits, matched, queued }
-
-fn summary_of(
-  lines: [Event],
-  window: Window = Window {},
-  period_length: PeriodLength? = none,
-  regions: List<Text> = [],
-) -> Summary {
-  log = history_of(lines)
-  summarize(
-    log,
-    waits.rebuild(log, limits),
-    invalid_lines: 0,
-    window,
-    Regions(regions),
-    period_length,
-  )
-}
+import ./fixtures { at, canceled, confirmed, entered, matched, queued, summary_of }
 
 test "a wait counts under its last ticket, and a restart's cause under the one that was left" {
   summary = summary_of([

@@ -1,19 +1,13 @@
 import ./events { Event }
-import ./fixtures { canceled, confirmed, entered, history_of, limits, matched, queued }
+import ./fixtures { canceled, confirmed, entered, history_of, limits, matched, queued, summary_of }
 import ./waits
 import ./windows { PeriodLength }
 
 fn report(lines: [Event], period_length: PeriodLength? = none) -> Text {
-  log = history_of(lines)
-  of_summary(
-    summary.summarize(
-      log,
-      waits.rebuild(log, limits),
-      invalid_lines: 0,
-      period_length: period_length,
-    )
-  )
+  of_summary(summary_of(lines, period_length: period_length))
 }
+
+fn listing(lines: [Event]) -> Text { of_waits(waits.rebuild(history_of(lines), limits)) }
 
 test "a report has only the sections that have something to say" {
   expect report([]) == "Waits: 0 (0 played, 0 gave up, 0 unfinished, 0 lost)\n"
@@ -52,8 +46,6 @@ test "a name from the log can't send codes to the terminal" {
   text = report([queued(0, "a", "ann", region: "\u{1b}[2J"), entered(5, "ann")])
   expect text.contains("[2J") and not text.contains("\u{1b}")
 }
-
-fn listing(lines: [Event]) -> Text { of_waits(waits.rebuild(history_of(lines), limits)) }
 
 test "one very long name doesn't pad every other row of a list" {
   others = List.filled_by(100, index => queued(0, "t{index}", "p{index}"))
