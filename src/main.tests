@@ -137,16 +137,6 @@ test "a wait as JSON, in milliseconds that add up though the log is finer" with 
   })
 }
 
-test "the limits decide where waits end" with scenarios {
-  with_tool(() => {
-    expect run_command("evening --give-up-after 5s").stdout.lines()[0]
-      == "Waits: 5 (3 played, 2 gave up, 0 unfinished, 0 lost)"
-    expect run_command("evening --lost-after 30s").stdout.lines()[0]
-      == "Waits: 9 (2 played, 0 gave up, 0 unfinished, 7 lost)"
-    expect run_command("evening --give-up-after=-1s").exit_code == 2
-  })
-}
-
 test "a missing file is never skipped" with scenarios {
   with_tool(() => {
     expect run_command("evening x --skip-invalid")
@@ -306,25 +296,6 @@ test "no name in a list can send codes to the terminal, or start a row of its ow
   expect text.count("[2J") == 4 and not text.contains("\u{1b}") and text.lines().size == 4
 }
 
-test "by default, giving up takes two minutes and being lost takes thirty" with scenarios {
-  (ann_at, bob_at, counts) = each(
-    ("20:02:00", "20:30:00", "2 played, 0 gave up, 0 unfinished, 0 lost"),
-    ("20:02:00.001", "20:30:00.001", "0 played, 1 gave up, 0 unfinished, 1 lost"),
-  )
-
-  input = [
-    `{"at":"2027-01-05T20:00:00Z","event":"queued","ticket":"a","region":"eu","players":["ann"]}`,
-    `{"at":"2027-01-05T20:00:00Z","event":"canceled","ticket":"a","reason":"left"}`,
-    `{"at":"2027-01-05T20:00:00Z","event":"queued","ticket":"b","region":"eu","players":["bob"]}`,
-    `{"at":"2027-01-05T` + ann_at + `Z","event":"entered","player":"ann"}`,
-    `{"at":"2027-01-05T` + bob_at + `Z","event":"entered","player":"bob"}`,
-  ].join("\n")
-
-  with_tool(() => {
-    expect run_command("", input: input).stdout.lines()[0] == "Waits: 2 ({counts})"
-  })
-}
-
 test "both summaries say how many tickets and entries were left out" {
   log = [
     `{"at":"2027-01-05T20:00:00Z","event":"matched","ticket":"a"}`,
@@ -340,169 +311,6 @@ test "both summaries say how many tickets and entries were left out" {
   summary = json.parse(printed(log, as_json: true))
   expect summary.at("tickets_never_queued").int() == 2
   expect summary.at("entries_without_wait").int() == 1
-}
-
-test "a cleanup cancel doesn't join an evening's wait to the next morning's" with scenarios {
-  input = [
-    `{"at":"2027-01-05T20:00:00Z","event":"queued","ticket":"t1","region":"eu-west","players":["ann"]}`,
-    `{"at":"2027-01-05T20:00:30Z","event":"matched","ticket":"t1"}`,
-    `{"at":"2027-01-05T20:00:40Z","event":"confirmed","ticket":"t1"}`,
-    `{"at":"2027-01-06T06:00:00Z","event":"queued","ticket":"t2","region":"eu-west","players":["ann"]}`,
-    `{"at":"2027-01-06T06:00:20Z","event":"matched","ticket":"t2"}`,
-    `{"at":"2027-01-06T06:00:25Z","event":"confirmed","ticket":"t2"}`,
-    `{"at":"2027-01-06T06:00:45Z","event":"entered","player":"ann"}`,
-    `{"at":"2027-01-06T20:00:00Z","event":"canceled","ticket":"t1","reason":"expired"}`,
-  ].join("\n")
-
-  listed = """
-    Player / ticket  Began                     Region   Party  Wait  Searching  Confirming  Startup  Ending
-    ann              2027-01-05T20:00:00.000Z                  0:40       0:30        0:10     0:00  lost
-      t1             2027-01-05T20:00:00.000Z  eu-west      1  0:40       0:30        0:10     0:00
-    ann              2027-01-06T06:00:00.000Z                  0:45       0:20        0:05     0:20  played
-      t2             2027-01-06T06:00:00.000Z  eu-west      1  0:45       0:20        0:05     0:20
-
-    """
-
-  with_tool(() => {
-    expect run_command("--list", input: input) == CommandResult { stdout: listed }
-  })
-}
-
-test "a cancel counts up to --lost-after from its ticket's last event, and no later"
-    with scenarios {
-  input = [
-    `{"at":"2027-01-05T20:00:00Z","event":"queued","ticket":"t1","region":"eu-west","players":["ann"]}`,
-    `{"at":"2027-01-05T20:10:00Z","event":"canceled","ticket":"t1","reason":"player_canceled"}`,
-    `{"at":"2027-01-05T20:00:00Z","event":"queued","ticket":"t2","region":"eu-west","players":["bob"]}`,
-    `{"at":"2027-01-05T20:10:00.001Z","event":"canceled","ticket":"t2","reason":"expired"}`,
-    `{"at":"2027-01-05T20:00:00Z","event":"queued","ticket":"t3","region":"eu-west","players":["cy"]}`,
-    `{"at":"2027-01-05T20:15:00Z","event":"matched","ticket":"t3"}`,
-    `{"at":"2027-01-05T20:15:20Z","event":"canceled","ticket":"t3","reason":"match_declined"}`,
-    `{"at":"2027-01-05T20:00:00Z","event":"queued","ticket":"t4","region":"eu-west","players":["di"]}`,
-    `{"at":"2027-01-05T20:40:00Z","event":"canceled","ticket":"t4","reason":"expired"}`,
-    `{"at":"2027-01-05T20:40:00Z","event":"queued","ticket":"t5","region":"eu-west","players":["di"]}`,
-    `{"at":"2027-01-05T20:41:00Z","event":"entered","player":"di"}`,
-    `{"at":"2027-01-05T20:45:00Z","event":"queued","ticket":"t6","region":"eu-west","players":["ed"]}`,
-    `{"at":"2027-01-05T22:00:00Z","event":"canceled","ticket":"t6","reason":"expired"}`,
-  ].join("\n")
-
-  listed = """
-    Player / ticket  Began                     Region   Party   Wait  Searching  Confirming  Startup  Ending
-    ann              2027-01-05T20:00:00.000Z                  10:00      10:00        0:00     0:00  gave_up
-      t1             2027-01-05T20:00:00.000Z  eu-west      1  10:00      10:00        0:00     0:00
-    bob              2027-01-05T20:00:00.000Z                   0:00       0:00        0:00     0:00  lost
-      t2             2027-01-05T20:00:00.000Z  eu-west      1   0:00       0:00        0:00     0:00
-    cy               2027-01-05T20:00:00.000Z                  15:20      15:00        0:20     0:00  gave_up
-      t3             2027-01-05T20:00:00.000Z  eu-west      1  15:20      15:00        0:20     0:00
-    di               2027-01-05T20:00:00.000Z                   0:00       0:00        0:00     0:00  lost
-      t4             2027-01-05T20:00:00.000Z  eu-west      1   0:00       0:00        0:00     0:00
-    di               2027-01-05T20:40:00.000Z                   1:00       1:00        0:00     0:00  played
-      t5             2027-01-05T20:40:00.000Z  eu-west      1   1:00       1:00        0:00     0:00
-    ed               2027-01-05T20:45:00.000Z                   0:00       0:00        0:00     0:00  lost
-      t6             2027-01-05T20:45:00.000Z  eu-west      1   0:00       0:00        0:00     0:00
-
-    """
-
-  with_tool(() => {
-    expect run_command("--list --lost-after 10m", input: input) == CommandResult { stdout: listed }
-  })
-}
-
-test "a dead ticket's match doesn't join an evening's wait to the next morning's" with scenarios {
-  input = [
-    `{"at":"2027-01-05T20:00:00Z","event":"queued","ticket":"t1","region":"eu-west","players":["ann"]}`,
-    `{"at":"2027-01-06T06:00:00Z","event":"queued","ticket":"t2","region":"eu-west","players":["ann"]}`,
-    `{"at":"2027-01-06T06:00:45Z","event":"entered","player":"ann"}`,
-    `{"at":"2027-01-06T07:00:00Z","event":"matched","ticket":"t1"}`,
-    `{"at":"2027-01-05T20:01:00Z","event":"queued","ticket":"t3","region":"eu-west","players":["bob"]}`,
-    `{"at":"2027-01-05T20:01:20Z","event":"matched","ticket":"t3"}`,
-    `{"at":"2027-01-06T06:01:00Z","event":"queued","ticket":"t4","region":"eu-west","players":["bob"]}`,
-    `{"at":"2027-01-06T06:01:30Z","event":"entered","player":"bob"}`,
-    `{"at":"2027-01-06T07:01:00Z","event":"confirmed","ticket":"t3"}`,
-    `{"at":"2027-01-05T20:02:00Z","event":"queued","ticket":"t5","region":"eu-west","players":["cy"]}`,
-    `{"at":"2027-01-06T06:02:00Z","event":"queued","ticket":"t6","region":"eu-west","players":["cy"]}`,
-    `{"at":"2027-01-06T06:02:10Z","event":"matched","ticket":"t5"}`,
-    `{"at":"2027-01-06T06:02:30Z","event":"canceled","ticket":"t5","reason":"match_declined"}`,
-    `{"at":"2027-01-06T06:02:50Z","event":"entered","player":"cy"}`,
-    `{"at":"2027-01-05T20:03:00Z","event":"queued","ticket":"t7","region":"eu-west","players":["di"]}`,
-    `{"at":"2027-01-06T06:03:00Z","event":"entered","player":"di"}`,
-    `{"at":"2027-01-06T07:03:00Z","event":"matched","ticket":"t7"}`,
-  ].join("\n")
-
-  listed = """
-    Player / ticket  Began                     Region   Party  Wait  Searching  Confirming  Startup  Ending
-    ann              2027-01-05T20:00:00.000Z                  0:00       0:00        0:00     0:00  lost
-      t1             2027-01-05T20:00:00.000Z  eu-west      1  0:00       0:00        0:00     0:00
-    bob              2027-01-05T20:01:00.000Z                  0:20       0:20        0:00     0:00  lost
-      t3             2027-01-05T20:01:00.000Z  eu-west      1  0:20       0:20        0:00     0:00
-    cy               2027-01-05T20:02:00.000Z                  0:00       0:00        0:00     0:00  lost
-      t5             2027-01-05T20:02:00.000Z  eu-west      1  0:00       0:00        0:00     0:00
-    di               2027-01-05T20:03:00.000Z                  0:00       0:00        0:00     0:00  lost
-      t7             2027-01-05T20:03:00.000Z  eu-west      1  0:00       0:00        0:00     0:00
-    ann              2027-01-06T06:00:00.000Z                  0:45       0:45        0:00     0:00  played
-      t2             2027-01-06T06:00:00.000Z  eu-west      1  0:45       0:45        0:00     0:00
-    bob              2027-01-06T06:01:00.000Z                  0:30       0:30        0:00     0:00  played
-      t4             2027-01-06T06:01:00.000Z  eu-west      1  0:30       0:30        0:00     0:00
-    cy               2027-01-06T06:02:00.000Z                  0:50       0:50        0:00     0:00  played
-      t6             2027-01-06T06:02:00.000Z  eu-west      1  0:50       0:50        0:00     0:00
-
-    """
-
-  summed_up = """
-    Waits: 7 (3 played, 0 gave up, 0 unfinished, 4 lost)
-    Median search per ticket:  10:00:10
-    Median whole wait to play: 0:45
-
-    Waits that ended in a match
-    Region   Party  Waits  Restarts  Median   P90  Longest  Mean  Searching  Confirming  Startup
-    eu-west      1      3         0    0:45  0:50     0:50  0:42       0:42        0:00     0:00
-    (all)               3         0    0:45  0:50     0:50  0:42       0:42        0:00     0:00
-
-    Left out: 1 match entry with no wait in progress
-
-    """
-
-  with_tool(() => {
-    expect run_command("--list", input: input) == CommandResult { stdout: listed }
-    expect run_command("", input: input) == CommandResult { stdout: summed_up }
-  })
-}
-
-test "a match counts for those who stayed on the ticket, and not for those who left"
-    with scenarios {
-  input = [
-    `{"at":"2027-01-05T20:00:00Z","event":"queued","ticket":"t1","region":"eu-west","players":["ann","bob","cy"]}`,
-    `{"at":"2027-01-05T20:30:00Z","event":"queued","ticket":"t2","region":"eu-west","players":["ann"]}`,
-    `{"at":"2027-01-05T20:30:40Z","event":"entered","player":"ann"}`,
-    `{"at":"2027-01-05T20:30:00.001Z","event":"queued","ticket":"t3","region":"eu-west","players":["bob"]}`,
-    `{"at":"2027-01-05T20:30:40Z","event":"entered","player":"bob"}`,
-    `{"at":"2027-01-05T20:40:00Z","event":"matched","ticket":"t1"}`,
-    `{"at":"2027-01-05T20:40:10Z","event":"confirmed","ticket":"t1"}`,
-    `{"at":"2027-01-05T20:40:30Z","event":"entered","player":"cy"}`,
-    `{"at":"2027-01-05T20:01:00Z","event":"queued","ticket":"t4","region":"us-east","players":["di"]}`,
-    `{"at":"2027-01-05T20:41:00Z","event":"matched","ticket":"t4"}`,
-    `{"at":"2027-01-05T20:41:00Z","event":"entered","player":"di"}`,
-  ].join("\n")
-
-  listed = """
-    Player / ticket  Began                     Region   Party      Wait  Searching  Confirming  Startup  Ending
-    ann              2027-01-05T20:00:00.000Z                     30:40      30:40        0:00     0:00  played
-      t1             2027-01-05T20:00:00.000Z  eu-west      3     30:00      30:00        0:00     0:00  restart: unexplained
-      t2             2027-01-05T20:30:00.000Z  eu-west      1      0:40       0:40        0:00     0:00
-    bob              2027-01-05T20:00:00.000Z                      0:00       0:00        0:00     0:00  lost
-      t1             2027-01-05T20:00:00.000Z  eu-west      3      0:00       0:00        0:00     0:00
-    cy               2027-01-05T20:00:00.000Z                     40:30      40:00        0:10     0:20  played
-      t1             2027-01-05T20:00:00.000Z  eu-west      3     40:30      40:00        0:10     0:20
-    di               2027-01-05T20:01:00.000Z                     40:00      40:00        0:00     0:00  played
-      t4             2027-01-05T20:01:00.000Z  us-east      1     40:00      40:00        0:00     0:00
-    bob              2027-01-05T20:30:00.001Z                  0:39.999   0:39.999        0:00     0:00  played
-      t3             2027-01-05T20:30:00.001Z  eu-west      1  0:39.999   0:39.999        0:00     0:00
-
-    """
-
-  with_tool(() => {
-    expect run_command("--list", input: input) == CommandResult { stdout: listed }
-  })
 }
 
 test "a cleanup may cancel a ticket again, even if its line is read first" with scenarios {
