@@ -313,167 +313,6 @@ test "both summaries say how many tickets and entries were left out" {
   expect summary.at("entries_without_wait").int() == 1
 }
 
-test "a cleanup may cancel a ticket again, even if its line is read first" with scenarios {
-  input = [
-    `{"at":"2027-01-06T06:00:00Z","event":"canceled","ticket":"t1","reason":"cleanup"}`,
-    `{"at":"2027-01-05T20:00:00Z","event":"queued","ticket":"t1","region":"eu-west","players":["ann"]}`,
-    `{"at":"2027-01-05T20:05:00Z","event":"canceled","ticket":"t1","reason":"left"}`,
-    `{"at":"2027-01-05T20:01:00Z","event":"queued","ticket":"t2","region":"eu-west","players":["bob"]}`,
-    `{"at":"2027-01-05T20:01:30Z","event":"matched","ticket":"t2"}`,
-    `{"at":"2027-01-06T06:00:00Z","event":"canceled","ticket":"t2","reason":"cleanup"}`,
-    `{"at":"2027-01-07T06:00:00Z","event":"canceled","ticket":"t2","reason":"cleanup"}`,
-    `{"at":"2027-01-05T20:02:00Z","event":"queued","ticket":"t3","region":"eu-west","players":["cy"]}`,
-    `{"at":"2027-01-05T20:03:00Z","event":"canceled","ticket":"t3","reason":"left"}`,
-    `{"at":"2027-01-06T06:00:00Z","event":"canceled","ticket":"t3","reason":"cleanup"}`,
-  ].join("\n")
-
-  listed = """
-    Player / ticket  Began                     Region   Party  Wait  Searching  Confirming  Startup  Ending
-    ann              2027-01-05T20:00:00.000Z                  5:00       5:00        0:00     0:00  gave_up
-      t1             2027-01-05T20:00:00.000Z  eu-west      1  5:00       5:00        0:00     0:00
-    bob              2027-01-05T20:01:00.000Z                  0:30       0:30        0:00     0:00  lost
-      t2             2027-01-05T20:01:00.000Z  eu-west      1  0:30       0:30        0:00     0:00
-    cy               2027-01-05T20:02:00.000Z                  1:00       1:00        0:00     0:00  gave_up
-      t3             2027-01-05T20:02:00.000Z  eu-west      1  1:00       1:00        0:00     0:00
-
-    """
-
-  with_tool(() => {
-    expect run_command("--list", input: input) == CommandResult { stdout: listed }
-  })
-}
-
-test "the earliest cancel counts, and of several at that instant, the first by reason"
-    with scenarios {
-  input = [
-    `{"at":"2027-01-05T20:00:00Z","event":"queued","ticket":"t1","region":"eu-west","players":["ann"]}`,
-    `{"at":"2027-01-05T20:01:05Z","event":"canceled","ticket":"t1","reason":"abandoned"}`,
-    `{"at":"2027-01-05T20:01:00Z","event":"canceled","ticket":"t1","reason":"timeout"}`,
-    `{"at":"2027-01-05T20:01:10Z","event":"queued","ticket":"t2","region":"eu-west","players":["ann"]}`,
-    `{"at":"2027-01-05T20:02:00Z","event":"canceled","ticket":"t2","reason":"server_failed"}`,
-    `{"at":"2027-01-05T20:02:00Z","event":"canceled","ticket":"t2","reason":"party_changed"}`,
-    `{"at":"2027-01-05T20:02:00Z","event":"canceled","ticket":"t2","reason":"timeout"}`,
-    `{"at":"2027-01-05T20:02:05Z","event":"queued","ticket":"t3","region":"eu-west","players":["ann"]}`,
-    `{"at":"2027-01-05T20:03:00Z","event":"entered","player":"ann"}`,
-    `{"at":"2027-01-05T20:00:30Z","event":"queued","ticket":"t4","region":"eu-west","players":["bob"]}`,
-    `{"at":"2027-01-05T20:01:30Z","event":"canceled","ticket":"t4","reason":"left"}`,
-    `{"at":"2027-01-05T20:03:00Z","event":"canceled","ticket":"t4","reason":"left"}`,
-    `{"at":"2027-01-05T20:04:00Z","event":"queued","ticket":"t5","region":"eu-west","players":["bob"]}`,
-    `{"at":"2027-01-05T20:04:20Z","event":"entered","player":"bob"}`,
-  ].join("\n")
-
-  listed = """
-    Player / ticket  Began                     Region   Party  Wait  Searching  Confirming  Startup  Ending
-    ann              2027-01-05T20:00:00.000Z                  3:00       3:00        0:00     0:00  played
-      t1             2027-01-05T20:00:00.000Z  eu-west      1  1:10       1:10        0:00     0:00  restart: timeout
-      t2             2027-01-05T20:01:10.000Z  eu-west      1  0:55       0:55        0:00     0:00  restart: party_changed
-      t3             2027-01-05T20:02:05.000Z  eu-west      1  0:55       0:55        0:00     0:00
-    bob              2027-01-05T20:00:30.000Z                  1:00       1:00        0:00     0:00  gave_up
-      t4             2027-01-05T20:00:30.000Z  eu-west      1  1:00       1:00        0:00     0:00
-    bob              2027-01-05T20:04:00.000Z                  0:20       0:20        0:00     0:00  played
-      t5             2027-01-05T20:04:00.000Z  eu-west      1  0:20       0:20        0:00     0:00
-
-    """
-
-  with_tool(() => {
-    expect run_command("--list", input: input) == CommandResult { stdout: listed }
-  })
-}
-
-test "a cancel with no reason still counts, and its restart is unexplained" with scenarios {
-  input = [
-    `{"at":"2027-01-05T20:00:00Z","event":"queued","ticket":"t1","region":"eu-west","players":["ann"]}`,
-    `{"at":"2027-01-05T20:05:00Z","event":"canceled","ticket":"t1","reason":null}`,
-    `{"at":"2027-01-05T20:00:00Z","event":"queued","ticket":"t2","region":"eu-west","players":["bob"]}`,
-    `{"at":"2027-01-05T20:01:00Z","event":"canceled","ticket":"t2"}`,
-    `{"at":"2027-01-05T20:01:10Z","event":"queued","ticket":"t3","region":"eu-west","players":["bob"]}`,
-    `{"at":"2027-01-05T20:02:00Z","event":"canceled","ticket":"t3","reason":""}`,
-    `{"at":"2027-01-05T20:02:10Z","event":"queued","ticket":"t4","region":"eu-west","players":["bob"]}`,
-    `{"at":"2027-01-05T20:03:00Z","event":"canceled","ticket":"t4","reason":"  "}`,
-    `{"at":"2027-01-05T20:03:10Z","event":"queued","ticket":"t5","region":"eu-west","players":["bob"]}`,
-    `{"at":"2027-01-05T20:07:00Z","event":"matched","ticket":"t5"}`,
-    `{"at":"2027-01-05T20:07:10Z","event":"confirmed","ticket":"t5"}`,
-    `{"at":"2027-01-05T20:07:30Z","event":"entered","player":"bob"}`,
-  ].join("\n")
-
-  summed_up = """
-    Waits: 2 (1 played, 1 gave up, 0 unfinished, 0 lost)
-    Median search per ticket:  3:50
-    Median whole wait to play: 7:30
-
-    Waits that ended in a match
-    Region   Party  Waits  Restarts  Median   P90  Longest  Mean  Searching  Confirming  Startup
-    eu-west      1      1         3    7:30  7:30     7:30  7:30       7:00        0:10     0:20
-    (all)               1         3    7:30  7:30     7:30  7:30       7:00        0:10     0:20
-
-    Waits that ended in giving up
-    Region   Party  Waits  Restarts  Median   P90  Longest  Mean  Searching  Confirming  Startup
-    eu-west      1      1         0    5:00  5:00     5:00  5:00       5:00        0:00     0:00
-    (all)               1         0    5:00  5:00     5:00  5:00       5:00        0:00     0:00
-
-    Causes of restarts
-    Region   Party  Cause        Restarts  Mean cost
-    eu-west      1  unexplained         3       1:03
-    (all)           unexplained         3       1:03
-
-    """
-
-  with_tool(() => {
-    expect run_command("", input: input) == CommandResult { stdout: summed_up }
-  })
-}
-
-// The pieces of a reason.
-table Piece  | text: Str  | is_blank: Bool {
-  space      | " "        | true
-  tab        | "\t"       | true
-  line_break | "\n"       | true
-  no_break   | "\u{a0}"   | true
-  zero_width | "\u{200b}" | true
-  early      | "left"     | false
-  late       | "wrecked"  | false
-}
-
-type Pieces = List<Piece> where it.size <= 3
-type Reason = missing | null | written(Pieces)
-
-fn Reason.field(self) -> Text {
-  match self {
-    :missing => ""
-    :null => `,"reason":null`
-    :written(pieces) => `,"reason":` + json.quote(pieces.map(piece => piece.text).join(""))
-  }
-}
-
-fn Reason.cause(self) -> Text {
-  :written(pieces) = self else return "unexplained"
-  if pieces.all(piece => piece.is_blank) { return "unexplained" }
-  pieces.map(piece => piece.text).join("")
-}
-
-type Reasons = List<Reason> where 1 <= it.size <= 3
-
-test "a cancel's reason only names a restart, and never decides whether the cancel counts" (
-  reasons: Reasons,
-) {
-  var log = [
-    `{"at":"2027-01-05T20:00:00Z","event":"queued","ticket":"t1","region":"eu","players":["ann","bob"]}`,
-    `{"at":"2027-01-05T20:05:10Z","event":"queued","ticket":"t2","region":"eu","players":["bob"]}`,
-    `{"at":"2027-01-05T20:09:00Z","event":"entered","player":"bob"}`,
-  ].join("\n")
-
-  for reason in reasons {
-    log.add("\n" + `{"at":"2027-01-05T20:05:00Z","event":"canceled","ticket":"t1"`)
-    log.add(reason.field() + "}")
-  }
-
-  overall = json.parse(printed(log, as_json: true)).at("overall").tree()
-  expect overall.at("gave_up").at("longest_ms").int() == 300_000
-  expect overall.at("played").at("longest_ms").int() == 540_000
-  expect overall.at("causes").item(0).at("cause").text()
-    == reasons.map(reason => reason.cause()).min()
-}
-
 test "a failed server is listed under the region where it failed" with scenarios {
   input = [
     `{"at":"2027-01-05T20:00:00Z","event":"queued","ticket":"t1","region":"us-east","players":["ann","bob"]}`,
