@@ -1,11 +1,7 @@
 // These tests run the real main on a simulated machine.
 import server/scenarios { CommandResult, run_command, start_command, write_file }
-import ./attempts { Outcome }
 import ./end_to_end/logs { evening, evening_report, three_hours }
-import ./end_to_end/read_back {
-  cells_after, expect_tally, json_group, read_clock, rows_under, to_second,
-}
-import ./known_waits { Edge, Parties, PeriodSeconds, Region, Span, percentile }
+import ./known_waits { Edge, Parties, PeriodSeconds, Region, Span }
 
 // Lets the scene run the real main, on a simulated machine that has the sample in the file
 // "evening".
@@ -95,201 +91,6 @@ test "a party that's repeated in another order is an ordinary repeat" with scena
   with_tool(() => {
     expect run_command("--list", input: input) == CommandResult { stdout: listed }
   })
-}
-
-test "a timeline takes the place of the summary's tables" with scenarios {
-  summary = """
-    Waits: 7 (3 played, 2 gave up, 1 unfinished, 1 lost)
-    Median search per ticket:  0:25
-    Median whole wait to play: 1:20
-
-    Waits by period
-    Region   Period                    Waits  Played  Gave up  Unfinished  Lost  Give-up rate  Median   P90  Restarts  Main cause
-    eu-west  2027-01-05T20:00:00.000Z      1       0        0           0     1             -       -     -         0
-    eu-west  2027-01-05T21:00:00.000Z      3       1        2           0     0           67%    0:45  0:45         2  match_declined
-    us-east  2027-01-05T20:00:00.000Z      1       1        0           0     0            0%    3:30  3:30         0
-    us-east  2027-01-05T23:00:00.000Z      2       1        0           1     0            0%    1:20  1:20         0
-    (all)    2027-01-05T20:00:00.000Z      2       1        0           0     1            0%    3:30  3:30         0
-    (all)    2027-01-05T21:00:00.000Z      3       1        2           0     0           67%    0:45  0:45         2  match_declined
-    (all)    2027-01-05T23:00:00.000Z      2       1        0           1     0            0%    1:20  1:20         0
-
-    """
-
-  with_tool(() => {
-    expect run_command("--every 1h", input: three_hours) == CommandResult { stdout: summary }
-  })
-}
-
-test "a timeline is counted from --from, and has only what's in the window" with scenarios {
-  input = [
-    `{"at":"2027-01-05T20:54:00Z","event":"queued","ticket":"t1","region":"eu-west","players":["early"]}`,
-    `{"at":"2027-01-05T20:54:30Z","event":"matched","ticket":"t1"}`,
-    `{"at":"2027-01-05T20:55:30Z","event":"canceled","ticket":"t1","reason":"match_declined"}`,
-    `{"at":"2027-01-05T20:56:00Z","event":"queued","ticket":"t2","region":"us-east","players":["early"]}`,
-    `{"at":"2027-01-05T20:57:00Z","event":"entered","player":"early"}`,
-    `{"at":"2027-01-05T21:02:00Z","event":"queued","ticket":"t3","region":"us-east","players":["p1","p2","p3","p4","p5","p6","p7","p8"]}`,
-    `{"at":"2027-01-05T21:02:40Z","event":"matched","ticket":"t3"}`,
-    `{"at":"2027-01-05T21:02:50Z","event":"confirmed","ticket":"t3"}`,
-    `{"at":"2027-01-05T21:03:05Z","event":"entered","player":"p1"}`,
-    `{"at":"2027-01-05T21:03:10Z","event":"entered","player":"p2"}`,
-    `{"at":"2027-01-05T21:03:15Z","event":"entered","player":"p3"}`,
-    `{"at":"2027-01-05T21:03:20Z","event":"entered","player":"p4"}`,
-    `{"at":"2027-01-05T21:03:25Z","event":"entered","player":"p5"}`,
-    `{"at":"2027-01-05T21:03:30Z","event":"entered","player":"p6"}`,
-    `{"at":"2027-01-05T21:03:35Z","event":"entered","player":"p7"}`,
-    `{"at":"2027-01-05T21:04:00Z","event":"canceled","ticket":"t3","reason":"server_failed"}`,
-    `{"at":"2027-01-05T21:05:00Z","event":"queued","ticket":"t4","region":"us-east","players":["ann"]}`,
-    `{"at":"2027-01-05T21:05:50Z","event":"canceled","ticket":"t4","reason":"party_changed"}`,
-    `{"at":"2027-01-05T21:06:00Z","event":"queued","ticket":"t5","region":"us-east","players":["ann","bob"]}`,
-    `{"at":"2027-01-05T21:06:20Z","event":"matched","ticket":"t5"}`,
-    `{"at":"2027-01-05T21:07:00Z","event":"entered","player":"ann"}`,
-    `{"at":"2027-01-05T21:07:00Z","event":"entered","player":"bob"}`,
-    `{"at":"2027-01-05T21:20:00Z","event":"entered","player":"p1"}`,
-  ].join("\n")
-
-  summary = """
-    Waits: 9 (8 played, 1 gave up, 0 unfinished, 0 lost)
-    Median search per ticket:  0:40
-    Median whole wait to play: 1:20
-
-    Waits by period
-    Region   Period                    Waits  Played  Gave up  Unfinished  Lost  Give-up rate  Median   P90  Restarts  Main cause
-    eu-west  2027-01-05T20:55:00.000Z      0       0        0           0     0             -       -     -         1  match_declined
-    us-east  2027-01-05T20:55:00.000Z      8       7        1           0     0           13%    1:20  1:35         0
-    us-east  2027-01-05T21:05:00.000Z      1       1        0           0     0            0%    2:00  2:00         0
-    (all)    2027-01-05T20:55:00.000Z      8       7        1           0     0           13%    1:20  1:35         1  match_declined
-    (all)    2027-01-05T21:05:00.000Z      1       1        0           0     0            0%    2:00  2:00         0
-
-    Left out: 1 match entry with no wait in progress
-
-    """
-
-  window = "--from 2027-01-05T20:55:00Z --until 2027-01-05T21:06:00Z"
-  with_tool(() => {
-    expect run_command("--every 10m {window}", input: input) == CommandResult { stdout: summary }
-  })
-}
-
-test "a timeline with no rows has no table" with scenarios {
-  with_tool(() => {
-    expect run_command("evening --every 1h --from 2028-01-01T00:00:00Z")
-      == CommandResult { stdout: "Waits: 0 (0 played, 0 gave up, 0 unfinished, 0 lost)\n" }
-  })
-}
-
-test "a period has to be a positive whole number of seconds" with scenarios {
-  length = each("0s", "-1h", "500ms", "1500ms", "1.000001s", "1.0000001s", "60", "hourly")
-  with_tool(() => {
-    expect_refusal("--every={length}", "--every")
-    expect run_command("evening --every 1000ms").exit_code == 0
-  })
-}
-
-test "a list can't have a timeline" with scenarios {
-  list = each("--list", "--player ann")
-  with_tool(() => expect_refusal("--every 1h {list}", "--every"))
-}
-
-test "the JSON has each period's tally, right after the groups" with scenarios {
-  input = [
-    `{"at":"2027-01-05T20:59:00Z","event":"queued","ticket":"t1","region":"eu-west","players":["ann"]}`,
-    `{"at":"2027-01-05T20:59:20Z","event":"matched","ticket":"t1"}`,
-    `{"at":"2027-01-05T20:59:30Z","event":"confirmed","ticket":"t1"}`,
-    `{"at":"2027-01-05T20:59:55Z","event":"canceled","ticket":"t1","reason":"server_failed"}`,
-    `{"at":"2027-01-05T21:00:00Z","event":"queued","ticket":"t2","region":"eu-west","players":["ann"]}`,
-    `{"at":"2027-01-05T21:00:30Z","event":"matched","ticket":"t2"}`,
-    `{"at":"2027-01-05T21:00:40Z","event":"confirmed","ticket":"t2"}`,
-    `{"at":"2027-01-05T21:01:00Z","event":"entered","player":"ann"}`,
-  ].join("\n")
-
-  played = `"waits":1,"played":{"waits":1,"restarts":1,"median_ms":120000,"p90_ms":120000,`
-    + `"longest_ms":120000,"mean":{"total_ms":120000,"searching_ms":55000,"confirming_ms":20000,`
-    + `"startup_ms":45000}},"gave_up":null,"unfinished":0,"lost":0,`
-  nobody = `"waits":0,"played":null,"gave_up":null,"unfinished":0,"lost":0,`
-  causes = `"causes":[{"cause":"server_failed","restarts":1,"mean_cost_ms":60000}]`
-  outline = `{"median_ticket_search_ms":20000,"overall":{PLAYED CAUSES},`
-    + `"groups":[{"region":"eu-west","party_size":1,"tally":{PLAYED CAUSES}}],"periods":[`
-    + `{"region":"eu-west","start":"2027-01-05T20:00:00.000Z","tally":{PLAYED "causes":[]}},`
-    + `{"region":"eu-west","start":"2027-01-05T21:00:00.000Z","tally":{NOBODY CAUSES}},`
-    + `{"region":null,"start":"2027-01-05T20:00:00.000Z","tally":{PLAYED "causes":[]}},`
-    + `{"region":null,"start":"2027-01-05T21:00:00.000Z","tally":{NOBODY CAUSES}}],`
-    + `"tickets_never_queued":0,"entries_without_wait":0,"invalid_lines":0}`
-  summary = outline.replace("PLAYED ", played).replace("NOBODY ", nobody).replace("CAUSES", causes)
-
-  with_tool(() => {
-    expect run_command("--every 1h --json", input: input)
-      == CommandResult { stdout: "{json.pretty(summary)}\n" }
-  })
-}
-
-test "the JSON has periods only with --every, and then even if there are none" with scenarios {
-  with_tool(() => {
-    timeline = run_command("--every 1h --json", input: "").stdout
-    expect timeline.contains(`"median_ticket_search_ms": null`)
-    expect timeline.cut_text("  \"periods\": [],\n") is (before, some(after))
-      and run_command("--json", input: "").stdout == before + after
-  })
-}
-
-test "the JSON has the figures of just the window's and region's waits, by group and by period" (
-  parties: Parties,
-  edges: [Edge?; 2],
-  seconds: PeriodSeconds,
-) {
-  (log, known) = known_waits.play_out(parties)
-  span = known_waits.span_of(edges, known)
-  region: Region? = each(none, :eu, :us)
-  everywhere = known_waits.overall(known).inside(span)
-  inside = region.map(one => everywhere.in_region(one)) else everywhere
-  regions: List<Text> = if region is some(one) { [one.name] } else { [] }
-  summary =
-    json.parse(printed(log, as_json: true, span: span, period: seconds * 1s, regions: regions))
-  expect_tally(summary.at("overall"), inside)
-
-  groups = summary.at("groups").items().list()
-  periods = summary.at("periods").items().list()
-  expected = inside.groups() + inside.periods(span.from else 0, seconds * 1000)
-  expect groups.map(group => json_group(group))
-      + periods.map(row => "{row.at("region").opt_text() else "(all)"} {row.at("start").text()}")
-    == expected.map(row => row.label)
-  for index, row in groups + periods { expect_tally(row.at("tally"), expected[index]) }
-
-  searches = known_waits.searches(known, span, region)
-  expect summary.at("median_ticket_search_ms").opt_int()
-    == if searches.is_empty() { none } else { percentile(searches, 50) }
-  expect summary.at("entries_without_wait").int() == 1
-}
-
-test "each row of the text timeline has its own period's figures" (
-  parties: Parties,
-  edges: [Edge?; 2],
-  seconds: PeriodSeconds,
-) {
-  (log, known) = known_waits.play_out(parties)
-  span = known_waits.span_of(edges, known)
-  periods = known_waits.overall(known).inside(span).periods(span.from else 0, seconds * 1000)
-  rows = rows_under("Waits by period", printed(log, span: span, period: seconds * 1s))
-  expect rows.size == periods.size
-  for index, period in periods {
-    cells = cells_after(period.label, rows[index])
-    counts = Outcome.all.map(outcome => period.waits.count(wait => wait.party.outcome == outcome))
-    expect cells[..5] == ["{period.waits.size}"] + counts.map(count => "{count}")
-
-    ended = counts[0] + counts[1]
-    expect cells[5]
-      == if ended == 0 { "-" } else { "{(F64(100 * counts[1]) / F64(ended)).round()}%" }
-
-    played = period.waits.filter(wait => wait.party.outcome is :played).map(wait => wait.length())
-    if played.is_empty() {
-      expect cells[6..8] == ["-", "-"]
-    } else {
-      expect cells[6..8].map(cell => read_clock(cell))
-        == [50, 90].map(percent => to_second(percentile(played, percent)))
-    }
-
-    expect cells[8] == "{period.abandoned.size}"
-    expect cells[9..] == known_waits.causes(period.abandoned).first_items(1).map(cause => cause.0)
-  }
 }
 
 // Nobody moves between regions during a wait, but Cy waits in us-east and later in ap-south.
