@@ -108,6 +108,32 @@ test "the JSON has each period's tally, right after the groups" with scenarios {
   })
 }
 
+test "a blank log's JSON has every field, with nothing counted" with scenarios {
+  summary = """
+    \{
+      "median_ticket_search_ms": null,
+      "overall": \{
+        "waits": 0,
+        "played": null,
+        "gave_up": null,
+        "unfinished": 0,
+        "lost": 0,
+        "causes": []
+      },
+      "groups": [],
+      "periods": [],
+      "tickets_never_queued": 0,
+      "entries_without_wait": 0,
+      "invalid_lines": 0
+    }
+
+    """
+
+  with_tool(() => {
+    expect run_command("--every 1h --json", input: "\n") == CommandResult { stdout: summary }
+  })
+}
+
 test "the JSON has periods only with --every, and then even if there are none" with scenarios {
   with_tool(() => {
     timeline = run_command("--every 1h --json", input: "").stdout

@@ -39,6 +39,21 @@ const three_regions: Text = [
 
 const strays: Text = [matched("20:41:00", "t9"), entered("20:41:30", "zed")].join("\n")
 
+// After their server fails in us-east, Ann plays in eu-west and Bob gives up.
+const split_party: Text = [
+  queued("20:00:00", "t1", "ann bob", region: "us-east"),
+  matched("20:00:20", "t1"),
+  confirmed("20:00:30", "t1"),
+  canceled("20:04:30", "t1", "server_failed"),
+  queued("20:04:40", "t2", "ann"),
+  matched("20:05:00", "t2"),
+  confirmed("20:05:05", "t2"),
+  entered("20:05:25", "ann"),
+  queued("20:10:00", "t3", "cy"),
+  matched("20:10:30", "t3"),
+  entered("20:10:50", "cy"),
+].join("\n")
+
 test "a region's summary has only its own figures, even in the headline" with scenarios {
   summary = """
     Waits: 3 (2 played, 1 gave up, 0 unfinished, 0 lost)
@@ -176,6 +191,46 @@ test "a wait that moved between regions is listed whole, and only where it ended
   with_tool(() => {
     expect run_command("--player ann --region us-east", input: three_hours).stdout == shown
     expect run_command("--player ann --region eu-west", input: three_hours).stdout == "No waits\n"
+  })
+}
+
+test "a region's list has a player who moved there, and not the friend who didn't" with scenarios {
+  shown = """
+    Player / ticket  Began                     Region   Party  Wait  Searching  Confirming  Startup  Ending
+    ann              2027-01-05T20:00:00.000Z                  5:25       0:50        0:15     4:20  played
+      t1             2027-01-05T20:00:00.000Z  us-east      2  4:40       0:30        0:10     4:00  restart: server_failed
+      t2             2027-01-05T20:04:40.000Z  eu-west      1  0:45       0:20        0:05     0:20
+    cy               2027-01-05T20:10:00.000Z                  0:50       0:30        0:20     0:00  played
+      t3             2027-01-05T20:10:00.000Z  eu-west      1  0:50       0:30        0:20     0:00
+
+    """
+
+  with_tool(() => {
+    expect run_command("--list --region eu-west", input: split_party)
+      == CommandResult { stdout: shown }
+  })
+}
+
+test "the region that a player left has their restart, and the wait of a friend who gave up"
+    with scenarios {
+  summary = """
+    Waits: 1 (0 played, 1 gave up, 0 unfinished, 0 lost)
+    Median search per ticket:  0:20
+
+    Waits that ended in giving up
+    Region   Party  Waits  Restarts  Median   P90  Longest  Mean  Searching  Confirming  Startup
+    us-east      2      1         0    4:30  4:30     4:30  4:30       0:20        0:10     4:00
+    (all)               1         0    4:30  4:30     4:30  4:30       0:20        0:10     4:00
+
+    Causes of restarts
+    Region   Party  Cause          Restarts  Mean cost
+    us-east      2  server_failed         1       4:40
+    (all)           server_failed         1       4:40
+
+    """
+
+  with_tool(() => {
+    expect run_command("--region us-east", input: split_party) == CommandResult { stdout: summary }
   })
 }
 

@@ -32,6 +32,48 @@ test "by default, giving up takes two minutes and being lost takes thirty" with 
   })
 }
 
+test "a new ticket continues a wait up to --give-up-after, and not a millisecond later"
+    with scenarios {
+  input = [
+    queued("20:00:00.250", "t1", "ann bob"),
+    matched("20:00:10.500", "t1"),
+    canceled("20:00:20", "t1", "match_declined"),
+    queued("20:00:50", "t2", "ann"),
+    queued("20:00:50.001", "t3", "bob"),
+    entered("20:01:10", "ann"),
+    entered("20:01:10", "bob"),
+  ].join("\n")
+
+  listed = [
+    `{"player":"ann","outcome":"played",`
+      + `"start":"2027-01-05T20:00:00.250Z","end":"2027-01-05T20:01:10.000Z",`
+      + `"time":{"total_ms":69750,"searching_ms":60250,"confirming_ms":9500,"startup_ms":0},"tickets":[`
+      + `{"ticket":"t1","region":"eu-west","party_size":2,"start":"2027-01-05T20:00:00.250Z",`
+      + `"time":{"total_ms":49750,"searching_ms":40250,"confirming_ms":9500,"startup_ms":0},`
+      + `"restart_cause":"match_declined"},`
+      + `{"ticket":"t2","region":"eu-west","party_size":1,"start":"2027-01-05T20:00:50.000Z",`
+      + `"time":{"total_ms":20000,"searching_ms":20000,"confirming_ms":0,"startup_ms":0},`
+      + `"restart_cause":null}]}`,
+    `{"player":"bob","outcome":"gave_up",`
+      + `"start":"2027-01-05T20:00:00.250Z","end":"2027-01-05T20:00:20.000Z",`
+      + `"time":{"total_ms":19750,"searching_ms":10250,"confirming_ms":9500,"startup_ms":0},"tickets":[`
+      + `{"ticket":"t1","region":"eu-west","party_size":2,"start":"2027-01-05T20:00:00.250Z",`
+      + `"time":{"total_ms":19750,"searching_ms":10250,"confirming_ms":9500,"startup_ms":0},`
+      + `"restart_cause":null}]}`,
+    `{"player":"bob","outcome":"played",`
+      + `"start":"2027-01-05T20:00:50.001Z","end":"2027-01-05T20:01:10.000Z",`
+      + `"time":{"total_ms":19999,"searching_ms":19999,"confirming_ms":0,"startup_ms":0},"tickets":[`
+      + `{"ticket":"t3","region":"eu-west","party_size":1,"start":"2027-01-05T20:00:50.001Z",`
+      + `"time":{"total_ms":19999,"searching_ms":19999,"confirming_ms":0,"startup_ms":0},`
+      + `"restart_cause":null}]}`,
+  ].join("\n")
+
+  with_tool(() => {
+    expect run_command("--list --json --give-up-after 30s", input: input)
+      == CommandResult { stdout: "{listed}\n" }
+  })
+}
+
 test "a cleanup cancel doesn't join an evening's wait to the next morning's" with scenarios {
   input = [
     queued("20:00:00", "t1", "ann"),
