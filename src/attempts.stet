@@ -66,14 +66,14 @@ spec fn is_within_both_limits(silence: Duration, limits: Limits) -> Bool {
 
 // Whether the attempt tells the truth about this ticket, for a player whose next ticket or entry
 // came at `until`. If they have none, that's the end of the log.
-pub spec fn Attempt.is_on(self, ticket: Ticket, until: Moment, limits: Limits) -> Bool {
+pub spec fn Attempt.is_account_of(self, ticket: Ticket, until: Moment, limits: Limits) -> Bool {
   is_late = has_late_cancel(ticket, until, limits)
   @ticket == ticket.id
     and @region == ticket.region
     and @party_size == ticket.players.size
     and @start == ticket.queued_at
     and @end <= until
-    and @phases.follow(ticket, @end)
+    and @phases.agree_with(ticket, @end)
     and is_in_time(ticket, until, limits) == (@ending is not :over(:gave_up | :lost))
     and is_within_both_limits(@end - last_event(ticket, until), limits)
     and match @ending {
@@ -92,7 +92,7 @@ pub spec fn Attempt.is_on(self, ticket: Ticket, until: Moment, limits: Limits) -
 
 pub fn Attempt.new(ticket: Ticket, next: Next, limits: Limits) -> Attempt {
   require ticket.queued_at <= next.at
-  claim result.is_on(ticket, next.at, limits)
+  claim result.is_account_of(ticket, next.at, limits)
   claim if result.ending is :over(:played) { next.kind is :entry and result.end == next.at }
   claim if result.ending is :restarted(_) { next.kind is :ticket and result.end == next.at }
 
@@ -120,7 +120,7 @@ pub fn Attempt.new(ticket: Ticket, next: Next, limits: Limits) -> Attempt {
     party_size: ticket.players.size,
     start: ticket.queued_at,
     end,
-    phases: phases.divide(ticket, end),
+    phases: phases.of_ticket(ticket, end),
     ending,
   }
 }

@@ -29,7 +29,7 @@ spec fn time_by(end: Moment, began: Moment?, next_began: Moment?, canceled: Mome
 
 // Whether confirming is the time until `end` in which the ticket had a match that wasn't confirmed,
 // and startup is the time in which it had one that was. A cancel takes the match away.
-pub spec fn Phases.follow(self, ticket: Ticket, end: Moment) -> Bool {
+pub spec fn Phases.agree_with(self, ticket: Ticket, end: Moment) -> Bool {
   @confirming.micros() == time_by(end, ticket.matched_at, ticket.confirmed_at, ticket.cancel?.at)
     and @startup.micros() == time_by(end, ticket.confirmed_at, none, ticket.cancel?.at)
 }
@@ -106,9 +106,9 @@ pub fn Phases.to_nearest_second(self) -> Phases {
 
 // Divides the time from when a ticket was queued until `end`. Any time after its cancel is
 // searching, since the player has no match then.
-pub fn divide(ticket: Ticket, end: Moment) -> Phases {
+pub fn of_ticket(ticket: Ticket, end: Moment) -> Phases {
   require ticket.queued_at <= end
-  claim result.cover(ticket.queued_at, end) and result.follow(ticket, end)
+  claim result.cover(ticket.queued_at, end) and result.agree_with(ticket, end)
   claim if ticket.matched_at is none { result.confirming == 0s }
   claim if ticket.confirmed_at is none { result.startup == 0s }
 

@@ -1,24 +1,24 @@
 import ./fixtures { at, ticket }
 
 test "each phase lasts until the next one begins" {
-  expect divide(ticket(matched: 30, confirmed: 40), at(65))
+  expect of_ticket(ticket(matched: 30, confirmed: 40), at(65))
     == Phases { searching: 30s, confirming: 10s, startup: 25s }
 }
 
 test "what happens after the end doesn't count" {
-  expect divide(ticket(matched: 30, confirmed: 40), at(35))
+  expect of_ticket(ticket(matched: 30, confirmed: 40), at(35))
     == Phases { searching: 30s, confirming: 5s }
-  expect divide(ticket(matched: 30, confirmed: 40), at(20)) == Phases { searching: 20s }
+  expect of_ticket(ticket(matched: 30, confirmed: 40), at(20)) == Phases { searching: 20s }
 }
 
 test "the time after a cancel is searching" {
-  expect divide(ticket(matched: 30, confirmed: 40, canceled: 100), at(107))
+  expect of_ticket(ticket(matched: 30, confirmed: 40, canceled: 100), at(107))
     == Phases { searching: 37s, confirming: 10s, startup: 60s }
-  expect divide(ticket(matched: 31, canceled: 30), at(40)) == Phases { searching: 40s }
+  expect of_ticket(ticket(matched: 31, canceled: 30), at(40)) == Phases { searching: 40s }
 }
 
 test "a game with no step to accept a match goes from searching to startup" {
-  expect divide(ticket(confirmed: 40), at(65)) == Phases { searching: 40s, startup: 25s }
+  expect of_ticket(ticket(confirmed: 40), at(65)) == Phases { searching: 40s, startup: 25s }
 }
 
 test "mean phases add up to the mean wait, even where each alone would round down" {

@@ -56,13 +56,13 @@ spec fn waits_in(all: [Wait], window: Window, regions: Regions) -> [Wait] {
 }
 
 // A wait counts under its last ticket's region and party size.
-spec fn is_in(wait: Wait, region: Str, party_size: Int) -> Bool {
+spec fn is_wait_in_group(wait: Wait, region: Str, party_size: Int) -> Bool {
   last = wait.attempts[wait.attempts.size - 1]
   last.region == region and last.party_size == party_size
 }
 
 spec fn Group.members(self, chosen: [Wait]) -> [Wait] {
-  chosen.filter(wait => is_in(wait, @region, @party_size))
+  chosen.filter(wait => is_wait_in_group(wait, @region, @party_size))
 }
 
 // The attempts in the regions that ended in a restart in the window, whenever their waits began and
@@ -78,12 +78,12 @@ spec fn restarts_in(all: [Wait], window: Window, regions: Regions) -> [Attempt] 
 }
 
 // A restart counts under the region and party size of the ticket that was abandoned.
-spec fn is_on(attempt: Attempt, region: Str, party_size: Int) -> Bool {
+spec fn is_restart_in_group(attempt: Attempt, region: Str, party_size: Int) -> Bool {
   attempt.region == region and attempt.party_size == party_size
 }
 
 spec fn Group.restarts(self, restarts: [Attempt]) -> [Attempt] {
-  restarts.filter(attempt => is_on(attempt, @region, @party_size))
+  restarts.filter(attempt => is_restart_in_group(attempt, @region, @party_size))
 }
 
 // Whether each of the waits is counted once, under its own outcome.
@@ -96,7 +96,7 @@ spec fn Tally.counts(self, members: [Wait]) -> Bool {
     and (@played?.waits else 0) + (@gave_up?.waits else 0) + @unfinished + @lost == @waits
 }
 
-spec fn Figures.describe(self, chosen: [Wait]) -> Bool {
+spec fn Figures.are_those_of(self, chosen: [Wait]) -> Bool {
   opaque
   lengths = chosen.map(wait => wait.end - wait.start)
   @restarts == chosen.sum(wait => wait.attempts.size - 1)
@@ -118,7 +118,7 @@ spec fn restarts_for(name: Str, tried: [Attempt]) -> Int {
 }
 
 // Whether each restart is counted once, under its own cause.
-spec fn explain(found: [Cause], restarts: [Attempt]) -> Bool {
+spec fn are_causes_of(found: [Cause], restarts: [Attempt]) -> Bool {
   opaque
   found.all_distinct(cause => cause.name)
     and found.sum(cause => cause.restarts) == restarts.size
@@ -129,10 +129,10 @@ spec fn explain(found: [Cause], restarts: [Attempt]) -> Bool {
 spec fn Tally.measures(self, members: [Wait]) -> Bool {
   opaque
   (if @played is some(played) {
-    played.describe(members.filter(wait => wait.outcome == :played))
+    played.are_those_of(members.filter(wait => wait.outcome == :played))
   })
     and (if @gave_up is some(gave_up) {
-      gave_up.describe(members.filter(wait => wait.outcome == :gave_up))
+      gave_up.are_those_of(members.filter(wait => wait.outcome == :gave_up))
     })
 }
 
@@ -151,11 +151,11 @@ pub fn summarize(
 
   // Each wait and each restart that's chosen is in exactly one group, and no group is empty.
   claim every wait in chosen {
-    any group in result.groups { is_in(wait, group.region, group.party_size) }
+    any group in result.groups { is_wait_in_group(wait, group.region, group.party_size) }
   }
 
   claim every attempt in restarts {
-    any group in result.groups { is_on(attempt, group.region, group.party_size) }
+    any group in result.groups { is_restart_in_group(attempt, group.region, group.party_size) }
   }
 
   claim result.groups.all_distinct(group => (group.region, group.party_size))
@@ -168,8 +168,8 @@ pub fn summarize(
   claim every group in result.groups { group.tally.measures(group.members(chosen)) }
 
   // The causes of each group are those of just the restarts on its own tickets.
-  claim explain(result.overall.causes, restarts)
-  claim every group in result.groups { explain(group.tally.causes, group.restarts(restarts)) }
+  claim are_causes_of(result.overall.causes, restarts)
+  claim every group in result.groups { are_causes_of(group.tally.causes, group.restarts(restarts)) }
 
   // A timeline divides the same waits and restarts.
   claim (result.periods is none) == (period_length is none)
@@ -187,7 +187,7 @@ pub fn summarize(
 
   everyone = gather(all, window, regions)
   var groups = List<Group>()
-  by_group = divide(
+  by_group = split_by(
     everyone,
     wait => (wait.last_attempt().region, wait.last_attempt().party_size),
     attempt => (attempt.region, attempt.party_size),
@@ -199,11 +199,12 @@ pub fn summarize(
       == chosen.size
     invariant every group in groups { group.tally.counts(group.members(chosen)) }
     invariant every group in groups { group.tally.measures(group.members(chosen)) }
-    invariant every group in groups { explain(group.tally.causes, group.restarts(restarts)) }
+    invariant every group in groups { are_causes_of(group.tally.causes, group.restarts(restarts)) }
     invariant every group in groups { group.tally.waits > 0 or group.restarts(restarts).size > 0 }
 
-    prove members.waits == chosen.filter(wait => is_in(wait, region, party_size))
-    prove members.restarts == restarts.filter(attempt => is_on(attempt, region, party_size))
+    prove members.waits == chosen.filter(wait => is_wait_in_group(wait, region, party_size))
+    prove members.restarts
+      == restarts.filter(attempt => is_restart_in_group(attempt, region, party_size))
     groups.push(Group { region, party_size, tally: tally(members) })
   }
 
@@ -322,7 +323,7 @@ fn gather(all: [Wait], window: Window, regions: Regions) -> Members {
 }
 
 // Whether each key has just its own waits and restarts, none is left out, and no key has nothing.
-spec fn are_divided<K: Key>(
+spec fn is_split_of<K: Key>(
   by_key: Map<K, Members>,
   all: [Wait],
   restarts: [Attempt],
@@ -339,24 +340,24 @@ spec fn are_divided<K: Key>(
     }
 }
 
-fn divide<K: Key + Copy>(
+fn split_by<K: Key + Copy>(
   everyone: Members,
   key_of_wait: fn(Wait) -> K,
   key_of_restart: fn(Attempt) -> K,
 ) -> Map<K, Members> {
-  claim are_divided(result, everyone.waits, everyone.restarts, key_of_wait, key_of_restart)
+  claim is_split_of(result, everyone.waits, everyone.restarts, key_of_wait, key_of_restart)
   claim result.entry_list().sum(entry => entry.value.restarts.size) == everyone.restarts.size
 
   var by_key = Map<K, Members>()
   for done, wait in everyone.waits {
-    invariant are_divided(by_key, everyone.waits[..done], [], key_of_wait, key_of_restart)
+    invariant is_split_of(by_key, everyone.waits[..done], [], key_of_wait, key_of_restart)
     invariant by_key.entry_list().sum(entry => entry.value.restarts.size) == 0
 
     by_key.get_or_insert(key_of_wait(wait), Members {}).waits.push(wait)
   }
 
   for done, attempt in everyone.restarts {
-    invariant are_divided(
+    invariant is_split_of(
       by_key,
       everyone.waits,
       everyone.restarts[..done],
@@ -379,7 +380,7 @@ fn divide<K: Key + Copy>(
 
 fn tally(members: Members) -> Tally {
   claim result.counts(members.waits) and result.measures(members.waits)
-  claim explain(result.causes, members.restarts)
+  claim are_causes_of(result.causes, members.restarts)
   claim result.causes.sum(cause => cause.restarts) == members.restarts.size
 
   Tally {
@@ -395,7 +396,7 @@ fn tally(members: Members) -> Tally {
 fn figures(members: [read Wait], outcome: Outcome) -> Figures? {
   claim (result?.waits else 0) == members.count(wait => wait.outcome == outcome)
   claim if result is some(found) {
-    found.describe(members.filter(wait => wait.outcome == outcome))
+    found.are_those_of(members.filter(wait => wait.outcome == outcome))
   }
 
   chosen = members.filter(wait => wait.outcome == outcome)
@@ -423,7 +424,7 @@ fn mean_wait(chosen: [read Wait]) -> Phases {
 
 // The causes of restarts, commonest first.
 fn causes(restarts: [read Attempt]) -> List<Cause> {
-  claim explain(result, restarts)
+  claim are_causes_of(result, restarts)
 
   var costs_by_cause = Map<Text, List<Duration>>()
   for done, attempt in restarts {

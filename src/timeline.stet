@@ -30,13 +30,13 @@ spec fn Period.sums_up(
   own_waits.size + own_restarts.size > 0
     and @tally.counts(own_waits)
     and @tally.measures(own_waits)
-    and explain(@tally.causes, own_restarts)
+    and are_causes_of(@tally.causes, own_restarts)
 }
 
 spec fn Tally.restarts(self) -> Int { @causes.sum(cause => cause.restarts) }
 
 // Whether the rows count each wait and each restart exactly once.
-spec fn count_once(rows: [Period], chosen: [Wait], restarts: [Attempt]) -> Bool {
+spec fn is_each_counted_once(rows: [Period], chosen: [Wait], restarts: [Attempt]) -> Bool {
   rows.sum(row => row.tally.waits) == chosen.size
     and rows.sum(row => row.tally.restarts()) == restarts.size
 }
@@ -52,8 +52,8 @@ spec fn is_timeline(
   opaque
   rows.all_distinct(row => (row.region, row.start))
     and every row in rows { row.sums_up(chosen, restarts, window, length) }
-    and count_once(rows.filter(row => row.region is not none), chosen, restarts)
-    and count_once(rows.filter(row => row.region is none), chosen, restarts)
+    and is_each_counted_once(rows.filter(row => row.region is not none), chosen, restarts)
+    and is_each_counted_once(rows.filter(row => row.region is none), chosen, restarts)
 }
 
 // Each region's periods, and then everyone's. A period with no waits or restarts is left out.
@@ -76,9 +76,9 @@ fn periods(
     row.sums_up(everyone.waits, everyone.restarts, window, length)
   }
 
-  claim count_once(result, everyone.waits, everyone.restarts)
+  claim is_each_counted_once(result, everyone.waits, everyone.restarts)
 
-  by_row = divide(
+  by_row = split_by(
     everyone,
     wait => (row_region(wait.last_attempt(), by_region), window.period_start(wait.start, length)),
     attempt => (row_region(attempt, by_region), window.period_start(attempt.end, length)),

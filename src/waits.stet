@@ -78,7 +78,7 @@ spec fn Wait.is_spent_on(
   every attempt in @attempts {
     until = if attempt.ending is :restarted(_) { attempt.end } else { moved_on }
     any ticket in all {
-      ticket.players.has(@player) and attempt.is_on(ticket, until, limits)
+      ticket.players.has(@player) and attempt.is_account_of(ticket, until, limits)
     }
   }
 }
@@ -227,7 +227,7 @@ pub fn rebuild(log: History, limits: Limits) -> List<Wait> {
     prove are_tickets_of(log, player, held)
     proof holds_each_ticket_once(log, player, held)
 
-    own = follow(player, held, log.entries_of(player), log.end, limits)
+    own = follow_player(player, held, log.entries_of(player), log.end, limits)
     prove every wait in own {
       wait.takes_in(log.tickets, limits)
         and wait.is_spent_on(log.tickets, log.entries_of(wait.player), log.end, limits)
@@ -262,7 +262,7 @@ spec fn has_ticket(log: History, player: Str, id: Str) -> Bool {
 }
 
 // One player's waits. `held` and `entries` are that player's own, earliest first.
-fn follow(
+fn follow_player(
   player: Str,
   held: [read Ticket],
   entries: [Moment],
@@ -328,7 +328,7 @@ fn follow(
     }
 
     invariant every i, attempt in chain {
-      attempt.is_on(held[index - chain.size + i], attempt.end, limits)
+      attempt.is_account_of(held[index - chain.size + i], attempt.end, limits)
     }
 
     invariant if 0 < index - chain.size < held.size {

@@ -22,6 +22,9 @@ pub fn Window.has(self, at: Moment) -> Bool {
 pub type PeriodLength = Duration
   where it > 0s and it.micros() % 1_000_000 == 0, "has to be a positive whole number of seconds"
 
+// A Moment's arithmetic stops here, in the year -16298.
+const earliest_moment_micros = -(1 << 59)
+
 // When the period that holds `at` starts. Periods are counted from the window's start if it has
 // one, and otherwise forward and back from 1970.
 pub fn Window.period_start(self, at: Moment, length: PeriodLength) -> Moment {
@@ -29,7 +32,7 @@ pub fn Window.period_start(self, at: Moment, length: PeriodLength) -> Moment {
 
   // The exception is for a period of over 18,000 years, which may start before any Moment.
   claim (result.micros() - (@from?.micros() else 0)) % length.micros() == 0
-    or result.micros() == -(1 << 59)
+    or result.micros() == earliest_moment_micros
 
   origin = @from else Moment.epoch()
   origin + (at - origin).round_down(length)

@@ -1,4 +1,4 @@
-// Lemmas that carry what `follow` proves of one player over to the whole log.
+// Lemmas that carry what `follow_player` proves of one player over to the whole log.
 part of waits
 
 spec fn are_tickets_of(log: History, player: Str, held: [Ticket]) -> Bool {
