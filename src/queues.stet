@@ -52,7 +52,12 @@ pub spec fn is_earliest_first(held: [read Ticket]) -> Bool {
 }
 
 // The tickets are borrowed, since a copy for each member would be quadratic in a party's size.
-pub fn in_queue_order(all: [Ticket], positions: [Int], limits: Limits) -> List<read Ticket> {
+pub fn in_queue_order(
+  all: [Ticket],
+  positions: [Int],
+  log_end: Moment,
+  limits: Limits,
+) -> List<read Ticket> {
   require every position in positions { 0 <= position < all.size }
   proved require all.all_distinct(ticket => ticket.id)
     and positions.all_distinct(position => position)
@@ -69,7 +74,7 @@ pub fn in_queue_order(all: [Ticket], positions: [Int], limits: Limits) -> List<r
 
   var held = List<read Ticket>()
   for position in positions { held.push(all[position]) }
-  held.sort_by(ticket => queue_order(ticket, limits))
+  held.sort_by(ticket => queue_order(ticket, log_end, limits))
   held
 }
 
@@ -79,9 +84,13 @@ type Rank = (Bool, Moment)
 // Of tickets that were queued at the same instant, the player stayed on one that held a match, then
 // on the one that lasted longest, then on the one that got furthest. The id only decides between
 // tickets whose times are all equal. This goes by the whole log, even after the player moved on.
-fn queue_order(ticket: Ticket, limits: Limits) -> (Moment, Bool, Rank, Rank, Rank, Str) {
+fn queue_order(
+  ticket: Ticket,
+  log_end: Moment,
+  limits: Limits,
+) -> (Moment, Bool, Rank, Rank, Rank, Str) {
   start = ticket.queued_at
-  canceled_at = ticket.timely_cancel(ticket.last_heard(), limits.lost_after)?.at
+  canceled_at = ticket.timely_cancel(ticket.last_heard_by(log_end), limits.lost_after)?.at
   canceled = (canceled_at is none, canceled_at else start)
   confirmed = (ticket.confirmed_at is not none, ticket.confirmed_at else start)
   matched = (ticket.matched_at is not none, ticket.matched_at else start)
@@ -94,5 +103,6 @@ pub proof fn late_cancel_changes_no_order(ticket: Ticket, log_end: Moment, limit
   require (ticket.matched_at else log_end) <= log_end
   require (ticket.confirmed_at else log_end) <= log_end
   require attempts.has_late_cancel(ticket, log_end, limits)
-  claim queue_order(ticket, limits) == queue_order(Ticket { ..ticket, cancel: none }, limits)
+  claim queue_order(ticket, log_end, limits)
+    == queue_order(Ticket { ..ticket, cancel: none }, log_end, limits)
 }

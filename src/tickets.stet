@@ -31,10 +31,8 @@ pub fn is_in_order(
     and is_no_later(matched, confirmed)
 }
 
-// The time of the ticket's latest event, other than a cancel.
-pub fn Ticket.last_heard(self) -> Moment { @confirmed_at else @matched_at else @queued_at }
-
-// The same, for a player who was only on the ticket up to `until`.
+// The time of the ticket's latest event up to `until`, other than a cancel. A player's time on it
+// goes by when they moved on. Only a tie between tickets goes by the end of the log.
 pub fn Ticket.last_heard_by(self, until: Moment) -> Moment {
   if @confirmed_at is some(at) and at <= until { return at }
   if @matched_at is some(at) and at <= until { return at }

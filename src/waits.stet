@@ -222,7 +222,7 @@ pub fn rebuild(log: History, limits: Limits) -> List<Wait> {
 
     invariant every wait in waits { wait.is_judged_in_time(log.tickets, log.end, limits) }
 
-    held = queues.in_queue_order(log.tickets, positions, limits)
+    held = queues.in_queue_order(log.tickets, positions, log.end, limits)
     prove every ticket in held { was_queued(log, player, ticket.queued_at) }
     prove are_tickets_of(log, player, held)
     proof holds_each_ticket_once(log, player, held)
