@@ -4,6 +4,7 @@ import ./attempts { Limits }
 import ./events { Canceled, Entered, Event, Progress, Queued }
 import ./history { History }
 import ./regions { Regions }
+import ./scopes { Scope }
 import ./summary { Summary }
 import ./tickets { Cancel, Ticket }
 import ./waits
@@ -43,14 +44,8 @@ pub fn summary_of(
   regions: List<Text> = [],
 ) -> Summary {
   log = history_of(lines)
-  summary.summarize(
-    log,
-    waits.rebuild(log, limits),
-    invalid_lines: 0,
-    window,
-    Regions(regions),
-    period_length,
-  )
+  scope = Scope { window, regions: Regions(regions) }
+  summary.summarize(log, waits.rebuild(log, limits), invalid_lines: 0, scope, period_length)
 }
 
 // A ticket that was queued at time 0.

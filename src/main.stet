@@ -10,9 +10,10 @@ import ./events { LogTime }
 import ./history { Conflict, History }
 import ./json_report
 import ./regions { Regions }
+import ./scopes { Scope }
 import ./summary
 import ./text_report
-import ./waits { Wait }
+import ./waits
 import ./windows { PeriodLength, Window }
 
 // Rebuilds players' whole matchmaking waits from logs in JSON Lines, or from standard input.
@@ -87,56 +88,17 @@ fn read_history(options: Options) -> (History, Int) {
   (builder.finish(), skipped)
 }
 
-// The waits that began in the window and ended in the regions. With no players named, they're
-// everyone's.
-fn listed(take all: List<Wait>, players: [Text], window: Window, regions: Regions) -> List<Wait> {
-  // The options only choose among the waits. They change none of them, and keep them in order.
-  claim result == (old all).filter(wait => {
-    window.has(wait.start)
-      and regions.has(wait.attempts[wait.attempts.size - 1].region)
-      and (players.is_empty() or players.has(wait.player))
-  })
-
-  named = Set.of(players)
-  all.retain(wait => {
-    window.has(wait.start)
-      and regions.has(wait.last_attempt().region)
-      and (named.is_empty() or named.has(wait.player))
-  })
-
-  all
-}
-
-// Naming every region in the log lists the same waits as naming none.
-pub proof fn every_region_lists_all(
-  log: History,
-  limits: Limits,
-  players: [Text],
-  window: Window,
-  names: [Text],
-) {
-  require every ticket in log.tickets { names.has(ticket.region) }
-
-  spec all = waits.rebuild(log, limits)
-  claim listed(all, players, window, Regions(names)) == listed(all, players, window, Regions([]))
-
-  prove every wait in all {
-    every attempt in wait.attempts { Regions(names).has(attempt.region) }
-  }
-}
-
 fn report(log: History, invalid_lines: Int, options: Options) -> Text {
   limits = Limits { give_up_after: options.give_up_after, lost_after: options.lost_after }
-  window = Window(options.from, options.until)
-  regions = Regions(options.regions)
+  scope = Scope { window: Window(options.from, options.until), regions: Regions(options.regions) }
 
   // The waits come from the whole log, so that no window or region can cut one short.
   all = waits.rebuild(log, limits)
   if options.list or not options.players.is_empty() {
-    shown = listed(all, options.players, window, regions)
+    shown = scopes.listed(all, options.players, scope)
     if options.as_json { json_report.of_waits(shown) } else { text_report.of_waits(shown) }
   } else {
-    totals = summary.summarize(log, all, invalid_lines, window, regions, options.period)
+    totals = summary.summarize(log, all, invalid_lines, scope, options.period)
     if options.as_json { json_report.of_summary(totals) } else { text_report.of_summary(totals) }
   }
 }

@@ -1,11 +1,12 @@
 // Sums up the waits in a window and some regions, by region and party size.
 part timeline
 
-import ./attempts { Attempt, Limits, Outcome }
+import ./attempts { Attempt, Outcome }
 import ./durations
 import ./history { History }
+import ./members { Members }
 import ./phases { Phases }
-import ./regions { Regions }
+import ./scopes { Scope }
 import ./tickets { Ticket }
 import ./waits { Wait }
 import ./windows { PeriodLength, Window }
@@ -47,14 +48,6 @@ pub data Summary {
   invalid_lines: Int,
 }
 
-// A wait is in a window if it began there, however late it ends. It's in its last ticket's region,
-// wherever its other tickets were.
-spec fn waits_in(all: [Wait], window: Window, regions: Regions) -> [Wait] {
-  all.filter(
-    wait => window.has(wait.start) and regions.has(wait.attempts[wait.attempts.size - 1].region)
-  )
-}
-
 // A wait counts under its last ticket's region and party size.
 spec fn is_wait_in_group(wait: Wait, region: Str, party_size: Int) -> Bool {
   last = wait.attempts[wait.attempts.size - 1]
@@ -63,18 +56,6 @@ spec fn is_wait_in_group(wait: Wait, region: Str, party_size: Int) -> Bool {
 
 spec fn Group.members(self, chosen: [Wait]) -> [Wait] {
   chosen.filter(wait => is_wait_in_group(wait, @region, @party_size))
-}
-
-// The attempts in the regions that ended in a restart in the window, whenever their waits began and
-// wherever they ended. Such an attempt ends as the ticket that replaces it is queued.
-spec fn restarts_in(all: [Wait], window: Window, regions: Regions) -> [Attempt] {
-  all.flat_map(wait => {
-    wait.attempts.filter(
-      attempt => attempt.ending is :restarted(_)
-        and window.has(attempt.end)
-        and regions.has(attempt.region)
-    )
-  })
 }
 
 // A restart counts under the region and party size of the ticket that was abandoned.
@@ -136,18 +117,16 @@ spec fn Tally.measures(self, members: [Wait]) -> Bool {
     })
 }
 
-// `all` is every wait in the log, since one that began before the window may restart inside it, and
-// one that ended in another region may have restarted in these.
+// `all` is every wait in the log, and not just those in the scope.
 pub fn summarize(
   log: History,
   all: [Wait],
   invalid_lines: Int,
-  window: Window = Window {},
-  regions: Regions = Regions {},
-  period_length: PeriodLength? = none,
+  scope: Scope,
+  period_length: PeriodLength?,
 ) -> Summary {
-  spec chosen = waits_in(all, window, regions)
-  spec restarts = restarts_in(all, window, regions)
+  spec chosen = scopes.waits_in(all, scope)
+  spec restarts = scopes.restarts_in(all, scope)
 
   // Each wait and each restart that's chosen is in exactly one group, and no group is empty.
   claim every wait in chosen {
@@ -174,18 +153,18 @@ pub fn summarize(
   // A timeline divides the same waits and restarts.
   claim (result.periods is none) == (period_length is none)
   claim if period_length is some(length) and result.periods is some(rows) {
-    is_timeline(rows, chosen, restarts, window, length)
+    is_timeline(rows, chosen, restarts, scope.window, length)
   }
 
   // With no window or regions, every wait is counted, and every ticket of a wait but its last is a
   // restart.
-  claim if window == Window {} and regions.names.is_empty() {
+  claim if scope.is_unlimited() {
     chosen == all
       and result.overall.causes.sum(cause => cause.restarts)
         == all.sum(wait => wait.attempts.size - 1)
   }
 
-  everyone = gather(all, window, regions)
+  everyone = scopes.gather(all, scope)
   var groups = List<Group>()
   by_group = split_by(
     everyone,
@@ -213,113 +192,12 @@ pub fn summarize(
   Summary {
     overall: tally(everyone),
     groups,
-    periods: period_length.map(length => timeline(everyone, window, length)),
-    median_ticket_search: median_search(log.tickets, window, regions),
+    periods: period_length.map(length => timeline(everyone, scope.window, length)),
+    median_ticket_search: median_search(log.tickets, scope),
     tickets_never_queued: log.tickets_never_queued,
     entries_without_wait: entries - all.count(wait => wait.outcome is :played),
     invalid_lines,
   }
-}
-
-// Two windows that meet at `cut` count each wait and each restart of their span exactly once.
-pub proof fn windows_add_up(all: [Wait], whole: Window, cut: Moment, regions: Regions) {
-  require whole.has(cut)
-
-  spec early = Window { ..whole, until: cut }
-  spec late = Window { ..whole, from: cut }
-  claim every at: Moment { Int(early.has(at)) + Int(late.has(at)) == Int(whole.has(at)) }
-  claim waits_in(all, early, regions).size + waits_in(all, late, regions).size
-    == waits_in(all, whole, regions).size
-  claim restarts_in(all, early, regions).size + restarts_in(all, late, regions).size
-    == restarts_in(all, whole, regions).size
-
-  if all.last() is some(wait) {
-    windows_add_up(all[..all.size - 1], whole, cut, regions)
-    prove restarts_in([wait], early, regions).size + restarts_in([wait], late, regions).size
-      == restarts_in([wait], whole, regions).size
-  }
-}
-
-// Regions that are reported apart count each wait and each restart once, even if a player moved
-// from one to the other.
-pub proof fn regions_add_up(all: [Wait], window: Window, a: Regions, b: Regions, both: Regions) {
-  require every region: Text {
-    Int(a.has(region)) + Int(b.has(region)) == Int(both.has(region))
-  }
-
-  claim waits_in(all, window, a).size + waits_in(all, window, b).size
-    == waits_in(all, window, both).size
-  claim restarts_in(all, window, a).size + restarts_in(all, window, b).size
-    == restarts_in(all, window, both).size
-
-  if all.last() is some(wait) {
-    regions_add_up(all[..all.size - 1], window, a, b, both)
-    prove restarts_in([wait], window, a).size + restarts_in([wait], window, b).size
-      == restarts_in([wait], window, both).size
-  }
-}
-
-// Naming every region in the log chooses the same waits and restarts as naming none.
-pub proof fn every_region_sums_up_all(log: History, limits: Limits, window: Window, names: [Text]) {
-  require every ticket in log.tickets { names.has(ticket.region) }
-
-  spec all = waits.rebuild(log, limits)
-  claim waits_in(all, window, Regions(names)) == waits_in(all, window, Regions([]))
-  claim restarts_in(all, window, Regions(names)) == restarts_in(all, window, Regions([]))
-
-  choose_alike(all, window, Regions(names), Regions([]))
-}
-
-proof fn choose_alike(all: [Wait], window: Window, a: Regions, b: Regions) {
-  require every wait in all {
-    every attempt in wait.attempts { a.has(attempt.region) == b.has(attempt.region) }
-  }
-
-  claim waits_in(all, window, a) == waits_in(all, window, b)
-  claim restarts_in(all, window, a) == restarts_in(all, window, b)
-
-  if all.last() is some(wait) {
-    choose_alike(all[..all.size - 1], window, a, b)
-
-    // The wait has the same restarts in both. The prover doesn't always see that by itself.
-    filter_same(
-      wait.attempts,
-      attempt => attempt.ending is :restarted(_)
-        and window.has(attempt.end)
-        and a.has(attempt.region),
-      attempt => attempt.ending is :restarted(_)
-        and window.has(attempt.end)
-        and b.has(attempt.region),
-    )
-  }
-}
-
-// What one tally covers. A wait and its restarts may be in different groups.
-data Members { waits: List<read Wait> = [], restarts: List<read Attempt> = [] }
-
-fn gather(all: [Wait], window: Window, regions: Regions) -> Members {
-  claim result.waits == waits_in(all, window, regions)
-    and result.restarts == restarts_in(all, window, regions)
-  claim if window == Window {} and regions.names.is_empty() {
-    result.waits == all and result.restarts.size == all.sum(wait => wait.attempts.size - 1)
-  }
-
-  var waits = List<read Wait>(), restarts = List<read Attempt>()
-  for done, wait in all {
-    invariant waits == waits_in(all[..done], window, regions)
-      and restarts == restarts_in(all[..done], window, regions)
-
-    if window.has(wait.start) and regions.has(wait.last_attempt().region) { waits.push(wait) }
-    for attempt in wait.attempts {
-      if attempt.ending is :restarted(_)
-          and window.has(attempt.end)
-          and regions.has(attempt.region) {
-        restarts.push(attempt)
-      }
-    }
-  }
-
-  Members { waits, restarts }
 }
 
 // Whether each key has just its own waits and restarts, none is left out, and no key has nothing.
@@ -446,12 +324,9 @@ fn causes(restarts: [read Attempt]) -> List<Cause> {
 
 // Counts each ticket that was queued in the window and the regions and found a match once, whatever
 // happened next.
-fn median_search(all: [Ticket], window: Window, regions: Regions) -> Duration? {
+fn median_search(all: [Ticket], scope: Scope) -> Duration? {
   searches = all
-    .filter_map(ticket => {
-      is_chosen = window.has(ticket.queued_at) and regions.has(ticket.region)
-      if is_chosen { ticket.search_time() } else { none }
-    })
+    .filter_map(ticket => if scope.has_ticket(ticket) { ticket.search_time() } else { none })
     .sorted()
   if searches.is_empty() { none } else { durations.percentile(searches, 50) }
 }
