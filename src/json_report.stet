@@ -4,7 +4,8 @@ import json { Json }
 import time { Milliseconds }
 import ./attempts { Attempt }
 import ./phases { Phases }
-import ./summary { Figures, Period, Summary, Tally }
+import ./summary { Period, Summary }
+import ./tallies { Figures, Tally }
 import ./waits { Wait }
 
 data PhasesJson is Json {

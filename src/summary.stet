@@ -1,39 +1,15 @@
 // Sums up the waits in a window and some regions, by region and party size.
 part timeline
 
-import ./attempts { Attempt, Outcome }
+import ./attempts { Attempt }
 import ./durations
 import ./history { History }
 import ./members { Members }
-import ./phases { Phases }
 import ./scopes { Scope }
+import ./tallies { Tally }
 import ./tickets { Ticket }
 import ./waits { Wait }
 import ./windows { PeriodLength, Window }
-
-// Describes some waits that had the same outcome.
-pub data Figures {
-  waits: Int,
-  restarts: Int,
-  median: Duration,
-  p90: Duration,
-  longest: Duration,
-  mean: Phases,
-}
-
-// `mean_cost` is the time from the ticket that was abandoned to the one that replaced it.
-pub data Cause { name: Text, restarts: Int, mean_cost: Duration }
-
-// Unfinished and lost waits are only counted, since their lengths aren't known. `causes` covers the
-// restarts on this group's tickets, wherever those waits ended.
-pub data Tally {
-  waits: Int,
-  played: Figures?,
-  gave_up: Figures?,
-  unfinished: Int,
-  lost: Int,
-  causes: List<Cause>,
-}
 
 pub data Group { region: Text, party_size: Int, tally: Tally }
 
@@ -67,56 +43,6 @@ spec fn Group.restarts(self, restarts: [Attempt]) -> [Attempt] {
   restarts.filter(attempt => is_restart_in_group(attempt, @region, @party_size))
 }
 
-// Whether each of the waits is counted once, under its own outcome.
-spec fn Tally.counts(self, members: [Wait]) -> Bool {
-  @waits == members.size
-    and (@played?.waits else 0) == members.count(wait => wait.outcome is :played)
-    and (@gave_up?.waits else 0) == members.count(wait => wait.outcome is :gave_up)
-    and @unfinished == members.count(wait => wait.outcome is :unfinished)
-    and @lost == members.count(wait => wait.outcome is :lost)
-    and (@played?.waits else 0) + (@gave_up?.waits else 0) + @unfinished + @lost == @waits
-}
-
-spec fn Figures.are_those_of(self, chosen: [Wait]) -> Bool {
-  opaque
-  lengths = chosen.map(wait => wait.end - wait.start)
-  @restarts == chosen.sum(wait => wait.attempts.size - 1)
-    and durations.is_percentile(@median, lengths, 50)
-    and durations.is_percentile(@p90, lengths, 90)
-    and durations.is_percentile(@longest, lengths, 100)
-    and is_mean_wait(@mean, chosen)
-}
-
-// Whether the phases add up exactly to the mean of the waits' lengths, by the clock.
-spec fn is_mean_wait(mean: Phases, chosen: [Wait]) -> Bool {
-  opaque
-  durations.is_mean(mean.total(), chosen.sum(wait => (wait.end - wait.start).ms()), chosen.size)
-    and mean.are_mean_of(chosen.map(wait => wait.phases))
-}
-
-spec fn restarts_for(name: Str, tried: [Attempt]) -> Int {
-  tried.count(attempt => attempt.ending is :restarted(cause) and cause == name)
-}
-
-// Whether each restart is counted once, under its own cause.
-spec fn are_causes_of(found: [Cause], restarts: [Attempt]) -> Bool {
-  opaque
-  found.all_distinct(cause => cause.name)
-    and found.sum(cause => cause.restarts) == restarts.size
-    and every cause in found { cause.restarts == restarts_for(cause.name, restarts) }
-}
-
-// Whether the figures for each outcome are those of just the waits that had it.
-spec fn Tally.measures(self, members: [Wait]) -> Bool {
-  opaque
-  (if @played is some(played) {
-    played.are_those_of(members.filter(wait => wait.outcome == :played))
-  })
-    and (if @gave_up is some(gave_up) {
-      gave_up.are_those_of(members.filter(wait => wait.outcome == :gave_up))
-    })
-}
-
 // `all` is every wait in the log, and not just those in the scope.
 pub fn summarize(
   log: History,
@@ -147,8 +73,10 @@ pub fn summarize(
   claim every group in result.groups { group.tally.measures(group.members(chosen)) }
 
   // The causes of each group are those of just the restarts on its own tickets.
-  claim are_causes_of(result.overall.causes, restarts)
-  claim every group in result.groups { are_causes_of(group.tally.causes, group.restarts(restarts)) }
+  claim tallies.are_causes_of(result.overall.causes, restarts)
+  claim every group in result.groups {
+    tallies.are_causes_of(group.tally.causes, group.restarts(restarts))
+  }
 
   // A timeline divides the same waits and restarts.
   claim (result.periods is none) == (period_length is none)
@@ -178,19 +106,22 @@ pub fn summarize(
       == chosen.size
     invariant every group in groups { group.tally.counts(group.members(chosen)) }
     invariant every group in groups { group.tally.measures(group.members(chosen)) }
-    invariant every group in groups { are_causes_of(group.tally.causes, group.restarts(restarts)) }
+    invariant every group in groups {
+      tallies.are_causes_of(group.tally.causes, group.restarts(restarts))
+    }
+
     invariant every group in groups { group.tally.waits > 0 or group.restarts(restarts).size > 0 }
 
     prove members.waits == chosen.filter(wait => is_wait_in_group(wait, region, party_size))
     prove members.restarts
       == restarts.filter(attempt => is_restart_in_group(attempt, region, party_size))
-    groups.push(Group { region, party_size, tally: tally(members) })
+    groups.push(Group { region, party_size, tally: Tally(members) })
   }
 
   groups.sort_by(group => (group.region[..], group.party_size))
   entries = log.entries.map((_, times) => times.size).sum()
   Summary {
-    overall: tally(everyone),
+    overall: Tally(everyone),
     groups,
     periods: period_length.map(length => timeline(everyone, scope.window, length)),
     median_ticket_search: median_search(log.tickets, scope),
@@ -254,72 +185,6 @@ fn split_by<K: Key + Copy>(
   }
 
   by_key
-}
-
-fn tally(members: Members) -> Tally {
-  claim result.counts(members.waits) and result.measures(members.waits)
-  claim are_causes_of(result.causes, members.restarts)
-  claim result.causes.sum(cause => cause.restarts) == members.restarts.size
-
-  Tally {
-    waits: members.waits.size,
-    played: figures(members.waits, :played),
-    gave_up: figures(members.waits, :gave_up),
-    unfinished: members.waits.count(wait => wait.outcome is :unfinished),
-    lost: members.waits.count(wait => wait.outcome is :lost),
-    causes: causes(members.restarts),
-  }
-}
-
-fn figures(members: [read Wait], outcome: Outcome) -> Figures? {
-  claim (result?.waits else 0) == members.count(wait => wait.outcome == outcome)
-  claim if result is some(found) {
-    found.are_those_of(members.filter(wait => wait.outcome == outcome))
-  }
-
-  chosen = members.filter(wait => wait.outcome == outcome)
-  if chosen.is_empty() { return none }
-  lengths = chosen.map(wait => wait.length()).sorted()
-  proof durations.order_is_irrelevant(lengths, chosen.map(wait => wait.end - wait.start))
-  Figures {
-    waits: chosen.size,
-    restarts: chosen.sum(wait => wait.restarts()),
-    median: durations.percentile(lengths, 50),
-    p90: durations.percentile(lengths, 90),
-    longest: durations.percentile(lengths, 100),
-    mean: mean_wait(chosen),
-  }
-}
-
-fn mean_wait(chosen: [read Wait]) -> Phases {
-  require chosen.size > 0
-  claim is_mean_wait(result, chosen)
-
-  prove chosen.map(wait => wait.phases).sum(each => each.total().ms())
-    == chosen.sum(wait => (wait.end - wait.start).ms())
-  phases.mean(chosen.map(wait => wait.phases))
-}
-
-// The causes of restarts, commonest first.
-fn causes(restarts: [read Attempt]) -> List<Cause> {
-  claim are_causes_of(result, restarts)
-
-  var costs_by_cause = Map<Text, List<Duration>>()
-  for done, attempt in restarts {
-    invariant costs_by_cause.entry_list().sum(entry => entry.value.size) == done
-    invariant every other: Text {
-      (costs_by_cause.get(other)?.size else 0) == restarts_for(other, restarts[..done])
-    }
-
-    invariant every _, costs in costs_by_cause { costs.all(cost => cost >= 0s) }
-
-    name = attempt.restart_cause() else panic("a restart has a cause")
-    costs_by_cause.get_or_insert(name, []).push(attempt.phases.total())
-  }
-
-  costs_by_cause
-    .map((name, costs) => Cause { name, restarts: costs.size, mean_cost: durations.mean(costs) })
-    .sorted_by(cause => (-cause.restarts, cause.name[..]))
 }
 
 // Counts each ticket that was queued in the window and the regions and found a match once, whatever

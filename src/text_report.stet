@@ -3,7 +3,8 @@ import unicode { Align }
 import ./attempts { Attempt }
 import ./durations { clock }
 import ./phases { Phases }
-import ./summary { Figures, Period, Summary, Tally }
+import ./summary { Period, Summary }
+import ./tallies { Figures, Tally }
 import ./waits { Wait }
 
 const phase_headings: List<Text> = ["Searching", "Confirming", "Startup"]

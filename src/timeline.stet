@@ -30,15 +30,15 @@ spec fn Period.sums_up(
   own_waits.size + own_restarts.size > 0
     and @tally.counts(own_waits)
     and @tally.measures(own_waits)
-    and are_causes_of(@tally.causes, own_restarts)
+    and tallies.are_causes_of(@tally.causes, own_restarts)
 }
 
-spec fn Tally.restarts(self) -> Int { @causes.sum(cause => cause.restarts) }
+spec fn Period.restarts(self) -> Int { @tally.causes.sum(cause => cause.restarts) }
 
 // Whether the rows count each wait and each restart exactly once.
 spec fn is_each_counted_once(rows: [Period], chosen: [Wait], restarts: [Attempt]) -> Bool {
   rows.sum(row => row.tally.waits) == chosen.size
-    and rows.sum(row => row.tally.restarts()) == restarts.size
+    and rows.sum(row => row.restarts()) == restarts.size
 }
 
 // The regions' rows count everything once, and so do the rows for all the regions together.
@@ -89,14 +89,14 @@ fn periods(
     invariant rows.sum(row => row.tally.waits)
         + _rest.entry_list().sum(entry => entry.value.waits.size)
       == everyone.waits.size
-    invariant rows.sum(row => row.tally.restarts())
+    invariant rows.sum(row => row.restarts())
         + _rest.entry_list().sum(entry => entry.value.restarts.size)
       == everyone.restarts.size
     invariant every row in rows {
       row.sums_up(everyone.waits, everyone.restarts, window, length)
     }
 
-    rows.push(Period { region, start, tally: tally(members) })
+    rows.push(Period { region, start, tally: Tally(members) })
   }
 
   rows.sort_by(row => (row.region else "", row.start))
