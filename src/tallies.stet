@@ -45,6 +45,12 @@ pub fn Tally.new(members: Members) -> Tally {
   }
 }
 
+pub fn Tally.played_count(self) -> Int { @played?.waits else 0 }
+pub fn Tally.gave_up_count(self) -> Int { @gave_up?.waits else 0 }
+
+// The restarts among the causes, which needn't be those of the tally's own waits.
+pub fn Tally.restart_count(self) -> Int { @causes.sum(cause => cause.restarts) }
+
 fn figures(members: [read Wait], outcome: Outcome) -> Figures? {
   claim (result?.waits else 0) == members.count(wait => wait.outcome == outcome)
   claim if result is some(found) {

@@ -40,8 +40,8 @@ fn group_tables(totals: Summary) -> List<Text> {
 
 fn headline(totals: Summary) -> Text {
   all = totals.overall
-  var text = "Waits: {all.waits} ({all.played?.waits else 0} played, "
-    + "{all.gave_up?.waits else 0} gave up, {all.unfinished} unfinished, {all.lost} lost)\n"
+  var text = "Waits: {all.waits} ({all.played_count()} played, "
+    + "{all.gave_up_count()} gave up, {all.unfinished} unfinished, {all.lost} lost)\n"
   if totals.median_ticket_search is some(search) {
     text.add("Median search per ticket:  {rounded_clock(search)}\n")
   }
@@ -97,8 +97,8 @@ fn by_period(periods: [Period]) -> Text {
 
 fn period_row(period: Period) -> List<Text> {
   tally = period.tally
-  played = tally.played?.waits else 0
-  gave_up = tally.gave_up?.waits else 0
+  played = tally.played_count()
+  gave_up = tally.gave_up_count()
   [
     period.region else "(all)",
     "{period.start}",
@@ -110,7 +110,7 @@ fn period_row(period: Period) -> List<Text> {
     give_up_percent(played, gave_up).map(percent => "{percent}%") else "-",
     tally.played.map(figures => rounded_clock(figures.median)) else "-",
     tally.played.map(figures => rounded_clock(figures.p90)) else "-",
-    "{tally.causes.sum(cause => cause.restarts)}",
+    "{tally.restart_count()}",
     tally.causes.first()?.name else "",
   ]
 }
