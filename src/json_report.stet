@@ -4,8 +4,9 @@ import json { Json }
 import time { Milliseconds }
 import ./attempts { Attempt }
 import ./phases { Phases }
-import ./summary { Period, Summary }
+import ./summary { Summary }
 import ./tallies { Figures, Tally }
+import ./timeline { Period }
 import ./waits { Wait }
 
 data PhasesJson is Json {

@@ -2,6 +2,7 @@ import ./events { Event }
 import ./fixtures { at, canceled, confirmed, entered, matched, queued, summary_of }
 import ./phases { Phases }
 import ./tallies { Cause, Figures }
+import ./windows { Window }
 
 test "a wait counts under its last ticket, and a restart's cause under the one that was left" {
   summary = summary_of([

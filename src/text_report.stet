@@ -3,8 +3,9 @@ import unicode { Align }
 import ./attempts { Attempt }
 import ./durations { clock }
 import ./phases { Phases }
-import ./summary { Period, Summary }
+import ./summary { Summary }
 import ./tallies { Figures, Tally }
+import ./timeline { Period }
 import ./waits { Wait }
 
 const phase_headings: List<Text> = ["Searching", "Confirming", "Startup"]

@@ -1,63 +1,15 @@
-// Sums up the same waits and restarts by region and period, with all party sizes together.
-part of summary
+// Sums up waits and restarts by region and period, with all party sizes together.
+import ./attempts { Attempt }
+import ./members { Members }
+import ./tallies { Tally }
+import ./waits { Wait }
+import ./windows { PeriodLength, Window }
 
 // `region` is none for all the regions together.
 pub data Period { region: Text?, start: Moment, tally: Tally }
 
-// Whether something that happened on this attempt's ticket, at this time, falls in the row.
-spec fn Period.has(
-  self,
-  attempt: Attempt,
-  at: Moment,
-  window: Window,
-  length: PeriodLength,
-) -> Bool {
-  (@region is none or @region == attempt.region) and @start == window.period_start(at, length)
-}
-
-// Whether the row has the figures of just its own waits and restarts, and has some.
-spec fn Period.sums_up(
-  self,
-  chosen: [Wait],
-  restarts: [Attempt],
-  window: Window,
-  length: PeriodLength,
-) -> Bool {
-  opaque
-  own_waits =
-    chosen.filter(wait => @has(wait.attempts[wait.attempts.size - 1], wait.start, window, length))
-  own_restarts = restarts.filter(attempt => @has(attempt, attempt.end, window, length))
-  own_waits.size + own_restarts.size > 0
-    and @tally.counts(own_waits)
-    and @tally.measures(own_waits)
-    and tallies.are_causes_of(@tally.causes, own_restarts)
-}
-
-spec fn Period.restarts(self) -> Int { @tally.causes.sum(cause => cause.restarts) }
-
-// Whether the rows count each wait and each restart exactly once.
-spec fn is_each_counted_once(rows: [Period], chosen: [Wait], restarts: [Attempt]) -> Bool {
-  rows.sum(row => row.tally.waits) == chosen.size
-    and rows.sum(row => row.restarts()) == restarts.size
-}
-
-// The regions' rows count everything once, and so do the rows for all the regions together.
-spec fn is_timeline(
-  rows: [Period],
-  chosen: [Wait],
-  restarts: [Attempt],
-  window: Window,
-  length: PeriodLength,
-) -> Bool {
-  opaque
-  rows.all_distinct(row => (row.region, row.start))
-    and every row in rows { row.sums_up(chosen, restarts, window, length) }
-    and is_each_counted_once(rows.filter(row => row.region is not none), chosen, restarts)
-    and is_each_counted_once(rows.filter(row => row.region is none), chosen, restarts)
-}
-
 // Each region's periods, and then everyone's. A period with no waits or restarts is left out.
-fn timeline(everyone: Members, window: Window, length: PeriodLength) -> List<Period> {
+pub fn sum_up(everyone: Members, window: Window, length: PeriodLength) -> List<Period> {
   claim is_timeline(result, everyone.waits, everyone.restarts, window, length)
 
   periods(everyone, window, length, by_region: true)
@@ -78,8 +30,7 @@ fn periods(
 
   claim is_each_counted_once(result, everyone.waits, everyone.restarts)
 
-  by_row = split_by(
-    everyone,
+  by_row = everyone.split_by(
     wait => (row_region(wait.last_attempt(), by_region), window.period_start(wait.start, length)),
     attempt => (row_region(attempt, by_region), window.period_start(attempt.end, length)),
   )
@@ -106,3 +57,57 @@ fn periods(
 fn row_region(attempt: Attempt, by_region: Bool) -> Text? {
   if by_region { attempt.region } else { none }
 }
+
+// The terms of the claims follow.
+
+// The regions' rows count everything once, and so do the rows for all the regions together.
+pub spec fn is_timeline(
+  rows: [Period],
+  chosen: [Wait],
+  restarts: [Attempt],
+  window: Window,
+  length: PeriodLength,
+) -> Bool {
+  opaque
+  rows.all_distinct(row => (row.region, row.start))
+    and every row in rows { row.sums_up(chosen, restarts, window, length) }
+    and is_each_counted_once(rows.filter(row => row.region is not none), chosen, restarts)
+    and is_each_counted_once(rows.filter(row => row.region is none), chosen, restarts)
+}
+
+// Whether the row has the figures of just its own waits and restarts, and has some.
+spec fn Period.sums_up(
+  self,
+  chosen: [Wait],
+  restarts: [Attempt],
+  window: Window,
+  length: PeriodLength,
+) -> Bool {
+  opaque
+  own_waits =
+    chosen.filter(wait => @has(wait.attempts[wait.attempts.size - 1], wait.start, window, length))
+  own_restarts = restarts.filter(attempt => @has(attempt, attempt.end, window, length))
+  own_waits.size + own_restarts.size > 0
+    and @tally.counts(own_waits)
+    and @tally.measures(own_waits)
+    and tallies.are_causes_of(@tally.causes, own_restarts)
+}
+
+// Whether something that happened on this attempt's ticket, at this time, falls in the row.
+spec fn Period.has(
+  self,
+  attempt: Attempt,
+  at: Moment,
+  window: Window,
+  length: PeriodLength,
+) -> Bool {
+  (@region is none or @region == attempt.region) and @start == window.period_start(at, length)
+}
+
+// Whether the rows count each wait and each restart exactly once.
+spec fn is_each_counted_once(rows: [Period], chosen: [Wait], restarts: [Attempt]) -> Bool {
+  rows.sum(row => row.tally.waits) == chosen.size
+    and rows.sum(row => row.restarts()) == restarts.size
+}
+
+spec fn Period.restarts(self) -> Int { @tally.causes.sum(cause => cause.restarts) }
