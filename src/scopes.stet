@@ -45,6 +45,9 @@ pub fn gather(all: [Wait], scope: Scope) -> Members {
   var waits = List<read Wait>(), restarts = List<read Attempt>()
   for done, wait in all {
     invariant waits == waits_in(all[..done], scope) and restarts == restarts_in(all[..done], scope)
+    invariant if scope.is_unlimited() {
+      restarts.size == all[..done].sum(each => each.attempts.size - 1)
+    }
 
     if scope.has_wait(wait) { waits.push(wait) }
     for attempt in wait.attempts {

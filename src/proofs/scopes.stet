@@ -16,8 +16,7 @@ pub proof fn windows_add_up(all: [Wait], whole: Scope, cut: Moment) {
 
   if all.last() is some(wait) {
     windows_add_up(all[..all.size - 1], whole, cut)
-    prove restarts_in([wait], early).size + restarts_in([wait], late).size
-      == restarts_in([wait], whole).size
+    restarts_add_up(wait.attempts, early, late, whole)
   }
 }
 
@@ -35,8 +34,7 @@ pub proof fn regions_add_up(all: [Wait], both: Scope, a: Regions, b: Regions) {
 
   if all.last() is some(wait) {
     regions_add_up(all[..all.size - 1], both, a, b)
-    prove restarts_in([wait], in_a).size + restarts_in([wait], in_b).size
-      == restarts_in([wait], both).size
+    restarts_add_up(wait.attempts, in_a, in_b, both)
   }
 }
 
@@ -58,6 +56,17 @@ pub proof fn every_region_chooses_all(
   claim restarts_in(all, named) == restarts_in(all, unnamed)
 
   agreeing_scopes_choose_alike(all, named, unnamed)
+}
+
+proof fn restarts_add_up(chain: [Attempt], a: Scope, b: Scope, both: Scope) {
+  require every attempt in chain {
+    Int(is_chosen_restart(attempt, a)) + Int(is_chosen_restart(attempt, b))
+      == Int(is_chosen_restart(attempt, both))
+  }
+
+  claim chain.count(attempt => is_chosen_restart(attempt, a))
+      + chain.count(attempt => is_chosen_restart(attempt, b))
+    == chain.count(attempt => is_chosen_restart(attempt, both))
 }
 
 proof fn agreeing_scopes_choose_alike(all: [Wait], a: Scope, b: Scope) {
