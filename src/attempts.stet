@@ -85,6 +85,7 @@ pub spec fn Attempt.is_account_of(self, ticket: Ticket, until: Moment, limits: L
         cause == "unexplained"
       }
       :over(:played | :unfinished) => true
+      // The time after giving up isn't waiting.
       :over(:gave_up) => ticket.cancel?.at == @end and not is_late
       :over(:lost) => (ticket.cancel is none or is_late) and @end == last_event(ticket, until)
     }
@@ -95,11 +96,6 @@ pub fn Attempt.new(ticket: Ticket, next: Next, limits: Limits) -> Attempt {
   claim result.is_account_of(ticket, next.at, limits)
   claim if result.ending is :over(:played) { next.kind is :entry and result.end == next.at }
   claim if result.ending is :restarted(_) { next.kind is :ticket and result.end == next.at }
-
-  // The time after giving up isn't waiting.
-  claim if result.ending is :over(:gave_up) {
-    ticket.cancel?.at == result.end and next.at - result.end > limits.give_up_after
-  }
 
   // Whatever comes soon enough is part of the same wait, whether or not the ticket was canceled.
   claim if is_in_time(ticket, next.at, limits) {

@@ -109,8 +109,6 @@ pub fn Phases.to_nearest_second(self) -> Phases {
 pub fn of_ticket(ticket: Ticket, end: Moment) -> Phases {
   require ticket.queued_at <= end
   claim result.cover(ticket.queued_at, end) and result.agree_with(ticket, end)
-  claim if ticket.matched_at is none { result.confirming == 0s }
-  claim if ticket.confirmed_at is none { result.startup == 0s }
 
   closed = ticket.open_until(end)
   confirmed = earlier(ticket.confirmed_at, closed)

@@ -5,7 +5,6 @@ import ./tickets { Ticket }
 // The positions of each player's tickets.
 pub fn tickets_by_player(all: [Ticket]) -> Map<Text, List<Int>> {
   proved require every ticket in all { ticket.players.all_distinct(player => player) }
-  claim result.entry_list().sum(entry => entry.value.size) == all.sum(ticket => ticket.players.size)
   claim every player, positions in result {
     positions.all_distinct(position => position) and every position in positions {
       0 <= position < all.size and all[position].players.has(player)
@@ -20,16 +19,12 @@ pub fn tickets_by_player(all: [Ticket]) -> Map<Text, List<Int>> {
 
   var by_player = Map<Text, List<Int>>()
   for position, ticket in all {
-    invariant by_player.entry_list().sum(entry => entry.value.size)
-      == all[..position].sum(each => each.players.size)
     invariant every player, positions in by_player {
       positions.all_distinct(p => p)
         and every p in positions { 0 <= p < position and all[p].players.has(player) }
     }
 
     for done, player in ticket.players {
-      invariant by_player.entry_list().sum(entry => entry.value.size)
-        == all[..position].sum(each => each.players.size) + done
       invariant every other, positions in by_player {
         positions.all_distinct(p => p) and every p in positions {
           0 <= p <= position

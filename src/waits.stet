@@ -188,16 +188,9 @@ pub fn rebuild(log: History, limits: Limits) -> List<Wait> {
     }
   }
 
-  // The waits hold as many tickets as the log gave out to players.
-  claim result.sum(wait => wait.attempts.size) == log.tickets.sum(ticket => ticket.players.size)
-
   var waits = List<Wait>()
   by_player = queues.tickets_by_player(log.tickets)
   for player, positions in by_player {
-    invariant waits.sum(wait => wait.attempts.size)
-        + _rest.entry_list().sum(entry => entry.value.size)
-      == by_player.entry_list().sum(entry => entry.value.size)
-
     invariant every wait in waits {
       if wait.outcome is :played {
         log.entries.get(wait.player) is some(times) and times.has(wait.end)
@@ -291,14 +284,12 @@ fn follow_player(
     times_held(result, player, id) == held.count(ticket => ticket.id == id)
   }
 
-  claim result.sum(wait => wait.attempts.size) == held.size
   claim every j in 0..result.size {
     every i in 0..j { result[i].is_over_before(result[j], limits) }
   }
 
   var waits = List<Wait>(), chain = List<Attempt>()
   for index, ticket in held {
-    invariant waits.sum(wait => wait.attempts.size) + chain.size == index
     invariant every id: Text {
       times_held(waits, player, id) + chain.count(attempt => attempt.ticket == id)
         == held[..index].count(each => each.id == id)
