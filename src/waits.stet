@@ -31,102 +31,6 @@ pub fn Wait.length(self) -> Duration { @end - @start }
 pub fn Wait.restarts(self) -> Int { @attempts.size - 1 }
 pub fn Wait.last_attempt(self) -> read Attempt { @attempts[@attempts.size - 1] }
 
-// Whether a ticket or an entry of the player's at this time belongs to this wait. One that comes
-// soon after a cancel or a silence still does, since the player hasn't left yet.
-pub spec fn Wait.is_open_at(self, at: Moment, limits: Limits) -> Bool {
-  @start <= at and match @outcome {
-    :played => at <= @end
-    :gave_up => at - @end <= limits.give_up_after
-    :lost => at - @end <= limits.lost_after
-    :unfinished => true
-  }
-}
-
-// Whether each of the player's tickets that's queued while the wait is open is part of it.
-spec fn Wait.takes_in(self, all: [Ticket], limits: Limits) -> Bool {
-  every ticket in all {
-    if ticket.players.has(@player) and @is_open_at(ticket.queued_at, limits) {
-      any attempt in @attempts { attempt.ticket == ticket.id }
-    }
-  }
-}
-
-// When a player who stayed on a ticket from `since` has their next ticket or entry, or else when
-// the log ends.
-spec fn next_move(
-  player: Str,
-  since: Moment,
-  all: [Ticket],
-  entries: [Moment],
-  log_end: Moment,
-) -> Moment {
-  later = all.filter(ticket => ticket.players.has(player) and ticket.queued_at > since)
-  requeued = later.map(ticket => ticket.queued_at).min() else log_end
-  min(requeued, entries.filter(at => at >= since).min() else log_end)
-}
-
-// Whether each attempt is a true account of a ticket that names the player, going by the matches
-// that it had before they moved on.
-spec fn Wait.is_spent_on(
-  self,
-  all: [Ticket],
-  entries: [Moment],
-  log_end: Moment,
-  limits: Limits,
-) -> Bool {
-  moved_on = next_move(@player, @attempts[@attempts.size - 1].start, all, entries, log_end)
-  every attempt in @attempts {
-    until = if attempt.ending is :restarted(_) { attempt.end } else { moved_on }
-    any ticket in all {
-      ticket.players.has(@player) and attempt.is_account_of(ticket, until, limits)
-    }
-  }
-}
-
-// Whether a wait that wasn't played is unfinished exactly when the log ends too soon to tell.
-spec fn Wait.is_judged_in_time(self, all: [Ticket], log_end: Moment, limits: Limits) -> Bool {
-  match @outcome {
-    :played => true
-    :gave_up | :lost => @end < log_end and not @is_open_at(log_end, limits)
-    :unfinished => any ticket in all {
-      ticket.id == @attempts[@attempts.size - 1].ticket
-        and attempts.is_in_time(ticket, log_end, limits)
-        and @end == min(ticket.cancel?.at else log_end, log_end)
-    }
-  }
-}
-
-// Whether no entry comes while the wait is open, except the one that ends it as played.
-spec fn Wait.stops_at_first(self, entries: [Moment], limits: Limits) -> Bool {
-  every at in entries {
-    if @is_open_at(at, limits) { @outcome is :played and @end == at }
-  }
-}
-
-// Whether this wait was over before the other began, and too long before for the other to be a
-// restart.
-pub spec fn Wait.is_over_before(self, other: Wait, limits: Limits) -> Bool {
-  @end < other.start and not @is_open_at(other.start, limits)
-}
-
-spec fn are_apart(a: Wait, b: Wait, limits: Limits) -> Bool {
-  a.player != b.player or a.is_over_before(b, limits) or b.is_over_before(a, limits)
-}
-
-spec fn has_no_gaps(chain: [Attempt]) -> Bool {
-  every i in 1..chain.size { chain[i - 1].end == chain[i].start }
-}
-
-spec fn all_restart(chain: [Attempt]) -> Bool {
-  every attempt in chain { attempt.ending is :restarted(_) }
-}
-
-spec fn is_sum_of(total: Phases, chain: [Attempt]) -> Bool {
-  total.searching.micros() == chain.sum(attempt => attempt.phases.searching.micros())
-    and total.confirming.micros() == chain.sum(attempt => attempt.phases.confirming.micros())
-    and total.startup.micros() == chain.sum(attempt => attempt.phases.startup.micros())
-}
-
 fn Wait.new(player: Str, take chain: List<Attempt>, outcome: Outcome) -> Wait {
   proved require chain.size > 0 and has_no_gaps(chain) and all_restart(chain[..chain.size - 1])
   proved require chain[chain.size - 1].ending == :over(outcome)
@@ -191,67 +95,17 @@ pub fn rebuild(log: History, limits: Limits) -> List<Wait> {
   var waits = List<Wait>()
   by_player = queues.tickets_by_player(log.tickets)
   for player, positions in by_player {
-    invariant every wait in waits {
-      if wait.outcome is :played {
-        log.entries.get(wait.player) is some(times) and times.has(wait.end)
-      }
-    }
-
-    invariant every wait in waits { not _rest.has(wait.player) }
-    invariant every j in 0..waits.size {
-      every i in 0..j { are_apart(waits[i], waits[j], limits) }
-    }
-
-    invariant every other: Text {
-      every id: Text {
-        times_held(waits, other, id) == Int(has_ticket(log, other, id) and not _rest.has(other))
-      }
-    }
-
-    invariant every wait in waits { wait.takes_in(log.tickets, limits) }
-    invariant every wait in waits {
-      wait.is_spent_on(log.tickets, log.entries_of(wait.player), log.end, limits)
-    }
-
-    invariant every wait in waits { wait.is_judged_in_time(log.tickets, log.end, limits) }
+    invariant are_rebuilt_except(waits, _rest, log, limits)
 
     held = queues.in_queue_order(log.tickets, positions, log.end, limits)
-    prove every ticket in held { was_queued(log, player, ticket.queued_at) }
-    prove are_tickets_of(log, player, held)
-    proof holds_each_ticket_once(log, player, held)
-
     own = follow_player(player, held, log.entries_of(player), log.end, limits)
-    prove every wait in own {
-      wait.takes_in(log.tickets, limits)
-        and wait.is_spent_on(log.tickets, log.entries_of(wait.player), log.end, limits)
-        and wait.is_judged_in_time(log.tickets, log.end, limits)
-    } by {
-      other_tickets_are_irrelevant(log, wait, held, limits)
-    }
-
+    proof carries_over_to_log(own, player, held, log, limits)
     proof adds_only_own_tickets(waits, own, player)
     waits.append(own)
   }
 
   waits.sort_by(wait => (wait.start, wait.player[..]))
   waits
-}
-
-spec fn was_queued(log: History, player: Str, at: Moment) -> Bool {
-  any ticket in log.tickets { ticket.players.has(player) and ticket.queued_at == at }
-}
-
-// How many times the player's waits hold the ticket with this id.
-pub spec fn times_held(waits: [Wait], player: Str, id: Str) -> Int {
-  waits.sum(wait => if wait.player == player {
-    wait.attempts.count(attempt => attempt.ticket == id)
-  } else {
-    0
-  })
-}
-
-spec fn has_ticket(log: History, player: Str, id: Str) -> Bool {
-  any ticket in log.tickets { ticket.id == id and ticket.players.has(player) }
 }
 
 // One player's waits. `held` and `entries` are that player's own, earliest first.
@@ -265,70 +119,15 @@ fn follow_player(
   proved require history.is_rising(entries) and queues.is_earliest_first(held)
   proved require every ticket in held { ticket.players.has(player) and ticket.queued_at <= log_end }
   proved require every at in entries { at <= log_end }
-  claim every wait in result { wait.player == player }
-  claim every wait in result { wait.stops_at_first(entries, limits) }
-  claim every wait in result {
-    if wait.outcome is :played { entries.has(wait.end) }
-  }
+  claim are_waits_on(result, player, held, entries, log_end, limits)
 
-  claim every wait in result {
-    any ticket in held { ticket.queued_at == wait.start }
-  }
-
-  claim every wait in result { wait.takes_in(held, limits) }
-  claim every wait in result { wait.is_spent_on(held, entries, log_end, limits) }
-  claim every wait in result { wait.is_judged_in_time(held, log_end, limits) }
-
-  // No ticket is left out, and no time is counted twice.
-  claim every id: Text {
-    times_held(result, player, id) == held.count(ticket => ticket.id == id)
-  }
-
-  claim every j in 0..result.size {
-    every i in 0..j { result[i].is_over_before(result[j], limits) }
-  }
-
+  // `chain` holds the attempts of the wait that's in progress.
   var waits = List<Wait>(), chain = List<Attempt>()
   for index, ticket in held {
-    invariant every id: Text {
-      times_held(waits, player, id) + chain.count(attempt => attempt.ticket == id)
-        == held[..index].count(each => each.id == id)
-    }
-
-    invariant chain.size <= index and has_no_gaps(chain) and all_restart(chain)
-    invariant if chain.size > 0 {
-      index < held.size
-        and chain[0].start == held[index - chain.size].queued_at
-        and chain[chain.size - 1].end == held[index].queued_at
-    }
-
-    invariant if chain.size > 0 {
-      every at in entries { at < chain[0].start or held[index].queued_at <= at }
-    }
-
-    // The waits so far were all over before the one in progress began.
-    invariant if index < held.size {
-      every wait in waits {
-        wait.end < held[index - chain.size].queued_at
-          and not wait.is_open_at(held[index - chain.size].queued_at, limits)
-      }
-    }
-
-    invariant every j in 0..waits.size {
-      every i in 0..j { waits[i].is_over_before(waits[j], limits) }
-    }
-
-    invariant every i, attempt in chain {
-      attempt.is_account_of(held[index - chain.size + i], attempt.end, limits)
-    }
-
-    invariant if 0 < index - chain.size < held.size {
-      held[index - chain.size - 1].queued_at < held[index - chain.size].queued_at
-    }
-
-    invariant every wait in waits { wait.takes_in(held, limits) }
-    invariant every wait in waits { wait.is_spent_on(held, entries, log_end, limits) }
-    invariant every wait in waits { wait.is_judged_in_time(held, log_end, limits) }
+    invariant is_in_progress(chain, held, index, entries, limits)
+    invariant are_over_before(waits, held, index - chain.size, limits)
+    invariant every wait in waits { wait.agrees_with(held, entries, log_end, limits) }
+    invariant is_each_held_once(held[..index], waits, chain, player)
 
     next = what_follows(ticket.queued_at, held.get(index + 1)?.queued_at, entries, log_end)
     attempt = Attempt(ticket, next, limits)
@@ -372,4 +171,119 @@ fn what_follows(
     (_, some(at)) => Next { kind: :ticket, at }
     (none, none) => Next { kind: :end_of_log, at: log_end }
   }
+}
+
+// The terms of the claims follow.
+
+spec fn has_no_gaps(chain: [Attempt]) -> Bool {
+  every i in 1..chain.size { chain[i - 1].end == chain[i].start }
+}
+
+spec fn all_restart(chain: [Attempt]) -> Bool {
+  every attempt in chain { attempt.ending is :restarted(_) }
+}
+
+spec fn is_sum_of(total: Phases, chain: [Attempt]) -> Bool {
+  total.searching.micros() == chain.sum(attempt => attempt.phases.searching.micros())
+    and total.confirming.micros() == chain.sum(attempt => attempt.phases.confirming.micros())
+    and total.startup.micros() == chain.sum(attempt => attempt.phases.startup.micros())
+}
+
+// Whether a ticket or an entry of the player's at this time belongs to this wait. One that comes
+// soon after a cancel or a silence still does, since the player hasn't left yet.
+pub spec fn Wait.is_open_at(self, at: Moment, limits: Limits) -> Bool {
+  @start <= at and match @outcome {
+    :played => at <= @end
+    :gave_up => at - @end <= limits.give_up_after
+    :lost => at - @end <= limits.lost_after
+    :unfinished => true
+  }
+}
+
+// Whether no entry comes while the wait is open, except the one that ends it as played.
+spec fn Wait.stops_at_first(self, entries: [Moment], limits: Limits) -> Bool {
+  every at in entries {
+    if @is_open_at(at, limits) { @outcome is :played and @end == at }
+  }
+}
+
+spec fn was_queued(log: History, player: Str, at: Moment) -> Bool {
+  any ticket in log.tickets { ticket.players.has(player) and ticket.queued_at == at }
+}
+
+// Whether each of the player's tickets that's queued while the wait is open is part of it.
+spec fn Wait.takes_in(self, all: [Ticket], limits: Limits) -> Bool {
+  every ticket in all {
+    if ticket.players.has(@player) and @is_open_at(ticket.queued_at, limits) {
+      any attempt in @attempts { attempt.ticket == ticket.id }
+    }
+  }
+}
+
+// Whether each attempt is a true account of a ticket that names the player, going by the matches
+// that it had before they moved on.
+spec fn Wait.is_spent_on(
+  self,
+  all: [Ticket],
+  entries: [Moment],
+  log_end: Moment,
+  limits: Limits,
+) -> Bool {
+  moved_on = next_move(@player, @attempts[@attempts.size - 1].start, all, entries, log_end)
+  every attempt in @attempts {
+    until = if attempt.ending is :restarted(_) { attempt.end } else { moved_on }
+    any ticket in all {
+      ticket.players.has(@player) and attempt.is_account_of(ticket, until, limits)
+    }
+  }
+}
+
+// When a player who stayed on a ticket from `since` has their next ticket or entry, or else when
+// the log ends.
+spec fn next_move(
+  player: Str,
+  since: Moment,
+  all: [Ticket],
+  entries: [Moment],
+  log_end: Moment,
+) -> Moment {
+  later = all.filter(ticket => ticket.players.has(player) and ticket.queued_at > since)
+  requeued = later.map(ticket => ticket.queued_at).min() else log_end
+  min(requeued, entries.filter(at => at >= since).min() else log_end)
+}
+
+// Whether a wait that wasn't played is unfinished exactly when the log ends too soon to tell.
+spec fn Wait.is_judged_in_time(self, all: [Ticket], log_end: Moment, limits: Limits) -> Bool {
+  match @outcome {
+    :played => true
+    :gave_up | :lost => @end < log_end and not @is_open_at(log_end, limits)
+    :unfinished => any ticket in all {
+      ticket.id == @attempts[@attempts.size - 1].ticket
+        and attempts.is_in_time(ticket, log_end, limits)
+        and @end == min(ticket.cancel?.at else log_end, log_end)
+    }
+  }
+}
+
+spec fn are_apart(a: Wait, b: Wait, limits: Limits) -> Bool {
+  a.player != b.player or a.is_over_before(b, limits) or b.is_over_before(a, limits)
+}
+
+// Whether this wait was over before the other began, and too long before for the other to be a
+// restart.
+pub spec fn Wait.is_over_before(self, other: Wait, limits: Limits) -> Bool {
+  @end < other.start and not @is_open_at(other.start, limits)
+}
+
+// How many times the player's waits hold the ticket with this id.
+pub spec fn times_held(waits: [Wait], player: Str, id: Str) -> Int {
+  waits.sum(wait => if wait.player == player {
+    wait.attempts.count(attempt => attempt.ticket == id)
+  } else {
+    0
+  })
+}
+
+spec fn has_ticket(log: History, player: Str, id: Str) -> Bool {
+  any ticket in log.tickets { ticket.id == id and ticket.players.has(player) }
 }
