@@ -45,8 +45,11 @@ These are in a player's words.
   (a lone `\ud83d`), or holds U+FFFD while the line has such a half anywhere.
 - Text is blank if it has only Unicode spaces, tabs, line breaks or zero-width characters. Any other
   reason is kept as it's written, with its spaces.
-- The log ends at its latest event, in any file. So one line dated far ahead turns waits that were
-  still going into lost or given up.
+- A line is invalid if it has a `reason` that's neither a string nor null.
+- A blank line is neither valid nor invalid, so an empty log succeeds. If lines were skipped and no file
+  had a valid one, the run fails with "no valid lines" and no report.
+- The log ends at its latest event in any file, even a cancel that doesn't count. So one line dated far
+  ahead turns waits that were still going into lost or given up.
 
 **Following a player**
 - A new ticket takes a player off their old one, canceled or not.
@@ -56,6 +59,8 @@ These are in a player's words.
 - An entry at the same instant as a new ticket is the new ticket's, as if it was filled at once.
 - An entry with no wait in progress, such as a reconnect, is left out, and so is a ticket with no
   `queued` line. The summary counts both.
+- Of a ticket's cancels at the same instant, the one whose reason is first by name counts. That's by
+  bytes, so capitals come first. A cancel with no reason is ranked as `unexplained`.
 - One cancel can be late for a player who left the ticket, and not for one who stayed. It's never late
   for a player if the ticket is matched or confirmed after it, and they're still on it then. A late
   cancel explains no restart.
@@ -69,14 +74,25 @@ These are in a player's words.
   ticket that found a match once, even if the match came after its cancel or after its players left.
 - A restart counts once for each player who carried on. The table of causes covers waits of every
   outcome. A group that has restarts but no waits is in the JSON, with zero counts and null figures.
-- "First by name" is by bytes, so capitals come first. A cancel with no reason is ranked as
-  `unexplained`.
-- The text summary rounds to the second, in such a way that the phases still add up to the mean. Lists
-  are exact.
+- A mean is rounded down to the millisecond. The text summary rounds to the second, and moves each of a
+  mean's phases by less than one. Lists are exact.
+- The text summary ends with the number of skipped lines if there were any, and the JSON summary always
+  ends with `invalid_lines`.
 - A name of over 200 bytes is printed whole, but doesn't widen its column, so its row isn't lined up.
+
+**Windows, regions and periods**
+- The whole log is read and checked whatever the window and regions, and the "Left out" counts cover all
+  of it. The headline, the "(all)" rows and the JSON's `overall` cover only what's chosen, and the median
+  search per ticket covers the tickets that were queued there.
+- Regions' names are compared exactly, and one that the log doesn't have chooses nothing.
 - `--from` and `--until` are cut to the millisecond, as the log's times are. Two times in the same
   millisecond are refused, since `--from` isn't then before `--until`.
+- A timeline has one row for each region and period that has a wait or a restart, with all party sizes
+  together. Its give-up rate is to the nearest percent. Its main cause is the commonest, or of several,
+  the first by name.
+- Without `--from`, periods are counted both forward and back from 1970-01-01T00:00:00Z.
 - `--until` may cut the last period short, and its row doesn't say so.
 - A period's start is never written as earlier than the year -16298, the earliest that can be. Only an
   `--every` of over 18,000 years, on a log from before 1970, could start one sooner.
-- With `--every`, the JSON summary has `periods` even if it's empty.
+- The JSON summary has `periods`, after `groups`, only with `--every`, and then even if it's empty. The
+  `region` of an "(all)" row is null.

@@ -1,15 +1,22 @@
 # whole-wait
 
-A dashboard says that matchmaking takes thirty seconds, while players complain of ten minutes. Both
-are right, because every party change, declined match or failed server issues a fresh ticket.
-`whole-wait` reads a matchmaking log and follows each player from ticket to ticket, until they play
-or give up.
+A game's dashboard says that matchmaking takes thirty seconds, while players complain of ten minutes.
+Both are right, because every party change, declined match or failed server issues a fresh queue ticket.
+`whole-wait` reads a matchmaking log and follows each player from ticket to ticket, until they play or
+give up. It reports their whole waits by region and party size, where the time went, and what made them
+*restart* on a new ticket.
 
-## Running it
-Build it with `stet release -o out/whole-wait`, and put out/ on your PATH.
+## A first run
+Build the program from the top of this project:
 
 ```
-$ whole-wait sample/evening.jsonl
+$ stet release -o out/whole-wait
+```
+
+Then give it the sample log:
+
+```
+$ out/whole-wait sample/evening.jsonl
 Waits: 4 (3 played, 1 gave up, 0 unfinished, 0 lost)
 Median search per ticket:  0:30
 Median whole wait to play: 7:34
@@ -36,13 +43,60 @@ us-east      1  match_declined         1       1:01
 (all)           party_changed          1       1:38
 ```
 
+The typical ticket found a match in 30 seconds, but the typical player took over seven minutes to play,
+mostly because servers failed in eu-west.
+
 Each player's wait counts separately, under their last ticket's region and party size, and so do the
-Restarts beside it. Searching, Confirming and Startup divide the Mean. Among the causes, a restart
-counts under the region and party size of the ticket that was abandoned, and its cost is the time from
-that ticket to the one that replaced it. To see where one player's time went:
+Restarts beside it. P90 is the 90th percentile, and Searching, Confirming and Startup divide the Mean.
+Among the causes, a restart counts under the region and party size of the ticket that was abandoned, and
+its cost is the time from that ticket to the one that replaced it.
+
+## Your own log
+Each line of a log is a JSON object. These lines from the sample are Cy's wait of 45 seconds:
 
 ```
-$ whole-wait sample/evening.jsonl --player ann
+{"at":"2027-01-05T20:00:10Z","event":"queued","ticket":"t2","region":"us-east","players":["cy"]}
+{"at":"2027-01-05T20:00:35Z","event":"matched","ticket":"t2"}
+{"at":"2027-01-05T20:00:40Z","event":"confirmed","ticket":"t2"}
+{"at":"2027-01-05T20:00:55Z","event":"entered","player":"cy"}
+```
+
+Every line has an RFC 3339 time in `at`, an `event`, and the fields below. Ids and names are strings, and
+can't be blank. Other fields are ignored.
+
+| `event` | Fields | Meaning |
+|-|-|-|
+| `queued` | `ticket`, `region`, `players` | A party of one or more got a ticket. **Searching** begins. |
+| `matched` | `ticket` | A match was found. **Confirming** begins. |
+| `confirmed` | `ticket` | Everyone accepted. Server **startup** begins. |
+| `canceled` | `ticket`, `reason` | The ticket was withdrawn, and the time until the next one is searching. The `reason` is any string, and is the cause of that restart. One that's missing, null or blank is `unexplained`. |
+| `entered` | `player` | This player got into a match. |
+
+Give the program any number of files. It reads standard input if there are none, or for `-`. Lines may be
+repeated and may come in any order, so the logs of the matchmaker and the game servers need no merging.
+
+The log is held in memory. Summing up a million tickets (320 MB) took about 4 seconds and 0.8 GB, and
+listing them all as text took about 6 seconds and 2.1 GB.
+
+## How a wait ends
+A wait has one of four outcomes. The last two are counted, but kept out of the summary's wait times.
+
+| Outcome | When | The wait ends at |
+|-|-|-|
+| played | The player entered a match. | the entry |
+| gave up | No new ticket or entry came within `--give-up-after` (2 minutes) of a cancel. | the cancel |
+| lost | No cancel, new ticket or entry came within `--lost-after` (30 minutes) of the ticket's last event. | that event |
+| unfinished | The log ends too soon to tell. | the cancel, or else the log's last event |
+
+For each player, a ticket's *last event* is its latest `queued`, `matched` or `confirmed`, up to and
+including the instant of their next ticket or entry. Only a ticket's earliest cancel counts. If that comes
+more than `--lost-after` after the last event, it's *late*, and the ticket is taken as never canceled.
+
+## Looking closer
+To see where one player's time went, name them:
+
+```
+$ out/whole-wait sample/evening.jsonl --player ann
 Player / ticket  Began                     Region   Party   Wait  Searching  Confirming  Startup  Ending
 ann              2027-01-05T20:00:00.000Z                  10:00       3:42        0:48     5:30  played
   t1             2027-01-05T20:00:00.000Z  eu-west      1   0:52       0:32        0:20     0:00  restart: match_declined
@@ -52,30 +106,11 @@ ann              2027-01-05T20:00:00.000Z                  10:00       3:42     
   t8             2027-01-05T20:08:48.000Z  eu-west      2   1:12       0:32        0:10     0:30
 ```
 
-| Option | Meaning |
-|-|-|
-| `--list` | List every wait and its tickets, in place of the summary. |
-| `--player NAME` | List only this player's waits. It may be repeated. |
-| `--region NAME` | Report only on this region. It may be repeated, and goes with every other option. Names are compared exactly, and one that the log doesn't have chooses nothing. |
-| `--from TIME`, `--until TIME` | Report only on this window, which includes `--from` and excludes `--until`. They're RFC 3339 times, as in the log, and either may be given alone. |
-| `--every LENGTH` | Sum up each period of this length, such as `15m` or `1h`. It has to be a positive whole number of seconds, and can't be used with `--list` or `--player`. |
-| `--json` | Write JSON, in milliseconds: [one document](test/evening.json) for the summary, or a line for each wait in a list. |
-| `--give-up-after 2m` | How long after a cancel a new ticket or an entry still belongs to the same wait. |
-| `--lost-after 30m` | How long a silent ticket still counts as waiting. A cancel that comes later is ignored. Set it above the longest real search. |
-| `--skip-invalid` | Warn about each invalid line, and carry on without it. The text summary ends with how many there were, if any, and the JSON summary always ends with `invalid_lines`. |
-
-The exit code is 1 for an invalid line that isn't skipped, which is named by its file and number. It's
-also 1, with "no valid lines" and no report, if lines were skipped and no file had a valid one. Blank
-lines count as neither, so an empty log succeeds. The code is 2 for a wrong option or a file that can't
-be read. It's 101 if the report couldn't be written in full, or 141 if that's because a pipe was closed,
-as by `| head`.
-
-## Finding a bad period
 One bad hour hardly shows in a day's summary. Don't cut the log to find it, since that cuts waits too.
 Ask for a timeline, and look for a high give-up rate, a long median or many restarts:
 
 ```
-$ whole-wait sample/evening.jsonl --every 5m
+$ out/whole-wait sample/evening.jsonl --every 5m
 Waits: 4 (3 played, 1 gave up, 0 unfinished, 0 lost)
 Median search per ticket:  0:30
 Median whole wait to play: 7:34
@@ -89,10 +124,11 @@ us-east  2027-01-05T20:00:00.000Z      2       1        1           0     0     
 (all)    2027-01-05T20:05:00.000Z      0       0        0           0     0             -       -      -         4  server_failed
 ```
 
-Then look inside that period with its region and a window:
+The give-up rate is out of those who played or gave up, and Median and P90 are of those who played. To
+look inside a period, give its region and a window:
 
 ```
-$ whole-wait sample/evening.jsonl --region eu-west --from 2027-01-05T20:05:00Z --until 2027-01-05T20:10:00Z
+$ out/whole-wait sample/evening.jsonl --region eu-west --from 2027-01-05T20:05:00Z --until 2027-01-05T20:10:00Z
 Waits: 0 (0 played, 0 gave up, 0 unfinished, 0 lost)
 Median search per ticket:  0:28
 
@@ -102,63 +138,32 @@ eu-west      2  server_failed         4       3:09
 (all)           server_failed         4       3:09
 ```
 
-The players whom those servers failed had begun waiting earlier. To see them ticket by ticket, list
-the period before, with
-`--list --region eu-west --from 2027-01-05T20:00:00Z --until 2027-01-05T20:05:00Z`. Leave out
-`--region` to see those who went on to another region as well.
+This shows no waits, because those players began waiting earlier. A wait belongs to the time when it
+began and to its last ticket's region. It's always counted whole, with any time that it spent after the
+window or in another region. A restart belongs to the time when the new ticket was queued, and to the
+abandoned ticket's region. So to see those players, use `--list` with the five minutes before.
 
-The whole log is still read and checked, and the "Left out" counts still cover all of it.
-- A wait is in the window or period where it began. It's shown and counted whole, even if it ends
-  later, and the Restarts beside a group's waits are all of their own restarts.
-- Among the causes and in the timeline, a restart is where the ticket that replaced the old one was
-  queued, whenever its wait began. It keeps its whole cost, and the abandoned ticket's region.
-- A wait is in its last ticket's region. If the player moved there from another, it's still shown and
-  counted whole, with the other region's tickets. The region that they left has the restart among its
-  causes, but doesn't count or list the wait.
-- The median search per ticket covers the tickets that were queued in the window and the regions.
-- The headline, the "(all)" rows and the JSON's `overall` cover only the regions named.
+## Options and exit codes
+| Option | Meaning |
+|-|-|
+| `--list` | List every wait and its tickets, in place of the summary. |
+| `--player NAME` | List only this player's waits. It may be repeated. |
+| `--region NAME` | Report only on this region. It may be repeated, and goes with every other option. |
+| `--from TIME`, `--until TIME` | Report only on this window, which includes `--from` and excludes `--until`. They're RFC 3339 times, and either may be given alone. |
+| `--every LENGTH` | Sum up each period of this length, such as `15m` or `1h`. It has to be a positive whole number of seconds, and can't be used with `--list` or `--player`. |
+| `--json` | Write JSON, in milliseconds. A [summary](test/evening.json) or a [timeline](test/two_periods.json) is one document, and a list has a line for each wait. |
+| `--give-up-after 2m` | Set how long after a cancel a new ticket or an entry still belongs to the same wait. |
+| `--lost-after 30m` | Set how long a silent ticket still counts as waiting. |
+| `--skip-invalid` | Warn about each invalid line, and carry on without it. The summary says how many there were. |
 
-Periods are counted from `--from`, or else forward and back from 1970-01-01T00:00:00Z, and hold only
-what's in the window. There's a row for each region and period that has a wait or a restart, with all
-party sizes together. The give-up rate is out of those who played or gave up, to the nearest percent.
-Median and P90 are of the waits that ended in a match. The main cause is the commonest, or of several,
-the first by name. With `--every`, the JSON summary has `periods` after `groups`, with each row's
-`region` (null for "(all)"), its `start`, and a `tally` like a group's.
+| Exit code | Meaning |
+|-|-|
+| 1 | A line is invalid, and the message gives its file and number. With `--skip-invalid`, lines were skipped and none was valid. |
+| 2 | An option is wrong, or a file can't be read. |
+| 101 | The report couldn't be written in full. |
+| 141 | The output was a pipe that closed, as with `head`. |
 
-## The log
-Give it any number of files, or standard input. Each line is a JSON object, as in
-[the sample](sample/evening.jsonl), with an RFC 3339 time in `at`, an `event`, and these fields. Ids
-and names are strings, and can't be blank. Other fields are ignored. Lines may be repeated and may come
-in any order, so the logs of the matchmaker and the game servers need no merging.
-
-| `event` | Fields | Meaning |
-|-|-|-|
-| `queued` | `ticket`, `region`, `players` | A party of one or more, named in any order, got a ticket. **Searching** begins. |
-| `matched` | `ticket` | A match was found. **Confirming** begins. |
-| `confirmed` | `ticket` | Everyone accepted. Server **startup** begins. |
-| `canceled` | `ticket`, `reason` | The ticket was withdrawn. Time until the next one is searching, and `reason`, in your own words, is the cause of that restart. One that's missing, null or blank is read as `unexplained`, and any other has to be a string. |
-| `entered` | `player` | This player got into a match. |
-
-A wait has one of four outcomes. The last two are counted, but kept out of the summary's wait times.
-
-| Outcome | When | The wait ends at |
-|-|-|-|
-| played | The player entered a match. | the entry |
-| gave up | Nothing followed a cancel within `--give-up-after`. | the cancel |
-| lost | No cancel, new ticket or entry came within `--lost-after` of the ticket's last event. | that event |
-| unfinished | The log ends too soon to tell. | the cancel, or else the log's last event |
-
-For each player, a ticket's *last event* is its latest `queued`, `matched` or `confirmed`, up to and
-including the instant of their next ticket or entry. A match that's found or confirmed after that counts
-only for those who stayed on the ticket.
-
-A ticket may be canceled any number of times, and only its earliest cancel counts. Of several at that
-instant, it's the one whose reason is first by name. If that cancel comes more than `--lost-after` after
-the ticket's last event, it's *late*, and counts as if the ticket was never canceled. A cancel that
-doesn't count is still a valid line, and can be the log's last event.
-
-The log is held in memory: summing up a million tickets (350 MB) took 12 seconds and 0.8 GB, and
-listing them all as text took 2.2 GB.
+[NOTES.md](NOTES.md) has the finer rules, such as those for ties, rounding and invalid lines.
 
 ## What the log can't tell
 - A player is on one ticket at a time. A duplicate or tied ticket that's dropped can look like giving
@@ -174,84 +179,60 @@ listing them all as text took 2.2 GB.
 - A wait that began before the log did is only seen from its first `queued` line, so begin the log at a
   quiet time. End all its files at the same time, or a player whose entry is missing seems lost.
 
-## What's proved, and what's tested
-The proofs begin once a line has been read as an event, and end before anything is printed. They
-hold for any events, and any `--give-up-after` and `--lost-after`.
+## What's proved
+The proofs begin once a line has been read as an event, and end before anything is printed. They hold
+for any events, and any `--give-up-after` and `--lost-after`.
 
-**Each player's waits**
-- A wait counts as played only if it ends at the moment when that same player entered a match. Their
-  first entry during a wait always ends it as played, and no entry ends two waits.
-- A wait begins when a ticket that names that player was queued, so joining a party never gives
-  someone the others' earlier time.
-- The three phases of a wait are never negative, and add up exactly to the whole wait. Confirming and
-  startup are just the time that the player spent in those phases of their tickets.
-- A fresh ticket doesn't reset the clock, if it comes *in time*: within `--give-up-after` of the old
-  ticket's cancel or, if that's missing or late, within `--lost-after` of its last event.
-- A wait ends as given up or lost only once the log shows that no ticket or entry came in time. It's
-  unfinished only if the log ends too soon to tell. Someone who gave up stops waiting at their cancel.
-- Each restart has one cause, which is the reason for the old ticket's cancel. It's `unexplained` if
-  that cancel is missing, late, or more than `--give-up-after` after the restart.
-- A player's waits hold each ticket that names them exactly once, and no other ticket. Their waits
-  never overlap.
-- A late cancel changes nothing about a player's time on that ticket. Nor does a match that's found or
-  confirmed after their next ticket or entry. That a whole log gives them the same waits without those
-  lines is only tested.
-- No wait runs past its ticket's last event by more than `--lost-after` plus `--give-up-after`.
+**Events**
+- Every accepted event is kept, except that a ticket keeps only its earliest cancel, in any order of the
+  lines. The waits are built from all the entries and queued tickets, and the log ends at its latest event.
+- A refused event changes nothing. A cancel is refused only if its ticket is known to be queued later.
 
-**The summary**
+**Waits**
+- A wait counts as played only if it ends as that same player enters a match. Their first entry during a
+  wait always ends it, and ends no other.
+- A wait begins with a ticket that names the player, so joining a party never gives them the others'
+  earlier time. Their waits never overlap, and hold each of their tickets exactly once.
+- A wait's three phases are never negative, and add up exactly to the whole. Confirming and startup are
+  just the time that the player spent in those phases of their tickets.
+- A fresh ticket that comes within the limits doesn't reset the clock, and a wait ends when and how the
+  table of outcomes says. None runs past its ticket's last event by more than both limits together.
+- A restart's cause is the reason for the old ticket's cancel. It's `unexplained` if that cancel is
+  missing, late, or more than `--give-up-after` after the restart.
+- Neither a late cancel, nor a match after a player moved on, changes their time on that ticket.
 
-These rules are about the waits and restarts in the window and the regions that you chose, or all of
-them if you chose none. A *group* is one region and party size.
-- Each of those waits, and no other, is counted once: in its last ticket's group, under one outcome.
-- Each of those restarts, and no other, is counted under its own cause: once in the abandoned ticket's
-  group, and once in "(all)".
-- The median, 90th percentile, longest and mean wait in a row are those of just that row's waits.
-- The mean's phases are never negative, and add up exactly to the mean wait, which is rounded down to
-  the millisecond. Rounded to seconds, they still add up, and each moves by less than a second.
+**Reports**
+- A list has just the waits in the window and regions, of any players named, unchanged and in order.
+- A summary or a timeline counts each wait and restart in the window and regions, and no other, once in
+  its own row and once in "(all)", under its own outcome or cause.
+- A row's median, P90, longest and mean are those of just its own waits. The mean's phases are never
+  negative and add up to it, even when they're rounded to seconds.
+- Periods have the length that you asked for, and are counted from `--from`, or else from 1970, unless
+  one would start before the year -16298.
+- The counts for separate regions, or for windows laid end to end, add up to those for the whole. Naming
+  every region in the log chooses the same waits and restarts as naming none.
 
-**Windows, periods and regions**
-
-These choose whole waits, by when they began and by their last ticket's region. So a region's wait
-times include any time that those players spent in other regions first.
-- A window includes its start and excludes its end.
-- The regions chosen are exactly those named, or all if none is. Order and repeats don't matter.
-- A list has just the waits in the window and the regions, of the players named if any are. Each is
-  unchanged, and they're in the same order as in the full list.
-- Naming every region in the log chooses the same waits and restarts as naming none. That the printed
-  reports are then the same is only tested.
-- The counts of waits and restarts for separate regions add up to the counts for those regions
-  together, even if players moved between them. So do the counts for two windows laid end to end.
-- A timeline counts each chosen wait and restart once in its regions' rows, and once in its "(all)"
-  rows. No row is repeated or empty.
-- A timeline row's counts, wait times and causes are those of just the waits and restarts in its region
-  and period.
-- Periods have the length that you asked for, and are counted from `--from`, or else from 1970. The
-  exception is one that would start before the year -16298.
-
-**Gathering the events**
-- Each event that's accepted is kept, cut to the millisecond and with its players sorted. It doesn't
-  remove or change any other, except that a ticket keeps only its earliest cancel, whatever the order
-  of the lines. Of several at that instant, it keeps the first by reason.
-- A cancel is refused if its ticket is already known to have been queued later, and never otherwise.
-- The waits are built from all the entries and queued tickets that were kept, and the log ends at the
-  latest event that was kept.
-- An event that's refused for contradicting another changes nothing.
-
-**Only tested**
-- Reading the lines and the options, including which reasons are read as `unexplained`.
-- Which events other than cancels are refused.
-- Passing the results from one stage to the next, such as from the waits to the summary.
-- Which of two tickets queued at the same instant a player stays on.
-- The mean cost of a restart, the median search per ticket, a period's give-up rate and main cause,
+## What's only tested
+- Tests check how lines and options are read, which events other than cancels are refused, and that each
+  stage passes its results to the next.
+- They check which of two tied tickets a player stays on, and that a whole log gives the same waits
+  without the cancels and matches that don't count.
+- They check a restart's mean cost, the median search per ticket, a period's give-up rate and main cause,
   and the "Left out" counts.
-- The text and JSON that are printed, and the order of their rows.
+- They check all the text and JSON that's printed, and the order of its rows, including that naming
+  every region prints the same report as naming none.
 
-The tests compare waits with a second-by-second stopwatch on generated logs, and check that renaming
-the tickets changes nobody's times. They also read the printed figures back, with and without windows,
-periods and regions, and compare them with generated waits whose times are known, and with a simulated
-day.
+The tests compare the waits in generated logs with a second-by-second stopwatch. They also read printed
+reports back, and compare them with waits whose times are known.
 
-**Checked as the log is read:** a ticket's times are in order, a party names nobody twice, and each time
-is in the years 0000 to 9999.
+As a log is read, the program checks that a ticket's times are in order, that a party names nobody twice
+and that each time is in the years 0000 to 9999. It isn't proved that the program never crashes.
 
-It isn't proved that the program never crashes.
+## Working on it
+Run `stet prove --thorough` and then `stet test --thorough --scripts` to check a change.
+
+In src/, `events` reads each line, `history` gathers the events into tickets, and `waits` follows each
+player through them. `scopes` chooses what a report covers, `summary` sums that up, and `text_report` or
+`json_report` writes it. A module's tests are beside it, and its longer proofs are in src/proofs/. The
+tests of the whole command are in src/end_to_end/, by subject, and the scripts in test/ run the built
+program.
